@@ -1,0 +1,57 @@
+// strictly-better CARDS
+//
+// Browses a prototype game's cards by what outclasses what.
+import cli
+import io
+import screen_io { ScreenIo }
+import system
+import terminal
+import extra/term_ui as ui
+import ./app { App }
+import ./sheet
+import ./view
+
+// Browses a prototype game's cards by what outclasses what.
+data Options {
+  cards: cli.File,  // a CSV file with a row for each card
+}
+
+Options is cli.Cli { cards as "CARDS" }
+
+// How long the program has to finish after a signal such as SIGTERM.
+const time_to_stop = 5s
+
+// Takes over the terminal, runs the view until it ends, and then puts the terminal back.
+fn run_on_screen(edit app: App) -> ui.Ending {
+  (ending, received) = terminal.full_screen(time_to_stop, screen => with ScreenIo = screen.io() {
+    ui.run(edit app, (edit draft, edit provider) => with ui.View = edit provider {
+      view.show(edit draft)
+    })
+  })
+
+  // If a signal stopped the program, it exits by that signal once main has returned.
+  if received is some(signal) { Signals.exit_with_signal(signal) }
+  ending
+}
+
+fn main() -> u8 {
+  options = cli.read<Options>("strictly-better") catch e { return cli.report(e) }
+  deck = sheet.read(io.read_text(options.cards.path())) catch e {
+    message = match e {
+      io.Error(failure) => failure.unquoted()
+      sheet.Mistake(mistake) => "{options.cards.text()}, {mistake.text()}"
+    }
+
+    return io.report(1, "strictly-better: {system.unquoted_line(message)}")
+  }
+
+  var app = App.new(deck)
+  ending = run_on_screen(edit app) catch e {
+    return io.report(1, "strictly-better: can't use the terminal: {e}")
+  }
+
+  match ending {
+    :quit => 0
+    :interrupted => 130  // as a shell reports Ctrl-C
+  }
+}
