@@ -12,6 +12,7 @@ pub type Letter = Int where 0 <= it < letter_count
 // A demand for `size` resources in all. `named` says how many of them have to be each letter, and
 // the rest may be anything.
 pub type Bundle { pub readonly named: [Size; letter_count], pub readonly size: Size }
+  claim @named.sum() <= @size
 
 pub fn Bundle.of_any(size: Size) -> Bundle { Bundle { named: [0; letter_count], size } }
 
@@ -22,12 +23,19 @@ pub fn Bundle.of_letter(letter: Letter) -> Bundle {
 }
 
 pub fn Bundle.plus(self, other: Bundle) -> Bundle {
+  claim result.size == @size + other.size
+  claim every letter in 0..letter_count {
+    result.named[letter] == @named[letter] + other.named[letter]
+  }
+
   var named = @named
   for letter in 0..letter_count { named[letter] += other.named[letter] }
   Bundle { named, size: @size + other.size }
 }
 
 fn Bundle.asks_no_more_than(self, other: Bundle) -> Bool {
+  claim result == holds(exactly(other), self)
+
   if @size > other.size { return false }
   for letter in 0..letter_count {
     if @named[letter] > other.named[letter] { return false }
@@ -39,23 +47,117 @@ fn Bundle.asks_no_more_than(self, other: Bundle) -> Bool {
 // One part of a cost, which is paid with any one of its choices.
 pub data Symbol { choices: List<Bundle> } where choices.size > 0
 
+// `size` resources, of which `named` says how many are each letter. The rest are of a kind that no
+// cost names.
+pub spec data Handful { named: [Int], size: Int }
+
+pub spec fn is_real(handful: Handful) -> Bool {
+  handful.named.size == letter_count
+    and handful.named.all(count => count >= 0)
+    and handful.named.sum() <= handful.size
+}
+
+// Whether there's a choice for each symbol such that the handful has enough of each letter, and
+// enough resources in all.
+pub spec fn pays(handful: Handful, symbols: [Symbol]) -> Bool {
+  last = symbols.last()
+    else return handful.size >= 0
+      and every letter in 0..letter_count { count(handful, letter) >= 0 }
+  any choice in last.choices { pays(less(handful, choice), symbols[..symbols.size - 1]) }
+}
+
+spec fn count(handful: Handful, letter: Int) -> Int { handful.named.get(letter) else 0 }
+
+spec fn less(handful: Handful, bundle: Bundle) -> Handful {
+  claim result.size == handful.size - bundle.size
+  claim every letter in 0..letter_count {
+    count(result, letter) == count(handful, letter) - bundle.named[letter]
+  }
+
+  Handful {
+    named: range_list(0, letter_count)
+      .map(letter => count(handful, letter) - (bundle.named.get(letter) else 0)),
+    size: handful.size - bundle.size,
+  }
+}
+
+spec fn holds(handful: Handful, bundle: Bundle) -> Bool {
+  bundle.size <= handful.size
+    and every letter in 0..letter_count { bundle.named[letter] <= count(handful, letter) }
+}
+
+spec fn exactly(bundle: Bundle) -> Handful { Handful { named: bundle.named, size: bundle.size } }
+
 // `ways` has what's owed after each way of choosing.
 pub type Cost { pub readonly symbols: List<Symbol>, ways: List<Bundle> }
+  claim every handful: Handful {
+    pays(handful, @symbols) == any way in @ways { holds(handful, way) }
+  }
 
 pub fn Cost.free() -> Cost { Cost { symbols: [], ways: [Bundle.of_any(0)] } }
 
 pub fn Cost.add(edit self, take symbol: Symbol) {
-  // Ways that come to the same are kept once, or each (R/G) would double the list.
-  var ways = Set<Bundle>()
-  for way in @ways {
-    for choice in symbol.choices { ways.add(way.plus(choice)) }
+  claim @symbols == old @symbols + [old symbol]
+
+  ways = sums(@ways, symbol.choices)
+  prove every handful: Handful {
+    pays(handful, @symbols + [symbol]) == any way in ways { holds(handful, way) }
+  } by {
+    prove (@symbols + [symbol])[..@symbols.size] == @symbols
+    prove pays(handful, @symbols + [symbol])
+      == any choice in symbol.choices { pays(less(handful, choice), @symbols) }
+    prove every choice in symbol.choices {
+      pays(less(handful, choice), @symbols)
+        == any way in @ways { holds(less(handful, choice), way) }
+    }
   }
 
-  @ways = ways.keys()
+  @ways = ways
   @symbols.push(symbol)
 }
 
+// Ways that come to the same are kept once, or each (R/G) would double the list.
+fn sums(ways: [Bundle], choices: [Bundle]) -> List<Bundle> {
+  claim every handful: Handful {
+    (any sum in result { holds(handful, sum) }) == any choice in choices {
+      any way in ways { holds(less(handful, choice), way) }
+    }
+  }
+
+  var all = List<Bundle>()
+  for done, choice in choices {
+    invariant every handful: Handful {
+      (any sum in all { holds(handful, sum) }) == any earlier in choices[..done] {
+        any way in ways { holds(less(handful, earlier), way) }
+      }
+    }
+
+    spec before = all
+    for at, way in ways {
+      invariant every handful: Handful {
+        (any sum in all { holds(handful, sum) })
+          == ((any sum in before { holds(handful, sum) })
+            or any earlier in ways[..at] { holds(less(handful, choice), earlier) })
+      }
+
+      next = way.plus(choice)
+      prove every handful: Handful { holds(handful, next) == holds(less(handful, choice), way) }
+      all.push(next)
+    }
+  }
+
+  Set.of(all).keys()
+}
+
 pub fn Cost.is_no_worse_than(self, other: Cost) -> Bool {
+  claim result == every handful: Handful {
+    if is_real(handful) and pays(handful, other.symbols) { pays(handful, @symbols) }
+  }
+
+  prove every way in other.ways {
+    is_real(exactly(way)) and holds(exactly(way), way) and pays(exactly(way), other.symbols)
+  }
+
   other.ways.all(theirs => @ways.any(ours => ours.asks_no_more_than(theirs)))
 }
 
