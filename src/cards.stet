@@ -1,5 +1,29 @@
-// The cards of a prototype.
+// The cards of a prototype, and the qualities that they have.
+import unicode
+import ./costs { Cost }
 
-pub data Card { name: Text, type_name: Text }
+pub type Number = Decimal(6)
 
-pub data Deck { cards: List<Card> }
+// What a card has of one quality.
+pub type Value =
+  | number(Number)
+  // Whether it has a keyword that no card gives a number to.
+  | keyword(Bool)
+  // Anything else, such as a type or a blank, by its `unicode.name_key`.
+  | words(Text)
+
+pub type Source = column | keyword
+
+pub data Quality { source: Source, name: Text }
+
+// Two qualities are the same one if they have the same key.
+pub fn Quality.key(self) -> (Source, Text) { (@source, unicode.name_key(@name)) }
+
+// `text` is how the value is shown, which is empty for a blank or a missing keyword.
+pub data Entry { value: Value, text: Text }
+
+pub data Card { name: Text, type_name: Text, cost: Cost, cost_text: Text, entries: List<Entry> }
+
+// A card's entries are in the order of `qualities`.
+pub data Deck { qualities: List<Quality>, cards: List<Card> }
+  where every card in cards { card.entries.size == qualities.size }

@@ -1,7 +1,8 @@
 // Reads the designer's spreadsheet, which is a CSV file with a row for each card.
 import csv
 import unicode
-import ./cards { Card, Deck }
+import ./cards { Card, Deck, Entry, Number, Quality }
+import ./notation
 
 pub data Mistake { line: Size, reason: Text }
 
@@ -17,17 +18,31 @@ fn Row.cell(self, column: Size?) -> Str {
   if column is some(at) and at < @cells.size { @cells[at] } else { "" }
 }
 
-// Where the columns are.
-data Header { titles: List<Text>, name: Size, type_name: Size? }
+// Where the columns are. `qualities` has all that have a title, but the name, cost and keywords.
+data Header {
+  titles: List<Text>,
+  name: Size,
+  type_name: Size?,
+  cost: Size?,
+  keywords: Size?,
+  qualities: List<Size>,
+}
+
+// A keyword on one card, such as Flying or Armor 2.
+data Keyword { name: Text, amount: Number? }
+
+// A keyword as the whole file uses it.
+data KeywordUse { name: Text, has_amounts: Bool = false }
 
 pub fn read(text: Str) -> Deck {
   rows = read_rows(text) catch e { fail Mistake { line: e.line, reason: "{e.kind.message()}" } }
   first = rows.first() else fail Mistake { line: 1, reason: "the file is empty" }
   header = read_header(first)
+  keywords = keywords_in_use(header, rows[1..])
 
   var cards = List<Card>(), line_by_name = Map<Text, Size>()
   for row in rows[1..] {
-    card = read_card(header, row)
+    card = read_card(header, keywords, row)
     key = unicode.name_key(card.name)
     if line_by_name.get(key) is some(line) {
       fail Mistake { line: row.line, reason: "{card.name} is already on line {line}" }
@@ -37,7 +52,9 @@ pub fn read(text: Str) -> Deck {
     cards.push(card)
   }
 
-  Deck { cards }
+  qualities = header.qualities.map(at => Quality { source: :column, name: header.titles[at] })
+    + keywords.map((_, keyword) => Quality { source: :keyword, name: keyword.name })
+  Deck { qualities, cards }
 }
 
 // Returns the rows that aren't blank.
@@ -60,10 +77,22 @@ fn read_header(row: Row) -> Header {
   }
 
   name = keys.find("name") else fail Mistake { line: row.line, reason: "no column is called name" }
-  Header { titles: row.cells, name, type_name: keys.find("type") }
+  var qualities = List<Size>()
+  for at, key in keys {
+    if key is not "" | "name" | "cost" | "keywords" { qualities.push(at) }
+  }
+
+  Header {
+    titles: row.cells,
+    name,
+    type_name: keys.find("type"),
+    cost: keys.find("cost"),
+    keywords: keys.find("keywords"),
+    qualities,
+  }
 }
 
-fn read_card(header: Header, row: Row) -> Card {
+fn read_card(header: Header, keywords: Map<Text, KeywordUse>, row: Row) -> Card {
   for column, cell in row.cells {
     has_title = header.titles.get(column) is some(title) and not title.is_empty()
     if not has_title and not cell.is_empty() {
@@ -76,5 +105,66 @@ fn read_card(header: Header, row: Row) -> Card {
     fail Mistake { line: row.line, reason: "the card has no name" }
   }
 
-  Card { name, type_name: row.cell(header.type_name) }
+  cost_text = row.cell(header.cost)
+  cost = notation.read_cost(cost_text) catch e {
+    fail Mistake { line: row.line, reason: "can't read the cost {cost_text}: {e.message}" }
+  }
+
+  own = read_keywords(header, row)
+  entries = header.qualities.map(column => column_entry(row.cell(column)))
+    + keywords.map((key, keyword) => keyword_entry(own.get(key), keyword.has_amounts))
+  Card { name, type_name: row.cell(header.type_name), cost, cost_text, entries }
+}
+
+fn column_entry(text: Str) -> Entry {
+  if Number.read(text) is some(number) { return Entry { value: :number(number), text } }
+  Entry { value: :words(unicode.name_key(text)), text }
+}
+
+// Where a keyword has amounts, it counts as 1 by itself, and as 0 on a card that lacks it.
+fn keyword_entry(keyword: Keyword?, has_amounts: Bool) -> Entry {
+  found = keyword
+    else return Entry { value: if has_amounts { :number(0) } else { :keyword(false) }, text: "" }
+  if not has_amounts { return Entry { value: :keyword(true), text: "yes" } }
+  amount = found.amount else 1
+  Entry { value: :number(amount), text: amount.text().without_trailing_zeros() }
+}
+
+fn keywords_in_use(header: Header, rows: [Row]) -> Map<Text, KeywordUse> {
+  var in_use = Map<Text, KeywordUse>()
+  for row in rows {
+    for key, keyword in read_keywords(header, row) {
+      edit known = in_use.get_or_insert(key, KeywordUse { name: keyword.name })
+      if keyword.amount is not none { known.has_amounts = true }
+    }
+  }
+
+  in_use
+}
+
+const keyword_separators = ascii_set(",;\r\n")
+
+// Returns a card's keywords, by their `unicode.name_key`.
+fn read_keywords(header: Header, row: Row) -> Map<Text, Keyword> {
+  var keywords = Map<Text, Keyword>()
+  for written in row.cell(header.keywords).split_in(keyword_separators) {
+    keyword = read_keyword(unicode.trim(written))
+    if keyword.name.is_empty() { continue }
+    key = unicode.name_key(keyword.name)
+    if keywords.has(key) {
+      fail Mistake { line: row.line, reason: "the card has {keyword.name} twice" }
+    }
+
+    keywords[key] = keyword
+  }
+
+  keywords
+}
+
+fn read_keyword(text: Str) -> Keyword {
+  if text.cut_last(' ') is (name, some(last)) and Number.read(last) is some(amount) {
+    return Keyword { name: unicode.trim(name), amount }
+  }
+
+  Keyword { name: text, amount: none }
 }

@@ -24,3 +24,41 @@ test "a mistake is reported with its line" {
   expect mistake_in("name,type\nOgre,Unit,3\n") == "line 2: 3 is in a column that has no title"
   expect mistake_in("name,type\n\"Ogre,Unit\n") == "line 2: a quote isn't closed"
 }
+
+test "a mistake in a cost or in keywords is reported with its line" {
+  expect mistake_in("name,cost\nOgre,1R/G\n")
+    == "line 2: can't read the cost 1R/G: put a choice in brackets, as in 1(R/G)"
+  expect mistake_in("name,keywords\nOgre,Armor 1; armor 2\n") == "line 2: the card has armor twice"
+}
+
+fn values(card: Card) -> List<cards.Value> { card.entries.map(entry => entry.value) }
+
+test "the type and every other column are qualities, and so is each keyword" {
+  deck = read("""
+    name,type,cost,keywords,attack,range
+    Ogre,Unit,2R,"Flying, Armor 2",3,-1.5
+    Imp,UNIT,,armor;First strike;,*,
+    Bolt,Spell,R
+    """)
+  expect deck.qualities.map(quality => "{quality.source} {quality.name}").join(", ")
+    == "column type, column attack, column range, keyword Flying, keyword Armor, keyword First strike"
+  expect values(deck.cards[0])
+    == [:words("unit"), :number(3), :number(-1.5), :keyword(true), :number(2), :keyword(false)]
+  expect values(deck.cards[1])
+    == [:words("unit"), :words("*"), :words(""), :keyword(false), :number(1), :keyword(true)]
+  expect values(deck.cards[2])
+    == [:words("spell"), :words(""), :words(""), :keyword(false), :number(0), :keyword(false)]
+  expect deck.cards.map(card => card.cost.total()) == [3, 0, 1]
+}
+
+test "a number is never rounded" {
+  expect column_entry("+2").value == column_entry("2.0").value
+  expect column_entry(each("0.0000001", "99999999999999999999", "1,5")).value is :words(_)
+}
+
+test "any cells are read or refused" (rows: List<(Text, Text, Text)>) {
+  var out = csv.Writer.for_programs(',')
+  out.write_row(["name", "keywords", "attack"])
+  for (name, keywords, attack) in rows { out.write_row([name, keywords, attack]) }
+  _ = mistake_in(out.take_text())
+}
