@@ -66,6 +66,12 @@ pub spec fn pays(handful: Handful, symbols: [Symbol]) -> Bool {
   any choice in last.choices { pays(less(handful, choice), symbols[..symbols.size - 1]) }
 }
 
+pub spec fn is_as_easy_to_pay(ours: Cost, theirs: Cost) -> Bool {
+  every handful: Handful {
+    if is_real(handful) and pays(handful, theirs.symbols) { pays(handful, ours.symbols) }
+  }
+}
+
 spec fn count(handful: Handful, letter: Int) -> Int { handful.named.get(letter) else 0 }
 
 spec fn less(handful: Handful, bundle: Bundle) -> Handful {
@@ -150,9 +156,7 @@ fn sums(ways: [Bundle], choices: [Bundle]) -> List<Bundle> {
 }
 
 pub fn Cost.is_no_worse_than(self, other: Cost) -> Bool {
-  claim result == every handful: Handful {
-    if is_real(handful) and pays(handful, other.symbols) { pays(handful, @symbols) }
-  }
+  claim result == is_as_easy_to_pay(self, other)
 
   prove every way in other.ways {
     is_real(exactly(way)) and holds(exactly(way), way) and pays(exactly(way), other.symbols)

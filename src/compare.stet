@@ -1,0 +1,145 @@
+// How one card compares with another. A card's respects are its cost and each of its qualities, and
+// `stances` always has one item for each quality.
+import ./cards { Card, Value }
+import ./costs { Cost, is_as_easy_to_pay }
+
+// What the designer says of having more of a quality.
+pub type Stance = good | bad | different | ignored
+
+// How ours compares with theirs in one respect.
+pub type Verdict = better | same | worse | different
+
+// The brief's rules, which the code below is proved to follow.
+
+pub spec fn is_no_worse(stance: Stance, ours: Value, theirs: Value) -> Bool {
+  if stance is :ignored or ours == theirs { return true }
+  match (stance, ours, theirs) {
+    (:good, :number(our), :number(their)) => our >= their
+    (:bad, :number(our), :number(their)) => our <= their
+    (:good, :keyword(true), :keyword(false)) => true
+    (:bad, :keyword(false), :keyword(true)) => true
+    else => false
+  }
+}
+
+pub spec fn is_no_worse_at(stances: [Stance], ours: Card, theirs: Card, at: Int) -> Bool {
+  stances.get(at) is some(stance)
+    and ours.entries.get(at) is some(our)
+    and theirs.entries.get(at) is some(their)
+    and is_no_worse(stance, our.value, their.value)
+}
+
+pub spec fn is_no_worse_throughout(stances: [Stance], ours: Card, theirs: Card) -> Bool {
+  is_as_easy_to_pay(ours.cost, theirs.cost)
+    and every at in 0..stances.size { is_no_worse_at(stances, ours, theirs, at) }
+}
+
+pub spec fn beats(stances: [Stance], ours: Card, theirs: Card) -> Bool {
+  is_better_somewhere = not is_as_easy_to_pay(theirs.cost, ours.cost)
+    or any at in 0..stances.size { not is_no_worse_at(stances, theirs, ours, at) }
+  is_no_worse_throughout(stances, ours, theirs) and is_better_somewhere
+}
+
+pub spec fn are_identical(stances: [Stance], ours: Card, theirs: Card) -> Bool {
+  is_as_easy_to_pay(ours.cost, theirs.cost)
+    and is_as_easy_to_pay(theirs.cost, ours.cost)
+    and every at, stance in stances {
+      ours.entries.get(at) is some(our)
+        and theirs.entries.get(at) is some(their)
+        and (stance is :ignored or our.value == their.value)
+    }
+}
+
+pub fn Verdict.is_no_worse(self) -> Bool { self is :better | :same }
+
+pub fn Verdict.is_no_better(self) -> Bool { self is :worse | :same }
+
+pub fn judge_value(stance: Stance, ours: Value, theirs: Value) -> Verdict {
+  claim result.is_no_worse() == is_no_worse(stance, ours, theirs)
+  claim result.is_no_better() == is_no_worse(stance, theirs, ours)
+
+  if stance is :ignored or ours == theirs { return :same }
+  if stance is :different { return :different }
+  has_more = match (ours, theirs) {
+    (:number(our), :number(their)) => our > their
+    (:keyword(has_it), :keyword(_)) => has_it
+    else => return :different
+  }
+
+  if has_more == (stance is :good) { :better } else { :worse }
+}
+
+pub fn judge_cost(ours: Cost, theirs: Cost) -> Verdict {
+  claim result.is_no_worse() == is_as_easy_to_pay(ours, theirs)
+  claim result.is_no_better() == is_as_easy_to_pay(theirs, ours)
+
+  match (ours.is_no_worse_than(theirs), theirs.is_no_worse_than(ours)) {
+    (true, true) => :same
+    (true, false) => :better
+    (false, true) => :worse
+    (false, false) => :different
+  }
+}
+
+// The verdict on two respects taken together.
+table combined(first: Verdict, second: Verdict) -> Verdict {
+  :same   | _       => second
+  _       | :same   => first
+  :better | :better => :better
+  :worse  | :worse  => :worse
+  _       | _       => :different
+}
+
+// Returns :better if ours outclasses theirs, and :same if they're twins.
+pub fn judge_card(stances: [Stance], ours: Card, theirs: Card) -> Verdict {
+  require ours.entries.size == stances.size, theirs.entries.size == stances.size
+  claim (result is :better) == beats(stances, ours, theirs)
+  claim (result is :worse) == beats(stances, theirs, ours)
+  claim (result is :same) == are_identical(stances, ours, theirs)
+
+  var verdict = Verdict.same
+  for at, stance in stances {
+    invariant verdict.is_no_worse()
+      == every done in 0..at { is_no_worse_at(stances, ours, theirs, done) }
+    invariant verdict.is_no_better()
+      == every done in 0..at { is_no_worse_at(stances, theirs, ours, done) }
+
+    verdict =
+      combined(verdict, judge_value(stance, ours.entries[at].value, theirs.entries[at].value))
+    if verdict is :different { return verdict }
+  }
+
+  // The cost comes last, since it's the slowest to judge.
+  combined(verdict, judge_cost(ours.cost, theirs.cost))
+}
+
+// Going upward never leads in a circle: no card beats itself, and beating carries over.
+pub proof fn beating_is_an_order(stances: [Stance], top: Card, middle: Card, bottom: Card) {
+  claim not beats(stances, top, top)
+  claim if beats(stances, top, middle) and beats(stances, middle, bottom) {
+    beats(stances, top, bottom)
+  }
+}
+
+// A card isn't condemned while a player could still have a reason to choose it.
+pub proof fn an_edge_saves_a_card(
+  stances: [Stance],
+  card: Card,
+  rival: Card,
+  at: Size,
+  handful: costs.Handful,
+) {
+  require at < stances.size, at < card.entries.size, at < rival.entries.size
+
+  spec (own, other) = (card.entries[at].value, rival.entries[at].value)
+  claim if beats(stances, rival, card) and own is :number(ours) and other is :number(theirs) {
+    not (stances[at] is :good and ours > theirs) and not (stances[at] is :bad and ours < theirs)
+  }
+
+  claim if beats(stances, rival, card) and stances[at] is :different { own == other }
+  claim if beats(stances, rival, card)
+      and costs.is_real(handful)
+      and costs.pays(handful, card.cost.symbols) {
+    costs.pays(handful, rival.cost.symbols)
+  }
+}
