@@ -3,4 +3,4 @@
 Browses a prototype game's cards in the terminal.
 
     stet build -o tmp/strictly-better
-    tmp/strictly-better cards.csv
+    tmp/strictly-better cards.csv qualities.csv

@@ -1,6 +1,16 @@
 // The state of the interface, and what the designer can do to it. It knows nothing of the screen.
 import ./cards { Deck }
+import ./ranking { Ranking }
+import ./statements { Statements }
 
-pub data App { deck: Frozen<Deck>, selected: Size = 0 }
+// The state is copied at each key, so the ranking is shared.
+pub data App { ranking: Frozen<Ranking>, statements: Statements, selected: Size = 0 }
 
-pub fn App.new(take deck: Deck) -> App { App { deck: Frozen.of(deck) } }
+pub fn App.new(take deck: Deck, take statements: Statements) -> App {
+  App { ranking: rank(deck, statements), statements }
+}
+
+fn rank(take deck: Deck, statements: Statements) -> Frozen<Ranking> {
+  stances = deck.qualities.map(quality => statements.stance_on(quality))
+  Frozen.of(Ranking.new(deck, stances))
+}

@@ -1,4 +1,4 @@
-// strictly-better CARDS
+// strictly-better CARDS QUALITIES
 //
 // Browses a prototype game's cards by what outclasses what.
 import cli
@@ -8,15 +8,16 @@ import system
 import terminal
 import extra/term_ui as ui
 import ./app { App }
-import ./sheet
+import ./storage { Files }
 import ./view
 
 // Browses a prototype game's cards by what outclasses what.
 data Options {
-  cards: cli.File,  // a CSV file with a row for each card
+  cards: cli.File,      // a CSV file with a row for each card
+  qualities: cli.File,  // a CSV file that says which qualities are good or bad
 }
 
-Options is cli.Cli { cards as "CARDS" }
+Options is cli.Cli { cards as "CARDS", qualities as "QUALITIES" }
 
 // How long the program has to finish after a signal such as SIGTERM.
 const time_to_stop = 5s
@@ -36,16 +37,12 @@ fn run_on_screen(edit app: App) -> ui.Ending {
 
 fn main() -> u8 {
   options = cli.read<Options>("strictly-better") catch e { return cli.report(e) }
-  deck = sheet.read(io.read_text(options.cards.path())) catch e {
-    message = match e {
-      io.Error(failure) => failure.unquoted()
-      sheet.Mistake(mistake) => "{options.cards.text()}, {mistake.text()}"
-    }
-
-    return io.report(1, "strictly-better: {system.unquoted_line(message)}")
+  files = Files { cards: options.cards.path(), qualities: options.qualities.path() }
+  (deck, statements) = files.load() catch e {
+    return io.report(1, "strictly-better: {system.unquoted_line(e.message)}")
   }
 
-  var app = App.new(deck)
+  var app = App.new(deck, statements)
   ending = run_on_screen(edit app) catch e {
     return io.report(1, "strictly-better: can't use the terminal: {e}")
   }

@@ -9,7 +9,7 @@ fn disk_with_cards() -> FakeDisk {
   disk
 }
 
-with Env = FakeEnv { vars: Map(), arguments: ["cards.csv"] },
+with Env = FakeEnv { vars: Map(), arguments: ["cards.csv", "qualities.csv"] },
   Fs, Disk = disk_with_cards(),
   Log = FakeLog.new(),
   Signals = FakeSignals.new(),
@@ -47,4 +47,15 @@ test "a mistake in the cards is reported before the screen opens" {
   Fs.files["cards.csv"] = copy "name,type\n,Unit\n".bytes
   expect main() == 1 and Stdout.out.is_empty()
   expect Log.lines == ["strictly-better: cards.csv, line 2: the card has no name"]
+}
+
+test "files that are given in the wrong order are refused" {
+  Fs.files["qualities.csv"] = Fs.files["cards.csv"]
+  expect main() == 1
+  expect Log.lines == ["strictly-better: qualities.csv, line 1: expected source,quality,stance"]
+}
+
+test "missing cards are reported" {
+  _ = Fs.files.swap_remove("cards.csv")
+  expect main() == 1 and Log.lines == ["strictly-better: cards.csv: no such file or folder"]
 }

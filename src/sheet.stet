@@ -11,7 +11,7 @@ pub Mistake is Shown {
 }
 
 // A row whose cells are trimmed.
-data Row { line: Size, cells: List<Text> }
+pub data Row { line: Size, cells: List<Text> }
 
 // A spreadsheet may leave off the last cells of a row, and any column but the name may be missing.
 fn Row.cell(self, column: Size?) -> Str {
@@ -35,7 +35,7 @@ data Keyword { name: Text, amount: Number? }
 data KeywordUse { name: Text, has_amounts: Bool = false }
 
 pub fn read(text: Str) -> Deck {
-  rows = read_rows(text) catch e { fail Mistake { line: e.line, reason: "{e.kind.message()}" } }
+  rows = read_rows(text)
   first = rows.first() else fail Mistake { line: 1, reason: "the file is empty" }
   header = read_header(first)
   keywords = keywords_in_use(header, rows[1..])
@@ -58,14 +58,14 @@ pub fn read(text: Str) -> Deck {
 }
 
 // Returns the rows that aren't blank.
-fn read_rows(text: Str) -> List<Row> {
+pub fn read_rows(text: Str) -> List<Row> {
   var reader = csv.reader(text, csv.guess_separator(text)), rows = List<Row>()
-  while reader.next() {
+  loop {
+    has_row = reader.next() catch e { fail Mistake { line: e.line, reason: "{e.kind.message()}" } }
+    if not has_row { return rows }
     cells = reader.row.map(cell => copy unicode.trim(cell))
     if cells.any(cell => not cell.is_empty()) { rows.push(Row { line: reader.line, cells }) }
   }
-
-  rows
 }
 
 fn read_header(row: Row) -> Header {

@@ -27,7 +27,8 @@ fn main() {
   }
 
   io.save("cards.csv", "name,type\nOgre,Unit\n")
-  :started(child) = exec.start("{program} cards.csv", options) else panic("it didn't start")
+  :started(child) =
+    exec.start("{program} cards.csv qualities.csv", options) else panic("it didn't start")
   terminal = Exec.stream(child, :input) else panic("it has no terminal")
   var screen = tui.Pane.new(80, 24, 0)
   wait_for(terminal, edit screen, "Ogre")

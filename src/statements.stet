@@ -1,0 +1,57 @@
+// What the designer has stated about each quality, and the CSV file that keeps it.
+import unicode
+import ./cards { Quality, Source }
+import ./compare { Stance }
+import ./sheet { Mistake, Row }
+
+const titles: List<Text> = ["source", "quality", "stance"]
+
+data Statement { quality: Quality, stance: Stance }
+
+// These may cover qualities that no card has any longer.
+pub type Statements { by_key: Map<(Source, Text), Statement> }
+
+pub fn Statements.new() -> Statements { Statements { by_key: Map() } }
+
+pub fn Statements.stated(self, quality: Quality) -> Stance? { @by_key.get(quality.key())?.stance }
+
+// Until the designer speaks, a quality is simply different, which condemns no card.
+pub fn Statements.stance_on(self, quality: Quality) -> Stance { @stated(quality) else :different }
+
+pub fn Statements.state(edit self, quality: Quality, stance: Stance) {
+  @by_key[quality.key()] = Statement { quality, stance }
+}
+
+pub fn read(text: Str) -> Statements {
+  var statements = Statements.new()
+  rows = sheet.read_rows(text)
+  header = rows.first() else return statements
+  if header.cells.map(title => unicode.name_key(title)) != titles {
+    fail Mistake { line: header.line, reason: "expected {titles.join(",")}" }
+  }
+
+  for row in rows[1..] {
+    Statement { quality, stance } = read_statement(row)
+    if statements.stated(quality) is not none {
+      fail Mistake { line: row.line, reason: "{quality.name} is stated twice" }
+    }
+
+    statements.state(quality, stance)
+  }
+
+  statements
+}
+
+fn read_statement(row: Row) -> Statement {
+  line = row.line
+  [source_word, name, stance_word] = row.cells
+    else fail Mistake { line, reason: "expected three cells" }
+  source = Source.from_name(unicode.name_key(source_word))
+    else fail Mistake { line, reason: "expected column or keyword, not {source_word}" }
+  stance = Stance.from_name(unicode.name_key(stance_word)) else fail Mistake {
+    line,
+    reason: "expected good, bad, different or ignored, not {stance_word}",
+  }
+
+  Statement { quality: Quality { source, name }, stance }
+}

@@ -1,0 +1,24 @@
+fn mistake_in(rows: Str) -> Text {
+  _ = read("source,quality,stance\n{rows}") catch e { return e.text() }
+  "none"
+}
+
+test "a column and a keyword with one name are stated apart, in any case" {
+  statements = read("Source,Quality,Stance\ncolumn,range,Good\nkeyword,RANGE,bad\n")
+  expect statements.stance_on(Quality { source: :column, name: "Range" }) == :good
+  expect statements.stance_on(Quality { source: :keyword, name: "Range" }) == :bad
+}
+
+test "a quality that isn't stated is simply different" {
+  flying = Quality { source: :keyword, name: "Flying" }
+  expect read("").stated(flying) is none and read("").stance_on(flying) == :different
+}
+
+test "a mistake is reported with its line" {
+  expect mistake_in("column,attack") == "line 2: expected three cells"
+  expect mistake_in("column,attack,good,I think") == "line 2: expected three cells"
+  expect mistake_in("number,attack,good") == "line 2: expected column or keyword, not number"
+  expect mistake_in("column,attack,great")
+    == "line 2: expected good, bad, different or ignored, not great"
+  expect mistake_in("column,attack,good\ncolumn,Attack,bad") == "line 3: Attack is stated twice"
+}
