@@ -1,0 +1,56 @@
+// Runs the view with no terminal, for the tests of each screen.
+import extra/term_ui as ui
+import extra/tui { Frame }
+import ./app { App }
+import ./sheet
+import ./statements
+import ./view
+
+pub const up = "\x1b[A"
+pub const down = "\x1b[B"
+pub const right = "\x1b[C"
+pub const left = "\x1b[D"
+
+pub const sample_cards = """
+  name,type,cost,attack,health,keywords,art
+  Knight,Unit,1R,3,3,Armor 2,a
+  Squire,Unit,1R,2,2,,b
+  Page,Unit,RR,2,2,,c
+  Copycat,Unit,RR,2,2,,d
+  Peasant,Unit,2R,1,1,,e
+  Wall,Unit,R1,0,4,,f
+  Spark,Spell,R,2,,,g
+  """
+
+pub const sample_qualities = """
+  source,quality,stance
+  column,type,different
+  column,attack,good
+  column,health,good
+  column,art,ignored
+  keyword,Armor,good
+  """
+
+pub data Driver { app: App, session: ui.Session }
+
+pub fn Driver.new(cards: Str = sample_cards, qualities: Str = sample_qualities) -> Driver {
+  Driver {
+    app: App.new(sheet.read(cards), statements.read(qualities)),
+    session: ui.Session.new((80, 24)),
+  }
+}
+
+pub fn Driver.render(edit self) -> Frame {
+  @session.render((edit provider) => with ui.View = edit provider { view.show(edit @app) })
+}
+
+// Returns the lines of the screen after these keys, without borders or padding.
+pub fn Driver.press(edit self, keys: Str) -> List<Text> {
+  @session.send_keys(keys, uses_alt: false)
+  @render().text().lines().map(line => line.replace("│", " ").words().list().join(" "))
+}
+
+pub fn screen_after(keys: Str) -> List<Text> {
+  var driver = Driver.new()
+  driver.press(keys)
+}

@@ -1,0 +1,34 @@
+import /src/driver { Driver, down, right, screen_after }
+
+test "the list opens on the cards that nothing beats" {
+  expect screen_after("")[..6] == [
+    "Unbeaten 3 Outclassed 4 Twins 2 All 7",
+    "Name Type Cost Standing attack health Keywords",
+    "Knight Unit 1R ▼4 3 3 Armor 2",
+    "Wall Unit R1 0 4",
+    "Spark Spell R 2",
+    "",
+  ]
+}
+
+test "the other tabs have the outclassed cards and the twins" {
+  expect screen_after(right)[2..7] == [
+    "Squire Unit 1R ▲1 ▼3 2 2",
+    "Page Unit RR ▲2 =1 2 2",
+    "Copycat Unit RR ▲2 =1 2 2",
+    "Peasant Unit 2R ▲2 1 1",
+    "",
+  ]
+  expect screen_after("{right}{right}")[2..5]
+    == ["Page Unit RR ▲2 =1 2 2", "Copycat Unit RR ▲2 =1 2 2", ""]
+}
+
+test "the selected card's standing is put into words" {
+  expect screen_after("").has("Nothing beats it. ▼ Outclasses 4 cards.")
+  expect screen_after("{right}{down}").has("▲ Outclassed by Knight and Squire. = Twin of Copycat.")
+}
+
+test "a file with no cards can be browsed" {
+  var driver = Driver.new("name")
+  expect driver.press("{down}{right}").has("There are no cards here.")
+}

@@ -1,0 +1,93 @@
+// A table with a row for each card.
+import unicode
+import extra/term_ui as ui
+import extra/tui { Run }
+import /src/cards { Card }
+import /src/ranking { Ranking, Standing }
+import ./look { Relation }
+
+type Column = name | type_name | cost | standing | number(at: Size) | keywords
+
+// Returns the row that's selected now.
+pub fn show(ranking: Ranking, shown: [Size], selected: Size) -> Size {
+  columns = columns_for(ranking, shown)
+  headings = columns.map(column => heading(ranking, shown, column))
+  ui.table_list("cards", headings, shown.size, selected, takes_focus: false, (row, at) => {
+    ui.styled_text(cell(ranking, shown[row], columns[at]), wraps: false, align: headings[at].align)
+  })
+}
+
+// A column of numbers is left out if it's ignored, or if none of these cards has one.
+fn columns_for(ranking: Ranking, shown: [Size]) -> List<Column> {
+  var columns: List<Column> = [:name, :type_name, :cost, :standing]
+  for at, quality in ranking.deck.qualities {
+    if quality.source is :column
+        and ranking.stances[at] is not :ignored
+        and shown.any(card => ranking.deck.cards[card].entries[at].value is :number(_)) {
+      columns.push(:number(at))
+    }
+  }
+
+  columns + [:keywords]
+}
+
+fn heading(ranking: Ranking, shown: [Size], column: Column) -> ui.TableColumn {
+  (title, max_width) = match column {
+    :name => ("Name", 24)
+    :type_name => ("Type", 12)
+    :cost => ("Cost", 14)
+    :standing => ("Standing", 16)
+    :number(at) => (ranking.deck.qualities[at].name[..], 10)
+    :keywords => return ui.TableColumn { title: "Keywords" }
+  }
+
+  var width = unicode.display_width(title)
+  for card in shown {
+    width = max(width, cell(ranking, card, column).sum(run => unicode.display_width(run.text)))
+  }
+
+  ui.TableColumn {
+    title,
+    width: :fixed(min(width, max_width)),
+    align: if column is :number(_) { :right } else { :left },
+  }
+}
+
+fn cell(ranking: Ranking, position: Size, column: Column) -> List<Run> {
+  card = ranking.deck.cards[position]
+  text = match column {
+    :standing => return marks(ranking.standings[position])
+    :name => card.name
+    :type_name => card.type_name
+    :cost => card.cost_text
+    :number(at) => card.entries[at].text
+    :keywords => keywords_of(ranking, card)
+  }
+
+  [Run { text }]
+}
+
+fn keywords_of(ranking: Ranking, card: Card) -> Text {
+  var keywords = List<Text>()
+  for at, quality in ranking.deck.qualities {
+    entry = card.entries[at]
+    if quality.source is not :keyword or entry.text.is_empty() { continue }
+    keywords.push(
+      if entry.value is :number(_) { "{quality.name} {entry.text}" } else { quality.name }
+    )
+  }
+
+  keywords.join(", ")
+}
+
+// How many cards are above this one, are its twins, and are below it.
+fn marks(standing: Standing) -> List<Run> {
+  counts = [
+    (Relation.above, standing.above.size),
+    (Relation.twin, standing.twins.size),
+    (Relation.below, standing.below.size),
+  ]
+  counts
+    .filter(((_, count)) => count > 0)
+    .map(((relation, count)) => Run { text: "{relation.mark}{count} ", style: relation.style })
+}
