@@ -1,5 +1,9 @@
 // Which cards the list shows. A filter only hides cards, and never changes where one stands.
-import ./ranking { Ranking, Standing }
+import unicode
+import ./cards { Card, Deck }
+import ./compare { judge_cost }
+import ./costs { Cost }
+import ./ranking { Ranking, Standing, are_twins, outclasses }
 
 pub table Tab | title: Str {
   unbeaten    | "Unbeaten"
@@ -17,12 +21,100 @@ fn Tab.includes(self, standing: Standing) -> Bool {
   }
 }
 
-// Returns the cards of a tab, in the order of the file.
-pub fn cards_in(ranking: Ranking, tab: Tab) -> List<Size> {
+pub type Criterion =
+  | any_card
+  | of_type(Text)
+  | of_total(Size)
+  // This cost, however it's written.
+  | of_cost(Cost, text: Text)
+
+pub fn Criterion.title(self) -> Text {
+  match self {
+    :any_card => "any"
+    :of_type(name) => if name.is_empty() { "(none)" } else { name }
+    :of_total(total) => "{total} in all"
+    :of_cost(_, text) => if text.is_empty() { "0" } else { text }
+  }
+}
+
+fn Criterion.accepts(self, card: Card) -> Bool {
+  match self {
+    :any_card => true
+    :of_type(name) => unicode.name_key(name) == unicode.name_key(card.type_name)
+    :of_total(total) => card.cost.total() == total
+    :of_cost(cost, _) => judge_cost(cost, card.cost) is :same
+  }
+}
+
+pub data Filter {
+  by_type: Criterion = :any_card,
+  by_cost: Criterion = :any_card,
+  search: Text = "",
+}
+
+pub fn Filter.accepts(self, card: Card) -> Bool {
+  @by_type.accepts(card)
+    and @by_cost.accepts(card)
+    and (@search.is_empty() or unicode.name_key(card.name).contains(unicode.name_key(@search)))
+}
+
+// Any card of the deck can keep another off the unbeaten tab, even one that the filter hides.
+spec fn belongs_on(tab: Tab, ranking: Ranking, card: Int) -> Bool {
+  is_beaten = any rival: Size { outclasses(ranking.deck, ranking.stances, rival, card) }
+  match tab {
+    :unbeaten => not is_beaten
+    :outclassed => is_beaten
+    :twins => any twin: Size { are_twins(ranking.deck, ranking.stances, card, twin) }
+    :everything => true
+  }
+}
+
+// Returns the cards of a tab that pass the filter, in the order of the file.
+pub fn cards_in(ranking: Ranking, tab: Tab, filter: Filter) -> List<Size> {
+  claim every at, card in ranking.deck.cards {
+    result.has(at) == (belongs_on(tab, ranking, at) and filter.accepts(card))
+  }
+
   var shown = List<Size>()
-  for card, standing in ranking.standings {
-    if tab.includes(standing) { shown.push(card) }
+  for at, card in ranking.deck.cards {
+    invariant every seen in shown { seen < at }
+    invariant every seen in 0..at {
+      shown.has(seen)
+        == (belongs_on(tab, ranking, seen) and filter.accepts(ranking.deck.cards[seen]))
+    }
+
+    prove tab.includes(ranking.standings[at]) == belongs_on(tab, ranking, at)
+    if tab.includes(ranking.standings[at]) and filter.accepts(card) { shown.push(at) }
   }
 
   shown
+}
+
+pub fn type_choices(deck: Deck) -> List<Criterion> {
+  var by_key = Map<Text, Criterion>()
+  for card in deck.cards {
+    key = unicode.name_key(card.type_name)
+    if not by_key.has(key) { by_key[key] = :of_type(card.type_name) }
+  }
+
+  [:any_card] + by_key.values()
+}
+
+// Each total, from the lowest, is followed by the costs that come to it.
+pub fn cost_choices(deck: Deck) -> List<Criterion> {
+  var choices: List<Criterion> = [:any_card]
+  by_total = deck.cards.sorted_by(card => card.cost.total())
+  for cards in by_total.chunks_by(card => card.cost.total()) {
+    choices.push(:of_total(cards[0].cost.total()))
+    var exact = List<Criterion>()
+    for card in cards {
+      if not exact.any(choice => choice.accepts(card)) {
+        exact.push(:of_cost(card.cost, card.cost_text))
+      }
+    }
+
+    choices.append(exact)
+  }
+
+  choices
 }

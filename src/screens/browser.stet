@@ -5,12 +5,14 @@ import /src/app { App }
 import /src/filters { Tab }
 import /src/ranking { Ranking }
 import ./card_table
+import ./filter_bar
 import ./look { Relation }
 
 const names_in_summary = 2
 
 pub fn show(edit app: App) {
   tabs(edit app)
+  filter_bar.show(edit app)
   shown = app.cards_in(app.tab)
   if shown.is_empty() {
     ui.text("There are no cards here.", style: look.muted)

@@ -1,8 +1,9 @@
 import /src/driver { Driver, down, right, screen_after }
 
 test "the list opens on the cards that nothing beats" {
-  expect screen_after("")[..6] == [
+  expect screen_after("")[..7] == [
     "Unbeaten 3 Outclassed 4 Twins 2 All 7",
+    "Type: any Cost: any",
     "Name Type Cost Standing attack health Keywords",
     "Knight Unit 1R ▼4 3 3 Armor 2",
     "Wall Unit R1 0 4",
@@ -12,14 +13,14 @@ test "the list opens on the cards that nothing beats" {
 }
 
 test "the other tabs have the outclassed cards and the twins" {
-  expect screen_after(right)[2..7] == [
+  expect screen_after(right)[3..8] == [
     "Squire Unit 1R ▲1 ▼3 2 2",
     "Page Unit RR ▲2 =1 2 2",
     "Copycat Unit RR ▲2 =1 2 2",
     "Peasant Unit 2R ▲2 1 1",
     "",
   ]
-  expect screen_after("{right}{right}")[2..5]
+  expect screen_after("{right}{right}")[3..6]
     == ["Page Unit RR ▲2 =1 2 2", "Copycat Unit RR ▲2 =1 2 2", ""]
 }
 
