@@ -1,5 +1,6 @@
 // The state of the interface, and what the designer can do to it. It knows nothing of the screen.
-import ./cards { Deck }
+import ./cards { Deck, Quality }
+import ./compare { Stance }
 import ./filters { Criterion, Filter, Tab }
 import ./ranking { Ranking }
 import ./statements { Statements }
@@ -19,10 +20,17 @@ pub data App {
   selected: Size = 0,
   picker: Picker? = none,
   is_searching: Bool = false,
+  // The selected row, while the screen of qualities is open.
+  quality_row: Size? = none,
+  // This is shown until the next key.
+  notice: Text = "",
 }
 
+// If nothing has been stated yet, that's where the designer starts.
 pub fn App.new(take deck: Deck, take statements: Statements) -> App {
-  App { ranking: rank(deck, statements), statements }
+  is_fresh =
+    deck.qualities.size > 0 and deck.qualities.all(quality => statements.stated(quality) is none)
+  App { ranking: rank(deck, statements), statements, quality_row: if is_fresh { 0 } else { none } }
 }
 
 fn rank(take deck: Deck, statements: Statements) -> Frozen<Ranking> {
@@ -56,4 +64,13 @@ pub fn App.apply_picker(edit self) {
     :card_type => Filter { ..@filter, by_type: choice }
     :cost => Filter { ..@filter, by_cost: choice }
   })
+}
+
+pub fn App.unstated_count(self) -> Size {
+  @ranking.deck.qualities.count(quality => @statements.stated(quality) is none)
+}
+
+pub fn App.state(edit self, quality: Quality, stance: Stance) {
+  @statements.state(quality, stance)
+  @ranking = rank(copy @ranking.deck, @statements)
 }

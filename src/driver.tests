@@ -4,6 +4,7 @@ import extra/tui { Frame }
 import ./app { App }
 import ./sheet
 import ./statements
+import ./storage { Files }
 import ./view
 
 pub const up = "\x1b[A"
@@ -42,7 +43,8 @@ pub fn Driver.new(cards: Str = sample_cards, qualities: Str = sample_qualities) 
 }
 
 pub fn Driver.render(edit self) -> Frame {
-  @session.render((edit provider) => with ui.View = edit provider { view.show(edit @app) })
+  files = Files { cards: "cards.csv", qualities: "qualities.csv" }
+  @session.render((edit provider) => with ui.View = edit provider { view.show(edit @app, files) })
 }
 
 // Returns the lines of the screen after these keys, without borders or padding.

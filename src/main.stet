@@ -14,7 +14,7 @@ import ./view
 // Browses a prototype game's cards by what outclasses what.
 data Options {
   cards: cli.File,      // a CSV file with a row for each card
-  qualities: cli.File,  // a CSV file that says which qualities are good or bad
+  qualities: cli.File,  // a CSV file that keeps what's good or bad, made if it's missing
 }
 
 Options is cli.Cli { cards as "CARDS", qualities as "QUALITIES" }
@@ -23,10 +23,10 @@ Options is cli.Cli { cards as "CARDS", qualities as "QUALITIES" }
 const time_to_stop = 5s
 
 // Takes over the terminal, runs the view until it ends, and then puts the terminal back.
-fn run_on_screen(edit app: App) -> ui.Ending {
+fn run_on_screen(edit app: App, files: Files) -> ui.Ending {
   (ending, received) = terminal.full_screen(time_to_stop, screen => with ScreenIo = screen.io() {
     ui.run(edit app, (edit draft, edit provider) => with ui.View = edit provider {
-      view.show(edit draft)
+      view.show(edit draft, files)
     })
   })
 
@@ -43,7 +43,7 @@ fn main() -> u8 {
   }
 
   var app = App.new(deck, statements)
-  ending = run_on_screen(edit app) catch e {
+  ending = run_on_screen(edit app, files) catch e {
     return io.report(1, "strictly-better: can't use the terminal: {e}")
   }
 

@@ -6,6 +6,7 @@ import unix { FakeTerminal }
 fn disk_with_cards() -> FakeDisk {
   var disk = FakeDisk.new()
   disk.files["cards.csv"] = copy "name,type\nOgre,Unit\n".bytes
+  disk.files["qualities.csv"] = copy "source,quality,stance\ncolumn,type,different\n".bytes
   disk
 }
 

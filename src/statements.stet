@@ -1,4 +1,5 @@
 // What the designer has stated about each quality, and the CSV file that keeps it.
+import csv
 import unicode
 import ./cards { Quality, Source }
 import ./compare { Stance }
@@ -20,6 +21,17 @@ pub fn Statements.stance_on(self, quality: Quality) -> Stance { @stated(quality)
 
 pub fn Statements.state(edit self, quality: Quality, stance: Stance) {
   @by_key[quality.key()] = Statement { quality, stance }
+}
+
+pub fn Statements.to_csv(self) -> Text {
+  // The file may be opened in a spreadsheet, where a name such as +1 counter would be a formula.
+  var out = csv.Writer.for_people(',', line_ending: :lf)
+  out.write_row(titles)
+  for _, statement in @by_key {
+    out.write_row([statement.quality.source.name, statement.quality.name, statement.stance.name])
+  }
+
+  out.take_text()
 }
 
 pub fn read(text: Str) -> Statements {
@@ -53,5 +65,5 @@ fn read_statement(row: Row) -> Statement {
     reason: "expected good, bad, different or ignored, not {stance_word}",
   }
 
-  Statement { quality: Quality { source, name }, stance }
+  Statement { quality: Quality { source, name: csv.unescape_formula(name) }, stance }
 }

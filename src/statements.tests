@@ -22,3 +22,22 @@ test "a mistake is reported with its line" {
     == "line 2: expected good, bad, different or ignored, not great"
   expect mistake_in("column,attack,good\ncolumn,Attack,bad") == "line 3: Attack is stated twice"
 }
+
+fn reads_back(stated: [(Source, Text, Stance)]) -> Bool {
+  var statements = Statements.new()
+  for (source, name, stance) in stated {
+    // The names of a deck's qualities are trimmed.
+    statements.state(Quality { source, name: unicode.trim(name) }, stance)
+  }
+
+  read(statements.to_csv()) == statements
+}
+
+test "what's written reads back" (stated: List<(Source, Text, Stance)>) {
+  expect reads_back(stated)
+}
+
+test "a name that a spreadsheet would run, or that holds separators, reads back" {
+  name = each("+1 counter", "'=x", "=x", "a;b;c;d;e", "a\tb\tc\td", "say \"go\", then\nstop")
+  expect reads_back([(:keyword, name, :good), (:column, name, :bad)])
+}

@@ -1,6 +1,7 @@
 // The designer's two files.
 import io
-import ./cards { Deck }
+import ./cards { Deck, Quality }
+import ./compare { Stance }
 import ./sheet { Mistake }
 import ./statements { Statements }
 
@@ -23,4 +24,22 @@ pub fn Files.load(self) -> (Deck, Statements) {
   deck = sheet.read(cards_text) catch e { fail mistake_in(@cards, e) }
   stated = statements.read(qualities_text) catch e { fail mistake_in(@qualities, e) }
   (deck, stated)
+}
+
+const time_to_wait_for_lock = 2s
+
+// Changes one statement in the file as it is now, so that those made by hand or in another window
+// are kept.
+pub fn Files.save_stance(self, quality: Quality, stance: Stance) {
+  io.update(@qualities, wait: time_to_wait_for_lock, saved => {
+    text = (saved else []).utf8() else fail io.error(@qualities, :not_utf8)
+    var stated = statements.read(text)
+    stated.state(quality, stance)
+    stated.to_csv().into_bytes()
+  }) catch e {
+    fail match e {
+      io.Error(failure) => Trouble { message: failure.unquoted() }
+      Mistake(mistake) => mistake_in(@qualities, mistake)
+    }
+  }
 }

@@ -3,9 +3,22 @@
 import extra/term_ui as ui
 import ./app { App }
 import ./screens/browser
+import ./screens/look
+import ./screens/qualities
+import ./storage { Files }
 
-pub fn show(edit app: App) {
-  browser.show(edit app)
+pub fn show(edit app: App, files: Files) {
+  ui.intercept_keys(_ => {
+    app.notice.clear()
+    false
+  })
+
+  if app.quality_row is some(row) {
+    qualities.show(edit app, row, files)
+  } else {
+    browser.show(edit app)
+  }
+
   if ui.is_pressed(:char('q'), help: "quit") { ui.quit() }
-  ui.key_help()
+  if app.notice.is_empty() { ui.key_help() } else { ui.text(app.notice, style: look.attention) }
 }

@@ -26,12 +26,18 @@ fn main() {
     input_permit: exec.any_input(),
   }
 
-  io.save("cards.csv", "name,type\nOgre,Unit\n")
+  io.save("cards.csv", "name,attack\nOgre,3\nImp,1\n")
   :started(child) =
     exec.start("{program} cards.csv qualities.csv", options) else panic("it didn't start")
   terminal = Exec.stream(child, :input) else panic("it has no terminal")
   var screen = tui.Pane.new(80, 24, 0)
-  wait_for(terminal, edit screen, "Ogre")
+  wait_for(terminal, edit screen, "not stated")
+  terminal.add("g\r".bytes)
+  wait_for(terminal, edit screen, "Outclasses Imp")
+  if io.read_text("qualities.csv") != "source,quality,stance\ncolumn,attack,good\n" {
+    panic("the stance wasn't saved")
+  }
+
   terminal.add("q".bytes)
 
   // Read to the end, since it can't end while the terminal's buffer is full.

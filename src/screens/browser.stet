@@ -13,6 +13,8 @@ const names_in_summary = 2
 pub fn show(edit app: App) {
   tabs(edit app)
   filter_bar.show(edit app)
+  if ui.is_pressed(:char('s'), help: "qualities") { app.quality_row = 0 }
+
   shown = app.cards_in(app.tab)
   if shown.is_empty() {
     ui.text("There are no cards here.", style: look.muted)
@@ -27,7 +29,13 @@ pub fn show(edit app: App) {
 fn tabs(edit app: App) {
   titles = Tab.all.map(tab => "{tab.title} {app.cards_in(tab).size}")
   var chosen: Size = Int(app.tab)
-  ui.tabs("tabs", titles.map(title => title[..]), edit chosen, takes_focus: false)
+  ui.row(() => {
+    ui.tabs("tabs", titles.map(title => title[..]), edit chosen, takes_focus: false)
+    ui.spacer()
+    unstated = app.unstated_count()
+    if unstated > 0 { ui.label("{unstated} not stated", style: look.attention) }
+  })
+
   app.show_tab(Tab.all[chosen])
 }
 

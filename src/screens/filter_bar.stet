@@ -5,8 +5,6 @@ import /src/app { App }
 import /src/filters { Criterion, Filter }
 import ./look
 
-const in_use = Style { color: :yellow, bold: true }
-
 pub fn show(edit app: App) {
   ui.row(gap: 3, () => {
     criterion("Type", app.filter.by_type)
@@ -14,7 +12,7 @@ pub fn show(edit app: App) {
     if app.is_searching {
       search_input(edit app)
     } else if not app.filter.search.is_empty() {
-      setting("Name", app.filter.search, in_use)
+      setting("Name", app.filter.search, look.attention)
     }
   })
 
@@ -30,7 +28,7 @@ pub fn show(edit app: App) {
 }
 
 fn criterion(title: Str, chosen: Criterion) {
-  setting(title, chosen.title(), if chosen is :any_card { look.muted } else { in_use })
+  setting(title, chosen.title(), if chosen is :any_card { look.muted } else { look.attention })
 }
 
 fn setting(title: Str, value: Str, style: Style) {

@@ -2,6 +2,8 @@
 import extra/tui { Style }
 
 pub const muted = Style { dim: true }
+pub const heading = Style { bold: true }
+pub const attention = Style { color: :yellow, bold: true }
 
 // How another card is related to the one in question.
 pub table Relation | mark: Str | style: Style {

@@ -1,0 +1,100 @@
+// The screen on which the designer states which qualities are good, bad or simply different.
+import extra/term_ui as ui
+import extra/tui { Run, Style }
+import /src/app { App }
+import /src/cards { Deck, Quality }
+import /src/compare { Stance }
+import /src/storage { Files }
+import ./look
+
+const columns = [
+  ui.TableColumn { title: "Quality", width: :at_most(24) },
+  ui.TableColumn { title: "Source", width: :fixed(8) },
+  ui.TableColumn { title: "Stance", width: :fixed(11) },
+  ui.TableColumn { title: "On the cards" },
+]
+
+table key_for(stance: Stance) -> Char {
+  :good      => 'g'
+  :bad       => 'b'
+  :different => 'd'
+  :ignored   => 'i'
+}
+
+table style_of(stance: Stance) -> Style {
+  :good      => Style { color: :green }
+  :bad       => Style { color: :red }
+  :different => Style { color: :cyan }
+  :ignored   => look.muted
+}
+
+pub fn show(edit app: App, row: Size, files: Files) {
+  ui.label(
+    "Is it good to have more of each quality, or bad, or simply different?",
+    style: look.heading,
+  )
+  count = app.ranking.deck.qualities.size
+  selected = ui.table_list("qualities", columns, count, row, (at, column) => {
+    ui.styled_text([cell(app, at, column)], wraps: false)
+  })
+
+  app.quality_row = selected
+
+  ui.separator()
+  outclassed = app.ranking.standings.count(standing => not standing.is_unbeaten())
+  ui.label(
+    "Outclassed: {outclassed} of {app.ranking.standings.size}. What isn't stated counts as different."
+  )
+
+  for stance in Stance.all {
+    if count > 0 and ui.is_pressed(:char(key_for(stance)), help: stance.name) {
+      state(edit app, selected, stance, files)
+    }
+  }
+
+  if ui.is_pressed(:enter, help: "done") or ui.is_pressed(:escape) { app.quality_row = none }
+}
+
+// A stance takes effect only once it's saved, so none that's on the screen can be lost.
+fn state(edit app: App, at: Size, stance: Stance, files: Files) {
+  quality = app.ranking.deck.qualities[at]
+  files.save_stance(quality, stance) catch e {
+    app.notice = "Can't save that: {e.message}"
+    return
+  }
+
+  app.state(quality, stance)
+  app.quality_row = min(at + 1, app.ranking.deck.qualities.size - 1)
+}
+
+fn cell(app: App, at: Size, column: Size) -> Run {
+  quality: Quality = app.ranking.deck.qualities[at]
+  match (column, app.statements.stated(quality)) {
+    (0, _) => Run { text: quality.name }
+    (1, _) => Run { text: quality.source.name, style: look.muted }
+    (2, some(stance)) => Run { text: stance.name, style: style_of(stance) }
+    (2, none) => Run { text: "not stated", style: look.attention }
+    else => Run { text: usage(app.ranking.deck, at) }
+  }
+}
+
+// Describes the values that a quality has. It points out a word among numbers, which may be a typo.
+fn usage(deck: Deck, at: Size) -> Text {
+  having = deck.cards.filter_map(card => {
+    if card.entries[at].text.is_empty() { none } else { (card.name, card.entries[at]) }
+  })
+
+  numbers =
+    having.filter_map(((_, entry)) => if entry.value is :number(number) { number } else { none })
+  words = having.filter(((_, entry)) => entry.value is :words(_))
+
+  var parts: List<Text> = [having.size.with_noun("card", "cards")]
+  if (numbers.min(), numbers.max()) is (some(low), some(high)) {
+    parts.push("{low.text().without_trailing_zeros()} to {high.text().without_trailing_zeros()}")
+    if words.first() is some((name, entry)) { parts.push("but {name} has {entry.text}") }
+  } else {
+    parts.extend(Set.of(words.map(((_, entry)) => entry.text)).keys())
+  }
+
+  parts.join(", ")
+}

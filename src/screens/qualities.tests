@@ -1,0 +1,52 @@
+import system { FakeDisk }
+import /src/driver { Driver, down, escape, sample_qualities, screen_after }
+
+with Fs, Disk = FakeDisk.new()
+
+fn saved() -> Text { Fs.files["qualities.csv"].utf8_lossy() }
+
+test "with nothing stated, the program opens on the qualities" {
+  var driver = Driver.new(qualities: "")
+  expect driver.press("")[2..7] == [
+    "type column not stated 7 cards, Unit, Spell",
+    "attack column not stated 7 cards, 0 to 3",
+    "health column not stated 6 cards, 1 to 4",
+    "art column not stated 7 cards, a, b, c, d, e, f, g",
+    "Armor keyword not stated 1 card, 2 to 2",
+  ]
+  expect driver.press(escape)[0].ends_with("All 7 5 not stated")
+}
+
+test "each stance is saved, and changes the ranking at once" {
+  var driver = Driver.new(qualities: "")
+  expect driver.press("dggig").any(line => line.starts_with("Outclassed: 4 of 7."))
+  expect saved() == "{sample_qualities}\n"
+  expect driver.press("\r") == screen_after("")
+}
+
+test "statements that were added to the file meanwhile are kept" {
+  var driver = Driver.new()
+  Fs.files["qualities.csv"] =
+    copy "source,quality,stance\nkeyword,Gone,bad\ncolumn,ATTACK,good".bytes
+  _ = driver.press("s{down}b")
+  expect saved() == "source,quality,stance\nkeyword,Gone,bad\ncolumn,attack,bad\n"
+}
+
+test "a file that can't be understood is left alone, and so is the stance" {
+  var driver = Driver.new()
+  Fs.files["qualities.csv"] = copy "my notes".bytes
+  screen = driver.press("s{down}b")
+  expect screen.has("Can't save that: qualities.csv, line 1: expected source,quality,stance")
+  expect screen[3].starts_with("attack column good") and saved() == "my notes"
+  expect not driver.press(down).any(line => line.contains("Can't save"))
+}
+
+test "a word among numbers is pointed out" {
+  var driver = Driver.new("name,attack\nOgre,3\nImp,1O\nRat,0.5", "")
+  expect driver.press("")[2] == "attack column not stated 3 cards, 0.5 to 3, but Imp has 1O"
+}
+
+test "cards with no qualities leave nothing to state" {
+  var driver = Driver.new("name\nOgre", "")
+  expect driver.press("sg\r")[3] == "Ogre" and Fs.files.is_empty()
+}
