@@ -2,6 +2,7 @@
 import ./cards { Deck, Quality }
 import ./compare { Stance }
 import ./filters { Criterion, Filter, Tab }
+import ./pages { Page }
 import ./ranking { Ranking }
 import ./statements { Statements }
 
@@ -20,6 +21,9 @@ pub data App {
   selected: Size = 0,
   picker: Picker? = none,
   is_searching: Bool = false,
+  // The cards that have been opened one from another. The last is on the screen.
+  trail: List<Page> = [],
+  pinned: Size? = none,
   // The selected row, while the screen of qualities is open.
   quality_row: Size? = none,
   // This is shown until the next key.
@@ -73,4 +77,19 @@ pub fn App.unstated_count(self) -> Size {
 pub fn App.state(edit self, quality: Quality, stance: Stance) {
   @statements.state(quality, stance)
   @ranking = rank(copy @ranking.deck, @statements)
+}
+
+pub fn App.open(edit self, card: Size) { @trail.push(Page.new(@ranking, card, @pinned)) }
+
+pub fn App.select_rival(edit self, row: Size) {
+  if edit @trail.last() is some(page) { page.selected = row }
+}
+
+pub fn App.toggle_pin(edit self, card: Size) {
+  name = @ranking.deck.cards[card].name
+  (@pinned, @notice) = if @pinned == card {
+    (none, "{name} is no longer pinned.")
+  } else {
+    (card, "{name} is pinned. Open any other card to compare the two.")
+  }
 }

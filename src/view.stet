@@ -3,6 +3,7 @@
 import extra/term_ui as ui
 import ./app { App }
 import ./screens/browser
+import ./screens/card_page
 import ./screens/look
 import ./screens/qualities
 import ./storage { Files }
@@ -15,6 +16,8 @@ pub fn show(edit app: App, files: Files) {
 
   if app.quality_row is some(row) {
     qualities.show(edit app, row, files)
+  } else if app.trail.last() is some(page) {
+    card_page.show(edit app, page)
   } else {
     browser.show(edit app)
   }

@@ -1,14 +1,11 @@
 // The list of cards, with a tab for each standing.
 import extra/term_ui as ui
-import extra/tui { Run }
 import /src/app { App }
 import /src/filters { Tab }
-import /src/ranking { Ranking }
 import ./card_table
 import ./filter_bar
-import ./look { Relation }
-
-const names_in_summary = 2
+import ./look
+import ./summary
 
 pub fn show(edit app: App) {
   tabs(edit app)
@@ -22,8 +19,11 @@ pub fn show(edit app: App) {
   }
 
   app.selected = card_table.show(app.ranking, shown, app.selected)
+  card = shown[app.selected]
   ui.separator()
-  ui.styled_text(summary(app.ranking, shown[app.selected]), wraps: false)
+  summary.show(app.ranking, card)
+  if ui.is_pressed(:enter, help: "open") { app.open(card) }
+  if ui.is_pressed(:char('p')) { app.toggle_pin(card) }
 }
 
 fn tabs(edit app: App) {
@@ -37,29 +37,4 @@ fn tabs(edit app: App) {
   })
 
   app.show_tab(Tab.all[chosen])
-}
-
-// Puts the marks of one card's standing into words.
-fn summary(ranking: Ranking, card: Size) -> List<Run> {
-  standing = ranking.standings[card]
-  var runs = List<Run>()
-  if standing.is_unbeaten() { runs.push(Run { text: "Nothing beats it.  " }) }
-  for (relation, phrase, others) in [
-    (Relation.above, "Outclassed by", standing.above),
-    (Relation.twin, "Twin of", standing.twins),
-    (Relation.below, "Outclasses", standing.below),
-  ] {
-    if others.is_empty() { continue }
-    runs.push(Run {
-      text: "{relation.mark} {phrase} {names(ranking, others)}.  ",
-      style: relation.style,
-    })
-  }
-
-  runs
-}
-
-fn names(ranking: Ranking, cards: [Size]) -> Text {
-  if cards.size > names_in_summary { return "{cards.size} cards" }
-  cards.map(card => ranking.deck.cards[card].name).join(" and ")
 }

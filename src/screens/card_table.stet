@@ -3,8 +3,9 @@ import unicode
 import extra/term_ui as ui
 import extra/tui { Run }
 import /src/cards { Card }
+import /src/pages { Relation }
 import /src/ranking { Ranking, Standing }
-import ./look { Relation }
+import ./look
 
 type Column = name | type_name | cost | standing | number(at: Size) | keywords
 
@@ -87,7 +88,8 @@ fn marks(standing: Standing) -> List<Run> {
     (Relation.twin, standing.twins.size),
     (Relation.below, standing.below.size),
   ]
-  counts
-    .filter(((_, count)) => count > 0)
-    .map(((relation, count)) => Run { text: "{relation.mark}{count} ", style: relation.style })
+  counts.filter(((_, count)) => count > 0).map(((relation, count)) => Run {
+    text: "{look.mark(relation)}{count} ",
+    style: look.style(relation),
+  })
 }

@@ -1,0 +1,27 @@
+// An opened card, and the cards that are listed beside it.
+import ./ranking { Ranking }
+
+// How a rival is related to the opened card.
+pub type Relation = above | twin | below | pinned
+
+pub data Rival { card: Size, relation: Relation }
+
+pub data Page { card: Size, rivals: List<Rival>, selected: Size = 0 }
+
+// The pinned card is listed on every other card's page, so that any two can be compared.
+pub fn Page.new(ranking: Ranking, card: Size, pinned: Size?) -> Page {
+  var rivals = related(ranking.just_above(card), :above)
+    + related(ranking.standings[card].twins, :twin)
+    + related(ranking.just_below(card), :below)
+  if pinned is some(other) and other != card and rivals.all(rival => rival.card != other) {
+    rivals.push(Rival { card: other, relation: :pinned })
+  }
+
+  Page { card, rivals, selected: rivals.find_where(rival => rival.card == pinned) else 0 }
+}
+
+fn related(cards: [Size], relation: Relation) -> List<Rival> {
+  cards.map(card => Rival { card, relation })
+}
+
+pub fn Page.rival(self) -> Rival? { @rivals.get(@selected) }

@@ -1,0 +1,60 @@
+import /src/driver { Driver, down, escape, right, screen_after }
+
+const open_squire = "{right}\r"
+
+fn shows(screen: [Text], text: Str) -> Bool { screen.any(line => line.contains(text)) }
+
+test "an opened card lists those just above and below it" {
+  screen = screen_after(open_squire)
+  expect screen[..2] == ["Squire", "▲ Outclassed by Knight. ▼ Outclasses 3 cards."]
+  expect screen[3].starts_with("▲ Knight just above")
+  expect screen[4].starts_with("▼ Page just below")
+  expect screen[5].starts_with("▼ Copycat just below")
+  expect screen[6].starts_with("▼ Peasant just below")
+}
+
+test "a card that's further up isn't listed, and a twin is" {
+  screen = screen_after("{right}{down}\r{down}")
+  expect shows(screen, "▲ Squire just above") and shows(screen, "= Copycat twin")
+  expect not shows(screen, "Knight just above") and shows(screen, "They are twins.")
+}
+
+test "the comparison marks each respect in which a card is better or worse" {
+  screen = screen_after(open_squire)
+  for line in [
+    "Knight outclasses Squire.",
+    "cost 1R 1R",
+    "attack - 2 + 3",
+    "art b a",
+    "Armor - none + 2",
+  ] {
+    expect shows(screen, line)
+  }
+
+  expect shows(screen_after("{open_squire}{down}"), "cost + 1R - RR")
+}
+
+test "Enter opens a rival, Esc goes back, and l returns to the list" {
+  expect screen_after("{open_squire}{down}\r")[0] == "Page"
+  expect screen_after("{open_squire}{down}\r{escape}") == screen_after("{open_squire}{down}")
+  expect screen_after("{open_squire}\r\r\rl") == screen_after(right)
+}
+
+test "a card with no rivals is shown by itself" {
+  screen = screen_after("{down}{down}\r\r")
+  expect screen[0] == "Spark" and shows(screen, "No card is above") and shows(screen, "attack 2")
+}
+
+test "a pinned card can be compared with any other" {
+  screen = screen_after("p{down}{down}\r")
+  expect shows(screen, "* Knight pinned") and shows(screen, "Neither outclasses the other.")
+  expect shows(screen, "type ≠ Spell ≠ Unit") and shows(screen, "health ≠ none ≠ 3")
+  expect not shows(screen_after("pp{down}{down}\r"), "pinned")
+}
+
+test "a comparison that's taller than the screen scrolls after Tab" {
+  keywords = List.filled_by(40, at => "Skill{at}").join(";")
+  var driver = Driver.new("name,keywords\nHero,{keywords}\nClone,{keywords}")
+  expect not shows(driver.press("\r\r"), "Skill39")
+  expect shows(driver.press("\t{down.repeat(40)}"), "Skill39")
+}

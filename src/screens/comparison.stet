@@ -1,0 +1,75 @@
+// Two cards side by side, with a line for each respect.
+import extra/term_ui as ui
+import extra/tui { Style }
+import /src/cards { Card }
+import /src/compare { Verdict, judge_card, judge_cost, judge_value }
+import /src/pages { Rival }
+import /src/ranking { Ranking }
+import ./look
+
+// What one card has in one respect, and how that compares with the other card.
+data Side { text: Text, verdict: Verdict }
+
+table sign(verdict: Verdict) -> Str {
+  :better    => "+"
+  :same      => " "
+  :worse     => "-"
+  :different => "≠"
+}
+
+table style_of(verdict: Verdict) -> Style {
+  :better    => Style { color: :green, bold: true }
+  :same      => Style {}
+  :worse     => Style { color: :red }
+  :different => Style { color: :cyan }
+}
+
+// With no rival, this shows the card by itself.
+pub fn show(ranking: Ranking, card: Size, rival: Rival?) {
+  var cards: List<Card> = [ranking.deck.cards[card]]
+  if rival is some(other) { cards.push(ranking.deck.cards[other.card]) }
+  if cards is [ours, theirs] {
+    ui.text(conclusion(ranking, ours, theirs), style: look.heading)
+    ui.separator()
+  }
+
+  line("", look.heading, sides(cards, (ours, _) => Side { text: ours.name, verdict: :same }))
+  line("cost", Style {}, sides(cards, (ours, theirs) => Side {
+    text: if ours.cost_text.is_empty() { "0" } else { ours.cost_text },
+    verdict: judge_cost(ours.cost, theirs.cost),
+  }))
+
+  for at, quality in ranking.deck.qualities {
+    if cards.all(shown => shown.entries[at].text.is_empty()) { continue }
+    stance = ranking.stances[at]
+    line(quality.name, Style { dim: stance is :ignored }, sides(cards, (ours, theirs) => Side {
+      text: if ours.entries[at].text.is_empty() { "none" } else { ours.entries[at].text },
+      verdict: judge_value(stance, ours.entries[at].value, theirs.entries[at].value),
+    }))
+  }
+}
+
+// Describes each of two cards against the other, or a single card against itself.
+fn sides(cards: [Card], describe: fn(Card, Card) -> Side) -> List<Side> {
+  List.filled_by(cards.size, at => describe(cards[at], cards[cards.size - 1 - at]))
+}
+
+fn line(title: Str, plain: Style, shown: [Side]) {
+  ui.row(() => {
+    ui.label(title, style: Style { dim: plain.dim }, width: :weighted(3))
+    for side in shown {
+      style = if side.verdict is :same { plain } else { style_of(side.verdict) }
+      ui.label(" {sign(side.verdict)} ", style: style)
+      ui.text(side.text, style: style, width: :weighted(4))
+    }
+  })
+}
+
+fn conclusion(ranking: Ranking, ours: Card, theirs: Card) -> Text {
+  match judge_card(ranking.stances, ours, theirs) {
+    :better => "{ours.name} outclasses {theirs.name}."
+    :worse => "{theirs.name} outclasses {ours.name}."
+    :same => "They are twins."
+    :different => "Neither outclasses the other."
+  }
+}
