@@ -50,6 +50,16 @@ pub spec fn are_identical(stances: [Stance], ours: Card, theirs: Card) -> Bool {
     }
 }
 
+// Whether the rival doesn't beat the card, but would if the card's number at `at` were the rival's.
+pub spec fn is_saved_by(stances: [Stance], card: Card, rival: Card, at: Int) -> Bool {
+  own = card.entries.get(at) else return false
+  other = rival.entries.get(at) else return false
+  own.value is :number(_)
+    and other.value is :number(_)
+    and not beats(stances, rival, card)
+    and beats(stances, rival, Card { ..card, entries: card.entries.with_item_at(at, other) })
+}
+
 pub fn Verdict.is_no_worse(self) -> Bool { self is :better | :same }
 
 pub fn Verdict.is_no_better(self) -> Bool { self is :worse | :same }
@@ -111,6 +121,79 @@ pub fn judge_card(stances: [Stance], ours: Card, theirs: Card) -> Verdict {
 
   // The cost comes last, since it's the slowest to judge.
   combined(verdict, judge_cost(ours.cost, theirs.cost))
+}
+
+// Returns the position of the one number that keeps the rival from outclassing the card.
+pub fn saving_number(stances: [Stance], card: Card, rival: Card) -> Size? {
+  require card.entries.size == stances.size, rival.entries.size == stances.size
+  claim every at: Size { (result == at) == is_saved_by(stances, card, rival, at) }
+
+  prove every at: Size {
+    is_saved_by(stances, card, rival, at) == is_only_edge(stances, card, rival, at)
+  } by {
+    only_edge_saves(stances, card, rival, at)
+  }
+
+  var saving: Size? = none, rest = Verdict.same
+  for at, stance in stances {
+    invariant rest.is_no_worse()
+    invariant if saving is some(found) {
+      found < at and is_edge_in_a_number(stances, card, rival, found)
+    }
+
+    invariant every done in 0..at { saving == done or is_no_worse_at(stances, rival, card, done) }
+    invariant (rest is :same)
+      == every done in 0..at { saving == done or is_no_worse_at(stances, card, rival, done) }
+
+    (own, other) = (card.entries[at].value, rival.entries[at].value)
+    verdict = judge_value(stance, other, own)
+    if verdict.is_no_worse() {
+      rest = combined(rest, verdict)
+    } else if saving is none and own is :number(_) and other is :number(_) {
+      saving = at
+    } else {
+      return none
+    }
+  }
+
+  if saving is none or combined(rest, judge_cost(rival.cost, card.cost)) is not :better {
+    return none
+  }
+
+  saving
+}
+
+spec fn is_edge_in_a_number(stances: [Stance], card: Card, rival: Card, at: Int) -> Bool {
+  card.entries.get(at)?.value is some(:number(_))
+    and rival.entries.get(at)?.value is some(:number(_))
+    and not is_no_worse_at(stances, rival, card, at)
+}
+
+// `is_saved_by`, without a card that doesn't exist.
+spec fn is_only_edge(stances: [Stance], card: Card, rival: Card, at: Int) -> Bool {
+  is_edge_in_a_number(stances, card, rival, at)
+    and is_as_easy_to_pay(rival.cost, card.cost)
+    and (every other in 0..stances.size {
+      other == at or is_no_worse_at(stances, rival, card, other)
+    })
+    and (not is_as_easy_to_pay(card.cost, rival.cost) or any other in 0..stances.size {
+      other != at and not is_no_worse_at(stances, card, rival, other)
+    })
+}
+
+proof fn only_edge_saves(stances: [Stance], card: Card, rival: Card, at: Size) {
+  require card.entries.size == stances.size, rival.entries.size == stances.size
+  claim is_saved_by(stances, card, rival, at) == is_only_edge(stances, card, rival, at)
+
+  if at < stances.size {
+    spec evened = Card { ..card, entries: card.entries.with_item_at(at, rival.entries[at]) }
+    prove every other in 0..stances.size {
+      is_no_worse_at(stances, rival, evened, other)
+          == (other == at or is_no_worse_at(stances, rival, card, other))
+        and is_no_worse_at(stances, evened, rival, other)
+          == (other == at or is_no_worse_at(stances, card, rival, other))
+    }
+  }
 }
 
 // Going upward never leads in a circle: no card beats itself, and beating carries over.

@@ -3,12 +3,13 @@ import unicode
 import ./cards { Card, Deck }
 import ./compare { judge_cost }
 import ./costs { Cost }
-import ./ranking { Ranking, Standing, are_twins, outclasses }
+import ./ranking { Ranking, Standing, are_twins, hangs_on_a_number, outclasses }
 
 pub table Tab | title: Str {
   unbeaten    | "Unbeaten"
   outclassed  | "Outclassed"
   twins       | "Twins"
+  near_misses | "Near misses"
   everything  | "All"
 }
 
@@ -17,6 +18,7 @@ fn Tab.includes(self, standing: Standing) -> Bool {
     :unbeaten => standing.is_unbeaten()
     :outclassed => not standing.is_unbeaten()
     :twins => not standing.twins.is_empty()
+    :near_misses => not standing.nearly_above.is_empty()
     :everything => true
   }
 }
@@ -65,6 +67,9 @@ spec fn belongs_on(tab: Tab, ranking: Ranking, card: Int) -> Bool {
     :unbeaten => not is_beaten
     :outclassed => is_beaten
     :twins => any twin: Size { are_twins(ranking.deck, ranking.stances, card, twin) }
+    :near_misses => not is_beaten and any rival: Size {
+      hangs_on_a_number(ranking.deck, ranking.stances, card, rival)
+    }
     :everything => true
   }
 }

@@ -2,7 +2,7 @@
 import ./ranking { Ranking }
 
 // How a rival is related to the opened card.
-pub type Relation = above | twin | below | pinned
+pub type Relation = above | twin | below | nearly_above | nearly_below | pinned
 
 pub data Rival { card: Size, relation: Relation }
 
@@ -13,6 +13,8 @@ pub fn Page.new(ranking: Ranking, card: Size, pinned: Size?) -> Page {
   var rivals = related(ranking.just_above(card), :above)
     + related(ranking.standings[card].twins, :twin)
     + related(ranking.just_below(card), :below)
+    + related(ranking.standings[card].nearly_above, :nearly_above)
+    + related(ranking.nearly_below(card), :nearly_below)
   if pinned is some(other) and other != card and rivals.all(rival => rival.card != other) {
     rivals.push(Rival { card: other, relation: :pinned })
   }

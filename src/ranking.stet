@@ -1,9 +1,15 @@
 // Where each card stands among all the others. A card is known by its position in the deck.
 import ./cards { Card, Deck }
-import ./compare { Stance, Verdict, are_identical, beats, judge_card }
+import ./compare { Stance, Verdict, are_identical, beats, is_saved_by, judge_card, saving_number }
 
-// All the cards that outclass one card, all that it outclasses, and its twins.
-pub data Standing { above: List<Size> = [], below: List<Size> = [], twins: List<Size> = [] }
+// All the cards that outclass one card, all that it outclasses, and its twins. If it's unbeaten,
+// `nearly_above` has those that one number keeps from outclassing it.
+pub data Standing {
+  above: List<Size> = [],
+  below: List<Size> = [],
+  twins: List<Size> = [],
+  nearly_above: List<Size> = [],
+}
 
 pub fn Standing.is_unbeaten(self) -> Bool { @above.is_empty() }
 
@@ -27,11 +33,20 @@ pub spec fn are_twins(deck: Deck, stances: [Stance], first: Int, second: Int) ->
     and are_identical(stances, ours, theirs)
 }
 
+pub spec fn hangs_on_a_number(deck: Deck, stances: [Stance], card: Int, rival: Int) -> Bool {
+  opaque
+  deck.cards.get(card) is some(ours)
+    and deck.cards.get(rival) is some(theirs)
+    and any at: Size { is_saved_by(stances, ours, theirs, at) }
+}
+
 pub spec fn is_standing_of(standing: Standing, deck: Deck, stances: [Stance], card: Int) -> Bool {
   every other: Size {
     standing.above.has(other) == outclasses(deck, stances, other, card)
       and standing.below.has(other) == outclasses(deck, stances, card, other)
       and standing.twins.has(other) == are_twins(deck, stances, card, other)
+      and standing.nearly_above.has(other)
+        == (standing.above.is_empty() and hangs_on_a_number(deck, stances, card, other))
   }
 }
 
@@ -76,7 +91,36 @@ fn standing_of(deck: Deck, stances: [Stance], card: Size) -> Standing {
     }
   }
 
+  // No number keeps a card worthwhile once it's outclassed.
+  if standing.is_unbeaten() { standing.nearly_above = near_misses_of(deck, stances, card) }
   standing
+}
+
+fn near_misses_of(deck: Deck, stances: [Stance], card: Size) -> List<Size> {
+  require stances.size == deck.qualities.size, card < deck.cards.size
+  claim every other: Size {
+    result.has(other) == hangs_on_a_number(deck, stances, card, other)
+  }
+
+  var rivals = List<Size>()
+  for other, rival in deck.cards {
+    invariant every seen: Size {
+      rivals.has(seen) == (seen < other and hangs_on_a_number(deck, stances, card, seen))
+    }
+
+    if saving_number(stances, deck.cards[card], rival) is not none { rivals.push(other) }
+  }
+
+  rivals
+}
+
+// Returns the unbeaten cards that this one would outclass, but for one number.
+pub fn Ranking.nearly_below(self, card: Size) -> List<Size> {
+  claim every other, standing in @standings { result.has(other) == standing.nearly_above.has(card) }
+
+  List
+    .filled_by(@standings.size, other => Size(other))
+    .filter(other => @standings[other].nearly_above.has(card))
 }
 
 pub spec fn is_just_above(deck: Deck, stances: [Stance], upper: Int, lower: Int) -> Bool {

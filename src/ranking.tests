@@ -54,6 +54,13 @@ fn is_next(samples: [Sample], stances: Stances, upper: Sample, lower: Sample) ->
     )
 }
 
+// Flying isn't a number, and neither is the cost.
+fn is_near_miss(samples: [Sample], stances: Stances, card: Sample, rival: Sample) -> Bool {
+  not samples.any(other => other.outclasses(card, stances))
+    and (rival.outclasses(Sample { ..card, attack: rival.attack }, stances)
+      or rival.outclasses(Sample { ..card, health: rival.health }, stances))
+}
+
 test "a ranking agrees with the model" (samples: List<Sample>, stances: Stances) {
   ranking = rank(samples, stances)
   all: List<Size> = List.filled_by(samples.size, at => at)
@@ -66,6 +73,10 @@ test "a ranking agrees with the model" (samples: List<Sample>, stances: Stances)
         and samples[other].is_no_worse(card, stances)
     })
 
+    expect standing.nearly_above
+      == all.filter(other => is_near_miss(samples, stances, card, samples[other]))
+    expect ranking.nearly_below(at)
+      == all.filter(other => is_near_miss(samples, stances, samples[other], card))
     expect ranking.just_above(at)
       == all.filter(other => is_next(samples, stances, samples[other], card))
     expect ranking.just_below(at)

@@ -2,11 +2,11 @@ import /src/driver { Driver, down, right, screen_after }
 
 test "the list opens on the cards that nothing beats" {
   expect screen_after("")[..7] == [
-    "Unbeaten 3 Outclassed 4 Twins 2 All 7",
+    "Unbeaten 3 Outclassed 4 Twins 2 Near misses 1 All 7",
     "Type: any Cost: any",
     "Name Type Cost Standing attack health Keywords",
     "Knight Unit 1R ▼4 3 3 Armor 2",
-    "Wall Unit R1 0 4",
+    "Wall Unit R1 △2 0 4",
     "Spark Spell R 2",
     "",
   ]

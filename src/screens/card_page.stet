@@ -9,10 +9,12 @@ import ./look
 import ./summary
 
 table caption(relation: Relation) -> Str {
-  :above  => "just above"
-  :twin   => "twin"
-  :below  => "just below"
-  :pinned => "pinned"
+  :above        => "just above"
+  :twin         => "twin"
+  :below        => "just below"
+  :nearly_above => "nearly above"
+  :nearly_below => "nearly below"
+  :pinned       => "pinned"
 }
 
 pub fn show(edit app: App, page: Page) {

@@ -58,3 +58,14 @@ test "a comparison that's taller than the screen scrolls after Tab" {
   expect not shows(driver.press("\r\r"), "Skill39")
   expect shows(driver.press("\t{down.repeat(40)}"), "Skill39")
 }
+
+test "a near miss names the number that keeps a card worthwhile, from either card's page" {
+  from_wall = screen_after("{right.repeat(3)}\r")
+  expect from_wall[..2] == ["Wall", "Nothing beats it. △ Nearly outclassed by Knight and Squire."]
+  expect shows(from_wall, "△ Knight nearly above") and shows(from_wall, "health + 4 - 3")
+  expect shows(from_wall, "Near miss: only health keeps Wall")
+
+  from_knight = screen_after("\r{down}")
+  expect shows(from_knight, "▽ Wall nearly below")
+  expect shows(from_knight, "Near miss: only health keeps Wall")
+}

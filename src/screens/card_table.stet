@@ -81,10 +81,11 @@ fn keywords_of(ranking: Ranking, card: Card) -> Text {
   keywords.join(", ")
 }
 
-// How many cards are above this one, are its twins, and are below it.
+// How many cards are above this one, nearly above it, its twins and below it.
 fn marks(standing: Standing) -> List<Run> {
   counts = [
     (Relation.above, standing.above.size),
+    (Relation.nearly_above, standing.nearly_above.size),
     (Relation.twin, standing.twins.size),
     (Relation.below, standing.below.size),
   ]

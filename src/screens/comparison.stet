@@ -2,8 +2,8 @@
 import extra/term_ui as ui
 import extra/tui { Style }
 import /src/cards { Card }
-import /src/compare { Verdict, judge_card, judge_cost, judge_value }
-import /src/pages { Rival }
+import /src/compare { Verdict, judge_card, judge_cost, judge_value, saving_number }
+import /src/pages { Relation, Rival }
 import /src/ranking { Ranking }
 import ./look
 
@@ -27,9 +27,9 @@ table style_of(verdict: Verdict) -> Style {
 // With no rival, this shows the card by itself.
 pub fn show(ranking: Ranking, card: Size, rival: Rival?) {
   var cards: List<Card> = [ranking.deck.cards[card]]
-  if rival is some(other) { cards.push(ranking.deck.cards[other.card]) }
-  if cards is [ours, theirs] {
-    ui.text(conclusion(ranking, ours, theirs), style: look.heading)
+  if rival is some(other) {
+    cards.push(ranking.deck.cards[other.card])
+    ui.text(conclusion(ranking, cards[0], cards[1], other.relation), style: look.heading)
     ui.separator()
   }
 
@@ -65,11 +65,19 @@ fn line(title: Str, plain: Style, shown: [Side]) {
   })
 }
 
-fn conclusion(ranking: Ranking, ours: Card, theirs: Card) -> Text {
+fn conclusion(ranking: Ranking, ours: Card, theirs: Card, relation: Relation) -> Text {
+  if relation is :nearly_above { return near_miss(ranking, ours, theirs) }
+  if relation is :nearly_below { return near_miss(ranking, theirs, ours) }
   match judge_card(ranking.stances, ours, theirs) {
     :better => "{ours.name} outclasses {theirs.name}."
     :worse => "{theirs.name} outclasses {ours.name}."
     :same => "They are twins."
     :different => "Neither outclasses the other."
   }
+}
+
+fn near_miss(ranking: Ranking, saved: Card, rival: Card) -> Text {
+  at = saving_number(ranking.stances, saved, rival) else panic("a near miss has a saving number")
+  quality = ranking.deck.qualities[at].name
+  "Near miss: only {quality} keeps {saved.name} from being outclassed by {rival.name}."
 }

@@ -1,6 +1,6 @@
 import /src/driver { down, escape, right, screen_after }
 
-const all_tab = "{right}{right}{right}"
+const all_tab = right.repeat(4)
 
 fn names_after(keys: Str) -> List<Text> {
   rows = screen_after(keys)[3..]

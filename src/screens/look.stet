@@ -7,15 +7,18 @@ pub const heading = Style { bold: true }
 pub const attention = Style { color: :yellow, bold: true }
 
 pub table mark(relation: Relation) -> Str {
-  :above  => "▲"
-  :twin   => "="
-  :below  => "▼"
-  :pinned => "*"
+  :above        => "▲"
+  :twin         => "="
+  :below        => "▼"
+  :nearly_above => "△"
+  :nearly_below => "▽"
+  :pinned       => "*"
 }
 
 pub table style(relation: Relation) -> Style {
-  :above  => Style { color: :red }
-  :twin   => Style { color: :cyan }
-  :below  => Style { color: :green }
-  :pinned => Style { color: :magenta }
+  :above                         => Style { color: :red }
+  :twin                          => Style { color: :cyan }
+  :below                         => Style { color: :green }
+  :nearly_above or :nearly_below => Style { color: :yellow }
+  :pinned                        => Style { color: :magenta }
 }

@@ -13,6 +13,7 @@ pub fn show(ranking: Ranking, card: Size) {
   if standing.is_unbeaten() { runs.push(Run { text: "Nothing beats it.  " }) }
   for (relation, phrase, others) in [
     (Relation.above, "Outclassed by", standing.above),
+    (Relation.nearly_above, "Nearly outclassed by", standing.nearly_above),
     (Relation.twin, "Twin of", standing.twins),
     (Relation.below, "Outclasses", standing.below),
   ] {
