@@ -1,4 +1,5 @@
 // The state of the interface, and what the designer can do to it. It knows nothing of the screen.
+import unicode
 import ./cards { Deck, Quality }
 import ./compare { Stance }
 import ./filters { Criterion, Filter, Tab }
@@ -26,6 +27,7 @@ pub data App {
   pinned: Size? = none,
   // The selected row, while the screen of qualities is open.
   quality_row: Size? = none,
+  is_showing_help: Bool = false,
   // This is shown until the next key.
   notice: Text = "",
 }
@@ -92,4 +94,29 @@ pub fn App.toggle_pin(edit self, card: Size) {
   } else {
     (card, "{name} is pinned. Open any other card to compare the two.")
   }
+}
+
+// Takes the files as they are now. The selected, opened and pinned cards are found again by name.
+pub fn App.reload(edit self, take deck: Deck, take statements: Statements) {
+  earlier = @ranking
+  selected_card = @cards_in(@tab).get(@selected)
+  (@ranking, @statements) = (rank(deck, statements), statements)
+
+  @pinned = @find_again(earlier.deck, @pinned)
+  if @find_again(earlier.deck, selected_card) is some(card)
+      and @cards_in(@tab).find(card) is some(row) {
+    @selected = row
+  }
+
+  for page in replace(edit @trail, []) {
+    card = @find_again(earlier.deck, page.card) else continue
+    @open(card)
+  }
+
+  @notice = "Reloaded {@ranking.deck.cards.size.with_noun("card", "cards")}."
+}
+
+fn App.find_again(self, earlier: Deck, position: Size?) -> Size? {
+  key = unicode.name_key(earlier.cards[try position].name)
+  @ranking.deck.cards.find_where(card => unicode.name_key(card.name) == key)
 }

@@ -4,6 +4,7 @@ import extra/term_ui as ui
 import ./app { App }
 import ./screens/browser
 import ./screens/card_page
+import ./screens/help
 import ./screens/look
 import ./screens/qualities
 import ./storage { Files }
@@ -22,6 +23,18 @@ pub fn show(edit app: App, files: Files) {
     browser.show(edit app)
   }
 
+  if ui.is_pressed(:char('r')) { reload(edit app, files) }
+  if ui.is_pressed(:char('?'), help: "help") { app.is_showing_help = true }
   if ui.is_pressed(:char('q'), help: "quit") { ui.quit() }
   if app.notice.is_empty() { ui.key_help() } else { ui.text(app.notice, style: look.attention) }
+  if app.is_showing_help { help.show(edit app) }
+}
+
+fn reload(edit app: App, files: Files) {
+  (deck, statements) = files.load() catch e {
+    app.notice = "Can't reload: {e.message}"
+    return
+  }
+
+  app.reload(deck, statements)
 }

@@ -1,0 +1,80 @@
+import io
+import system { FakeDisk }
+import ./driver { Driver, down, escape, right, sample_cards, sample_qualities, screen_after }
+
+with Fs, Disk = FakeDisk.new()
+
+fn save_cards(text: Str) {
+  io.save("cards.csv", text)
+  io.save("qualities.csv", sample_qualities)
+}
+
+test "after a reload, the open card shows its new standing, though its row has moved" {
+  var driver = Driver.new()
+  _ = driver.press("{right}\r")
+  save_cards(sample_cards.replace("Knight,Unit,1R,3,3,Armor 2,a\n", ""))
+  screen = driver.press("r")
+  expect screen[..2]
+    == ["Squire", "Nothing beats it. △ Nearly outclassed by Wall. ▼ Outclasses 3 cards."]
+  expect screen.has("Reloaded 6 cards.")
+}
+
+test "after a reload, the same cards are selected and pinned" {
+  var driver = Driver.new()
+  _ = driver.press("p{down}{down}")
+  save_cards(sample_cards.replace("Knight,", "Shield,Gear,1,,,,\nKnight,"))
+  screen = driver.press("r\r")
+  expect screen[0] == "Spark" and screen[3].starts_with("* Knight pinned")
+}
+
+test "an open card that has been removed is closed" {
+  var driver = Driver.new()
+  _ = driver.press("\rp")
+  save_cards("name\nOgre")
+  expect driver.press("r")[3] == "Ogre" and driver.app.pinned is none
+}
+
+test "a reload that fails keeps the cards, and says why" {
+  var driver = Driver.new()
+  save_cards("name,cost\nOgre,(R")
+  expect driver.press("r")
+    .has("Can't reload: cards.csv, line 2: can't read the cost (R: a bracket isn't closed")
+  expect driver.press("x") == screen_after("")
+}
+
+test "? explains the marks and the keys" {
+  expect screen_after("?").any(line => line.contains("= is identical to this card"))
+  expect screen_after("?{escape}") == screen_after("")
+}
+
+type Side = Int where 0 <= it <= 100
+type Step = key(u8) | edit_cards(u8) | resize(Side, Side)
+
+test "no keys, edits or sizes break the screen, or change the cards' file" (steps: List<Step>) {
+  var driver = Driver.new(), cards = copy sample_cards
+  save_cards(cards)
+  _ = driver.render()
+  for step in steps {
+    match step {
+      :key(choice) => {
+        events = driver.session.active_events()
+        driver.session.send_event(events[choice % events.size])
+      }
+      :edit_cards(kept) => {
+        cards = if kept % 9 == 8 {
+          "name\nKnight"
+        } else {
+          sample_cards.lines().first_items(kept % 9 + 1).join("\n")
+        }
+
+        io.save("cards.csv", cards)
+        driver.session.send_keys("r")
+      }
+      :resize(columns, rows) => driver.session.resize((columns, rows))
+    }
+
+    _ = driver.render()
+  }
+
+  expect io.read_text("cards.csv") == cards
+}
