@@ -1,5 +1,5 @@
 // An opened card, and the cards that are listed beside it.
-import ./ranking { Ranking }
+import ./ranking { Ranking, are_twins, is_just_above }
 
 // How a rival is related to the opened card.
 pub type Relation = above | twin | below | nearly_above | nearly_below | pinned
@@ -10,6 +10,22 @@ pub data Page { card: Size, rivals: List<Rival>, selected: Size = 0 }
 
 // The pinned card is listed on every other card's page, so that any two can be compared.
 pub fn Page.new(ranking: Ranking, card: Size, pinned: Size?) -> Page {
+  require card < ranking.standings.size
+  claim every other: Size {
+    result.rivals.has(Rival { card: other, relation: :above })
+      == is_just_above(ranking.deck, ranking.stances, other, card)
+  }
+
+  claim every other: Size {
+    result.rivals.has(Rival { card: other, relation: :below })
+      == is_just_above(ranking.deck, ranking.stances, card, other)
+  }
+
+  claim every other: Size {
+    result.rivals.has(Rival { card: other, relation: :twin })
+      == are_twins(ranking.deck, ranking.stances, card, other)
+  }
+
   var rivals = related(ranking.just_above(card), :above)
     + related(ranking.standings[card].twins, :twin)
     + related(ranking.just_below(card), :below)
@@ -23,6 +39,10 @@ pub fn Page.new(ranking: Ranking, card: Size, pinned: Size?) -> Page {
 }
 
 fn related(cards: [Size], relation: Relation) -> List<Rival> {
+  claim every rival: Rival {
+    result.has(rival) == (rival.relation == relation and cards.has(rival.card))
+  }
+
   cards.map(card => Rival { card, relation })
 }
 
