@@ -128,12 +128,6 @@ pub fn saving_number(stances: [Stance], card: Card, rival: Card) -> Size? {
   require card.entries.size == stances.size, rival.entries.size == stances.size
   claim every at: Size { (result == at) == is_saved_by(stances, card, rival, at) }
 
-  prove every at: Size {
-    is_saved_by(stances, card, rival, at) == is_only_edge(stances, card, rival, at)
-  } by {
-    only_edge_saves(stances, card, rival, at)
-  }
-
   var saving: Size? = none, rest = Verdict.same
   for at, stance in stances {
     invariant rest.is_no_worse()
@@ -167,33 +161,6 @@ spec fn is_edge_in_a_number(stances: [Stance], card: Card, rival: Card, at: Int)
   card.entries.get(at)?.value is some(:number(_))
     and rival.entries.get(at)?.value is some(:number(_))
     and not is_no_worse_at(stances, rival, card, at)
-}
-
-// `is_saved_by`, without a card that doesn't exist.
-spec fn is_only_edge(stances: [Stance], card: Card, rival: Card, at: Int) -> Bool {
-  is_edge_in_a_number(stances, card, rival, at)
-    and is_as_easy_to_pay(rival.cost, card.cost)
-    and (every other in 0..stances.size {
-      other == at or is_no_worse_at(stances, rival, card, other)
-    })
-    and (not is_as_easy_to_pay(card.cost, rival.cost) or any other in 0..stances.size {
-      other != at and not is_no_worse_at(stances, card, rival, other)
-    })
-}
-
-proof fn only_edge_saves(stances: [Stance], card: Card, rival: Card, at: Size) {
-  require card.entries.size == stances.size, rival.entries.size == stances.size
-  claim is_saved_by(stances, card, rival, at) == is_only_edge(stances, card, rival, at)
-
-  if at < stances.size {
-    spec evened = Card { ..card, entries: card.entries.with_item_at(at, rival.entries[at]) }
-    prove every other in 0..stances.size {
-      is_no_worse_at(stances, rival, evened, other)
-          == (other == at or is_no_worse_at(stances, rival, card, other))
-        and is_no_worse_at(stances, evened, rival, other)
-          == (other == at or is_no_worse_at(stances, card, rival, other))
-    }
-  }
 }
 
 // Going upward never leads in a circle: no card beats itself, and beating carries over.

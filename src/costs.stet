@@ -105,20 +105,7 @@ pub fn Cost.free() -> Cost { Cost { symbols: [], ways: [Bundle.of_any(0)] } }
 pub fn Cost.add(edit self, take symbol: Symbol) {
   claim @symbols == old @symbols + [old symbol]
 
-  ways = sums(@ways, symbol.choices)
-  prove every handful: Handful {
-    pays(handful, @symbols + [symbol]) == any way in ways { holds(handful, way) }
-  } by {
-    prove (@symbols + [symbol])[..@symbols.size] == @symbols
-    prove pays(handful, @symbols + [symbol])
-      == any choice in symbol.choices { pays(less(handful, choice), @symbols) }
-    prove every choice in symbol.choices {
-      pays(less(handful, choice), @symbols)
-        == any way in @ways { holds(less(handful, choice), way) }
-    }
-  }
-
-  @ways = ways
+  @ways = sums(@ways, symbol.choices)
   @symbols.push(symbol)
 }
 
@@ -158,6 +145,7 @@ fn sums(ways: [Bundle], choices: [Bundle]) -> List<Bundle> {
 pub fn Cost.is_no_worse_than(self, other: Cost) -> Bool {
   claim result == is_as_easy_to_pay(self, other)
 
+  // The hardest handfuls to satisfy are those that pay one way exactly, so only they need trying.
   prove every way in other.ways {
     is_real(exactly(way)) and holds(exactly(way), way) and pays(exactly(way), other.symbols)
   }

@@ -82,12 +82,6 @@ pub fn cards_in(ranking: Ranking, tab: Tab, filter: Filter) -> List<Size> {
 
   var shown = List<Size>()
   for at, card in ranking.deck.cards {
-    invariant every seen in shown { seen < at }
-    invariant every seen in 0..at {
-      shown.has(seen)
-        == (belongs_on(tab, ranking, seen) and filter.accepts(ranking.deck.cards[seen]))
-    }
-
     prove tab.includes(ranking.standings[at]) == belongs_on(tab, ranking, at)
     if tab.includes(ranking.standings[at]) and filter.accepts(card) { shown.push(at) }
   }
