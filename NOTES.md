@@ -25,3 +25,23 @@
 6. A near miss is a card that nothing beats, and that a rival would outclass if one of its numbers
    were the same as the rival's.
 7. The designer's cards are never changed, and what he has stated about a quality is never lost.
+
+## Other rules
+
+- Names, types, keywords and column titles are matched without regard to case.
+- A file is refused, with the line, if two cards share a name, a card has a keyword twice, a cell has
+  no column title, or a cost can't be read. After a reload that's refused, the earlier cards stay.
+- A cost has no spaces or small letters, and `1R/G` is refused, since those could be misread. `X` is a
+  resource like any other letter, and not a variable amount. An amount is below 2^32.
+- A handful pays for a cost even if some of it is left over.
+- A number is written with a point, has at most six decimal places, and is within about nine
+  trillion of 0. Any other cell counts as a word, and is never rounded. Different words are simply
+  different, even in a column that's good or bad. The screen of qualities points out a word among
+  numbers.
+- If any card gives a keyword an amount, that keyword is a number: 1 by itself, and 0 where it's
+  missing. A keyword that never has an amount can't make a near miss.
+- A number that's simply different can make a near miss, as a good or bad one can.
+- A total in the cost filter is the size of the smallest handful that pays, so `(2/R)` is under 1.
+- Cards are listed in the order of the file.
+- A stance that can't be saved doesn't take effect. Saving keeps the file's other statements, even
+  those about qualities that no card has any longer.

@@ -1,6 +1,73 @@
 # Strictly Better Cards
 
-Browses a prototype game's cards in the terminal.
+Browses a prototype game's cards by what outclasses what, to expose those that nobody would have a
+reason to choose. One card outclasses another if it's no worse in every respect, and better in at
+least one.
 
     stet build -o tmp/strictly-better
-    tmp/strictly-better cards.csv qualities.csv
+    tmp/strictly-better example/cards.csv example/qualities.csv
+
+The first file has your cards, and is only read. The second keeps what you state about each quality.
+If it's missing, the program begins by asking, and makes it.
+
+## Keys
+
+| Screen | Keys |
+|-|-|
+| The list | ← → choose a tab: unbeaten, outclassed, twins, near misses or all. `t` filters by type, `c` by cost and `/` by name, and Esc clears the filter. Enter opens a card. |
+| A card | ↑ ↓ choose one of the cards just above or below it, a twin or a near miss, and compare the two side by side. Enter opens that one, Esc goes back and `l` returns to the list. Tab moves to the comparison, to scroll it. |
+| Qualities (`s` in the list) | `g`, `b`, `d` and `i` state that a quality is good, bad, simply different or ignored. Each is saved at once. |
+| Anywhere | `r` reloads the files, `?` explains the marks, and `q` quits. |
+
+To compare any two cards, pin one with `p` and open the other.
+
+## The cards
+
+They're in a UTF-8 CSV file, as a spreadsheet exports it. Only `name` is required.
+
+    name,type,cost,attack,health,keywords
+    Hill Raider,Unit,1R,2,2,
+    Border Scout,Unit,1(R/G),2,2,"Haste, Armor 2"
+
+- **cost** has a number for resources of any kind, and a capital letter for each resource of one
+  kind. So `2RR` is two of anything and two R. A choice goes in brackets, as in `(R/G)` or `{2/R}`.
+  A blank is free. For a price that nothing else can stand in for, such as life, add a column and
+  state that it's bad.
+- **keywords** are separated by commas or semicolons, and may end in an amount.
+- **type** and every other column are qualities, as each keyword is. Until you say otherwise, a
+  quality is simply different, so cards that differ in it never outclass each other. State that
+  columns such as ids, art and notes are ignored.
+
+## What's proved
+
+These hold for the cards and stances once they've been read:
+
+- A cost is no worse than another exactly when every handful that pays for the other pays for it.
+- A card is ranked as outclassed exactly when another is no worse in every respect and better in one.
+  A card with a better number, or one that some handful pays for while it doesn't pay for the rival,
+  is never outclassed by that rival. Going upward never leads in a circle.
+- Two cards are twins exactly when the same handfuls pay for them, and they're equal in every quality
+  that isn't ignored.
+- A card has a near miss exactly when nothing beats it, and a rival would if one of its numbers were
+  the same as the rival's.
+- Each tab has exactly the cards with that standing that the filter accepts, judged against the whole
+  deck.
+- A card's page lists exactly its twins, and those above and below it with nothing in between.
+
+The rest is only tested: reading the files and the costs' notation, matching stances to qualities,
+which cards a filter accepts, saving (with crashes, and several saves at once), reloading, and what's
+drawn. Costs and rankings are also tested against plain models. That the file of cards can't be
+written is enforced at run time.
+
+Ranking compares every pair, at the start and after each change of stance. That takes about 10 ms for
+300 cards, and a second for 3,000. A cost is multiplied out into its ways to pay, so it's slower if
+costs have many different choices: 300 cards with eight each take about half a second.
+
+## The code
+
+| In src/ | What it has |
+|-|-|
+| costs, compare, ranking | The rules, and their proofs |
+| cards, notation, sheet, statements, storage | The data, and the two files |
+| app, filters, pages | The state of the interface |
+| main, view, screens/ | The terminal, the screens and the keys |
