@@ -44,8 +44,8 @@ These hold for the cards and stances once they've been read:
 
 - A cost is no worse than another exactly when every handful that pays for the other pays for it.
 - A card is ranked as outclassed exactly when another is no worse in every respect and better in one.
-  A card with a better number, or one that some handful pays for while it doesn't pay for the rival,
-  is never outclassed by that rival. Going upward never leads in a circle.
+  A rival never outclasses a card that has a better number than it, or that can be paid for when the
+  rival can't. Going upward never leads in a circle.
 - Two cards are twins exactly when the same handfuls pay for them, and they're equal in every quality
   that isn't ignored.
 - A card has a near miss exactly when nothing beats it, and a rival would if one of its numbers were
