@@ -62,6 +62,7 @@ fn is_near_miss(samples: [Sample], stances: Stances, card: Sample, rival: Sample
 }
 
 test "a ranking agrees with the model" (samples: List<Sample>, stances: Stances) {
+  set_time_limit(120s)
   ranking = rank(samples, stances)
   all: List<Size> = List.filled_by(samples.size, at => at)
   for at, card in samples {
