@@ -3,7 +3,9 @@ import unicode
 import ./cards { Card, Deck }
 import ./compare { judge_cost }
 import ./costs { Cost }
-import ./ranking { Ranking, Standing, are_twins, hangs_on_a_number, outclasses }
+import ./ranking {
+  Ranking, Standing, are_twins, count_cards, hangs_on_a_number, is_in_file_order, outclasses,
+}
 
 pub table Tab | title: Str {
   unbeaten    | "Unbeaten"
@@ -74,14 +76,31 @@ spec fn belongs_on(tab: Tab, ranking: Ranking, card: Int) -> Bool {
   }
 }
 
+spec fn is_listed(ranking: Ranking, tab: Tab, filter: Filter, at: Int) -> Bool {
+  ranking.deck.cards.get(at) is some(card) and belongs_on(tab, ranking, at) and filter.accepts(card)
+}
+
 // Returns the cards of a tab that pass the filter, in the order of the file.
 pub fn cards_in(ranking: Ranking, tab: Tab, filter: Filter) -> List<Size> {
   claim every at, card in ranking.deck.cards {
     result.has(at) == (belongs_on(tab, ranking, at) and filter.accepts(card))
   }
 
+  claim every at in result { at < ranking.deck.cards.size }
+  claim is_in_file_order(result)
+
+  // The size is shown in the tab's title, as in "Unbeaten 18".
+  claim result.size == count_cards(ranking.deck, at => is_listed(ranking, tab, filter, at))
+
   var shown = List<Size>()
   for at, card in ranking.deck.cards {
+    invariant every seen: Size {
+      shown.has(seen) == (seen < at and is_listed(ranking, tab, filter, seen))
+    }
+
+    invariant is_in_file_order(shown)
+    invariant shown.size == range_list(0, at).count(seen => is_listed(ranking, tab, filter, seen))
+
     prove tab.includes(ranking.standings[at]) == belongs_on(tab, ranking, at)
     if tab.includes(ranking.standings[at]) and filter.accepts(card) { shown.push(at) }
   }

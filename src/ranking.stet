@@ -40,6 +40,38 @@ pub spec fn hangs_on_a_number(deck: Deck, stances: [Stance], card: Int, rival: I
     and any at: Size { is_saved_by(stances, ours, theirs, at) }
 }
 
+// The order is strict, so no card is listed twice.
+pub spec fn is_in_file_order(cards: [Size]) -> Bool {
+  every later in 0..cards.size {
+    every earlier in 0..later { cards[earlier] < cards[later] }
+  }
+}
+
+pub spec fn count_cards(deck: Deck, is_counted: fn(Int) -> Bool) -> Int {
+  range_list(0, deck.cards.size).count(is_counted)
+}
+
+pub spec fn Standing.is_ordered(self) -> Bool {
+  is_in_file_order(@above)
+    and is_in_file_order(@below)
+    and is_in_file_order(@twins)
+    and is_in_file_order(@nearly_above)
+}
+
+// The screen shows these sizes as counts, as in ▲2.
+pub spec fn has_true_counts(standing: Standing, deck: Deck, stances: [Stance], card: Int) -> Bool {
+  opaque
+  standing.above.size == count_cards(deck, other => outclasses(deck, stances, other, card))
+    and standing.below.size == count_cards(deck, other => outclasses(deck, stances, card, other))
+    and standing.twins.size == count_cards(deck, other => are_twins(deck, stances, card, other))
+    and standing.nearly_above.size
+      == if standing.above.is_empty() {
+        count_cards(deck, other => hangs_on_a_number(deck, stances, card, other))
+      } else {
+        0
+      }
+}
+
 pub spec fn is_standing_of(standing: Standing, deck: Deck, stances: [Stance], card: Int) -> Bool {
   every other: Size {
     standing.above.has(other) == outclasses(deck, stances, other, card)
@@ -56,6 +88,8 @@ pub type Ranking {
   pub readonly standings: List<Standing>,
 } where stances.size == deck.qualities.size, standings.size == deck.cards.size
   claim every card, standing in @standings { is_standing_of(standing, @deck, @stances, card) }
+  claim every standing in @standings { standing.is_ordered() }
+  claim every card, standing in @standings { has_true_counts(standing, @deck, @stances, card) }
 
 pub fn Ranking.new(take deck: Deck, take stances: List<Stance>) -> Ranking {
   require stances.size == deck.qualities.size
@@ -68,6 +102,8 @@ pub fn Ranking.new(take deck: Deck, take stances: List<Stance>) -> Ranking {
 fn standing_of(deck: Deck, stances: [Stance], card: Size) -> Standing {
   require stances.size == deck.qualities.size, card < deck.cards.size
   claim is_standing_of(result, deck, stances, card)
+  claim result.is_ordered()
+  claim has_true_counts(result, deck, stances, card)
 
   var standing = Standing {}
   for other, rival in deck.cards {
@@ -82,6 +118,15 @@ fn standing_of(deck: Deck, stances: [Stance], card: Size) -> Standing {
     invariant every seen: Size {
       standing.twins.has(seen) == (seen < other and are_twins(deck, stances, card, seen))
     }
+
+    invariant standing.is_ordered()
+    invariant standing.nearly_above.is_empty()
+    invariant standing.above.size
+      == range_list(0, other).count(seen => outclasses(deck, stances, seen, card))
+    invariant standing.below.size
+      == range_list(0, other).count(seen => outclasses(deck, stances, card, seen))
+    invariant standing.twins.size
+      == range_list(0, other).count(seen => are_twins(deck, stances, card, seen))
 
     match judge_card(stances, deck.cards[card], rival) {
       :worse => standing.above.push(other)
@@ -102,11 +147,18 @@ fn near_misses_of(deck: Deck, stances: [Stance], card: Size) -> List<Size> {
     result.has(other) == hangs_on_a_number(deck, stances, card, other)
   }
 
+  claim is_in_file_order(result)
+  claim result.size == count_cards(deck, other => hangs_on_a_number(deck, stances, card, other))
+
   var rivals = List<Size>()
   for other, rival in deck.cards {
     invariant every seen: Size {
       rivals.has(seen) == (seen < other and hangs_on_a_number(deck, stances, card, seen))
     }
+
+    invariant is_in_file_order(rivals)
+    invariant rivals.size
+      == range_list(0, other).count(seen => hangs_on_a_number(deck, stances, card, seen))
 
     if saving_number(stances, deck.cards[card], rival) is not none { rivals.push(other) }
   }
@@ -117,6 +169,7 @@ fn near_misses_of(deck: Deck, stances: [Stance], card: Size) -> List<Size> {
 // Returns the unbeaten cards that this one would outclass, but for one number.
 pub fn Ranking.nearly_below(self, card: Size) -> List<Size> {
   claim every other, standing in @standings { result.has(other) == standing.nearly_above.has(card) }
+  claim is_in_file_order(result)
 
   List
     .filled_by(@standings.size, other => Size(other))
@@ -135,6 +188,8 @@ pub fn Ranking.just_above(self, card: Size) -> List<Size> {
     result.has(other) == is_just_above(@deck, @stances, other, card)
   }
 
+  claim is_in_file_order(result)
+
   above = Set.of(@standings[card].above)
   prove every upper in @standings[card].above {
     has_any(@standings[upper].below, above) == any middle: Size {
@@ -152,6 +207,8 @@ pub fn Ranking.just_below(self, card: Size) -> List<Size> {
   claim every other: Size {
     result.has(other) == is_just_above(@deck, @stances, card, other)
   }
+
+  claim is_in_file_order(result)
 
   below = Set.of(@standings[card].below)
   prove every lower in @standings[card].below {

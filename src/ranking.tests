@@ -68,6 +68,8 @@ test "a ranking agrees with the model" (samples: List<Sample>, stances: Stances)
   for at, card in samples {
     standing = ranking.standings[at]
     expect standing.is_unbeaten() == not samples.any(other => other.outclasses(card, stances))
+    expect standing.above == all.filter(other => samples[other].outclasses(card, stances))
+    expect standing.below == all.filter(other => card.outclasses(samples[other], stances))
     expect standing.twins == all.filter(other => {
       other != at
         and card.is_no_worse(samples[other], stances)
