@@ -41,6 +41,8 @@
 - If any card gives a keyword an amount, that keyword is a number: 1 by itself, and 0 where it's
   missing. A keyword that never has an amount can't make a near miss.
 - A number that's simply different can make a near miss, as a good or bad one can.
+- Two cards can be each other's near miss, as a 3/1 and a 2/2 are. Each one's page then lists the
+  other twice, as nearly above and as nearly below.
 - A total in the cost filter is the size of the smallest handful that pays, so `(2/R)` is under 1.
 - Cards are listed in the order of the file.
 - A stance that can't be saved doesn't take effect. Saving keeps the file's other statements, even

@@ -69,3 +69,12 @@ test "a near miss names the number that keeps a card worthwhile, from either car
   expect shows(from_knight, "▽ Wall nearly below")
   expect shows(from_knight, "Near miss: only health keeps Wall")
 }
+
+test "two cards that are each other's near miss are listed both ways, each with its own number" {
+  var driver = Driver.new("name,attack,health\nBoar,3,1\nBear,2,2")
+  screen = driver.press("\r")
+  expect screen[3].starts_with("△ Bear nearly above")
+  expect screen[4].starts_with("▽ Bear nearly below")
+  expect shows(screen, "only attack keeps Boar")
+  expect shows(driver.press(down), "only health keeps Bear")
+}
