@@ -72,6 +72,16 @@ pub spec fn is_as_easy_to_pay(ours: Cost, theirs: Cost) -> Bool {
   }
 }
 
+// Whether some handful of this size pays, and no smaller one does.
+pub spec fn is_total_of(cost: Cost, total: Int) -> Bool {
+  (any handful: Handful {
+    is_real(handful) and pays(handful, cost.symbols) and handful.size == total
+  })
+    and every handful: Handful {
+      if is_real(handful) and pays(handful, cost.symbols) { handful.size >= total }
+    }
+}
+
 spec fn count(handful: Handful, letter: Int) -> Int { handful.named.get(letter) else 0 }
 
 spec fn less(handful: Handful, bundle: Bundle) -> Handful {
@@ -96,6 +106,7 @@ spec fn exactly(bundle: Bundle) -> Handful { Handful { named: bundle.named, size
 
 // `ways` has what's owed after each way of choosing.
 pub type Cost { pub readonly symbols: List<Symbol>, ways: List<Bundle> }
+  claim @ways.size > 0
   claim every handful: Handful {
     pays(handful, @symbols) == any way in @ways { holds(handful, way) }
   }
@@ -111,6 +122,7 @@ pub fn Cost.add(edit self, take symbol: Symbol) {
 
 // Ways that come to the same are kept once, or each (R/G) would double the list.
 fn sums(ways: [Bundle], choices: [Bundle]) -> List<Bundle> {
+  claim if ways.size > 0 and choices.size > 0 { result.size > 0 }
   claim every handful: Handful {
     (any sum in result { holds(handful, sum) }) == any choice in choices {
       any way in ways { holds(less(handful, choice), way) }
@@ -155,5 +167,12 @@ pub fn Cost.is_no_worse_than(self, other: Cost) -> Bool {
 
 // The size of the smallest handful that pays.
 pub fn Cost.total(self) -> Size {
+  claim every total: Size { (result == total) == is_total_of(self, total) }
+  claim never panics
+
+  prove every way in @ways {
+    is_real(exactly(way)) and holds(exactly(way), way) and pays(exactly(way), @symbols)
+  }
+
   @ways.map(way => way.size).min() else panic("a cost has a way to pay")
 }
