@@ -2,7 +2,7 @@
 import unicode
 import ./cards { Card, Deck }
 import ./compare { judge_cost }
-import ./costs { Cost }
+import ./costs { Cost, Handful, is_real, is_total_of, pays }
 import ./ranking {
   Ranking, Standing, are_twins, count_cards, hangs_on_a_number, is_in_file_order, outclasses,
 }
@@ -41,7 +41,22 @@ pub fn Criterion.title(self) -> Text {
   }
 }
 
+spec fn meets(card: Card, criterion: Criterion) -> Bool {
+  match criterion {
+    :any_card => true
+    :of_type(name) => unicode.name_key(card.type_name) == unicode.name_key(name)
+    :of_total(total) => is_total_of(card.cost, total)
+    :of_cost(cost, _) => every handful: Handful {
+      if is_real(handful) {
+        pays(handful, card.cost.symbols) == pays(handful, cost.symbols)
+      }
+    }
+  }
+}
+
 fn Criterion.accepts(self, card: Card) -> Bool {
+  claim result == meets(card, self)
+
   match self {
     :any_card => true
     :of_type(name) => unicode.name_key(name) == unicode.name_key(card.type_name)
@@ -56,7 +71,16 @@ pub data Filter {
   search: Text = "",
 }
 
+spec fn passes(card: Card, filter: Filter) -> Bool {
+  meets(card, filter.by_type)
+    and meets(card, filter.by_cost)
+    and (filter.search.is_empty()
+      or unicode.name_key(card.name).contains(unicode.name_key(filter.search)))
+}
+
 pub fn Filter.accepts(self, card: Card) -> Bool {
+  claim result == passes(card, self)
+
   @by_type.accepts(card)
     and @by_cost.accepts(card)
     and (@search.is_empty() or unicode.name_key(card.name).contains(unicode.name_key(@search)))
@@ -77,16 +101,12 @@ spec fn belongs_on(tab: Tab, ranking: Ranking, card: Int) -> Bool {
 }
 
 spec fn is_listed(ranking: Ranking, tab: Tab, filter: Filter, at: Int) -> Bool {
-  ranking.deck.cards.get(at) is some(card) and belongs_on(tab, ranking, at) and filter.accepts(card)
+  ranking.deck.cards.get(at) is some(card) and belongs_on(tab, ranking, at) and passes(card, filter)
 }
 
 // Returns the cards of a tab that pass the filter, in the order of the file.
 pub fn cards_in(ranking: Ranking, tab: Tab, filter: Filter) -> List<Size> {
-  claim every at, card in ranking.deck.cards {
-    result.has(at) == (belongs_on(tab, ranking, at) and filter.accepts(card))
-  }
-
-  claim every at in result { at < ranking.deck.cards.size }
+  claim every at: Size { result.has(at) == is_listed(ranking, tab, filter, at) }
   claim is_in_file_order(result)
 
   // The size is shown in the tab's title, as in "Unbeaten 18".
