@@ -129,8 +129,18 @@ pub fn cards_in(ranking: Ranking, tab: Tab, filter: Filter) -> List<Size> {
 }
 
 pub fn type_choices(deck: Deck) -> List<Criterion> {
+  claim every card in deck.cards {
+    any choice in result { choice is :of_type(_) and meets(card, choice) }
+  }
+
   var by_key = Map<Text, Criterion>()
-  for card in deck.cards {
+  for at, card in deck.cards {
+    invariant every key, choice in by_key {
+      choice is :of_type(name) and unicode.name_key(name) == key
+    }
+
+    invariant every seen in deck.cards[..at] { by_key.has(unicode.name_key(seen.type_name)) }
+
     key = unicode.name_key(card.type_name)
     if not by_key.has(key) { by_key[key] = :of_type(card.type_name) }
   }
@@ -138,21 +148,52 @@ pub fn type_choices(deck: Deck) -> List<Criterion> {
   [:any_card] + by_key.values()
 }
 
+spec fn offers_cost_of(choices: [Criterion], card: Card) -> Bool {
+  (any choice in choices { choice is :of_total(_) and meets(card, choice) })
+    and any choice in choices { choice is :of_cost(_, _) and meets(card, choice) }
+}
+
 // Each total, from the lowest, is followed by the costs that come to it.
 pub fn cost_choices(deck: Deck) -> List<Criterion> {
-  var choices: List<Criterion> = [:any_card]
+  claim every card in deck.cards { offers_cost_of(result, card) }
+
   by_total = deck.cards.sorted_by(card => card.cost.total())
-  for cards in by_total.chunks_by(card => card.cost.total()) {
-    choices.push(:of_total(cards[0].cost.total()))
-    var exact = List<Criterion>()
-    for card in cards {
-      if not exact.any(choice => choice.accepts(card)) {
-        exact.push(:of_cost(card.cost, card.cost_text))
-      }
+  groups = by_total.chunks_by(card => card.cost.total())
+  var choices: List<Criterion> = [:any_card]
+  for done, cards in groups {
+    invariant every group in groups[..done] {
+      every card in group { offers_cost_of(choices, card) }
     }
 
-    choices.append(exact)
+    total = cards[0].cost.total()
+    prove every card in cards { meets(card, :of_total(total)) }
+    choices.push(:of_total(total))
+    choices.append(exact_costs(cards))
+  }
+
+  prove every card in by_total {
+    any group in groups { group.has(card) }
   }
 
   choices
+}
+
+fn exact_costs(cards: [Card]) -> List<Criterion> {
+  claim every card in cards {
+    any choice in result { choice is :of_cost(_, _) and meets(card, choice) }
+  }
+
+  var exact = List<Criterion>()
+  for at, card in cards {
+    invariant every choice in exact { choice is :of_cost(_, _) }
+    invariant every seen in cards[..at] {
+      any choice in exact { choice is :of_cost(_, _) and meets(seen, choice) }
+    }
+
+    if not exact.any(choice => choice.accepts(card)) {
+      exact.push(:of_cost(card.cost, card.cost_text))
+    }
+  }
+
+  exact
 }
