@@ -13,27 +13,33 @@ pub type Facet = card_type | cost
 pub data Picker { facet: Facet, choices: List<Criterion>, selected: Size }
 
 // The state is copied at each key, so the ranking is shared.
-pub data App {
-  ranking: Frozen<Ranking>,
-  statements: Statements,
-  tab: Tab = :unbeaten,
-  filter: Filter = Filter {},
+pub type App {
+  pub readonly ranking: Frozen<Ranking>,
+  pub readonly statements: Statements,
+  pub tab: Tab = :unbeaten,
+  pub filter: Filter = Filter {},
   // A row of the list of cards.
-  selected: Size = 0,
-  picker: Picker? = none,
-  is_searching: Bool = false,
+  pub selected: Size = 0,
+  pub picker: Picker? = none,
+  pub is_searching: Bool = false,
   // The cards that have been opened one from another. The last is on the screen.
-  trail: List<Page> = [],
-  pinned: Size? = none,
+  pub trail: List<Page> = [],
+  pub pinned: Size? = none,
   // The selected row, while the screen of qualities is open.
-  quality_row: Size? = none,
-  is_showing_help: Bool = false,
+  pub quality_row: Size? = none,
+  pub is_showing_help: Bool = false,
   // This is shown until the next key.
-  notice: Text = "",
+  pub notice: Text = "",
 }
+  // The ranking is never out of step with what the designer has stated.
+  claim every at, quality in @ranking.deck.qualities {
+    @ranking.stances[at] == (@statements.stated(quality) else :different)
+  }
 
 // If nothing has been stated yet, that's where the designer starts.
 pub fn App.new(take deck: Deck, take statements: Statements) -> App {
+  claim result.ranking.deck == old deck and identical(result.statements, old statements)
+
   is_fresh =
     deck.qualities.size > 0 and deck.qualities.all(quality => statements.stated(quality) is none)
   App { ranking: rank(deck, statements), statements, quality_row: if is_fresh { 0 } else { none } }
@@ -77,6 +83,12 @@ pub fn App.unstated_count(self) -> Size {
 }
 
 pub fn App.state(edit self, quality: Quality, stance: Stance) {
+  claim @ranking.deck == old @ranking.deck
+  claim every other: Quality {
+    @statements.stated(other)
+      == if other.is_same_as(quality) { some(stance) } else { (old @statements).stated(other) }
+  }
+
   @statements.state(quality, stance)
   @ranking = rank(copy @ranking.deck, @statements)
 }
@@ -98,6 +110,8 @@ pub fn App.toggle_pin(edit self, card: Size) {
 
 // Takes the files as they are now. The selected, opened and pinned cards are found again by name.
 pub fn App.reload(edit self, take deck: Deck, take statements: Statements) {
+  claim @ranking.deck == old deck and identical(@statements, old statements)
+
   earlier = @ranking
   selected_card = @cards_in(@tab).get(@selected)
   (@ranking, @statements) = (rank(deck, statements), statements)

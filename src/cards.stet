@@ -16,6 +16,10 @@ pub type Source = column | keyword
 
 pub data Quality { source: Source, name: Text }
 
+pub spec fn Quality.is_same_as(self, other: Quality) -> Bool {
+  @source == other.source and unicode.name_key(@name) == unicode.name_key(other.name)
+}
+
 // Two qualities are the same one if they have the same key.
 pub fn Quality.key(self) -> (Source, Text) { (@source, unicode.name_key(@name)) }
 

@@ -12,7 +12,11 @@ data Statement { quality: Quality, stance: Stance }
 // These may cover qualities that no card has any longer.
 pub type Statements { by_key: Map<(Source, Text), Statement> }
 
-pub fn Statements.new() -> Statements { Statements { by_key: Map() } }
+pub fn Statements.new() -> Statements {
+  claim every quality: Quality { result.stated(quality) is none }
+
+  Statements { by_key: Map() }
+}
 
 pub fn Statements.stated(self, quality: Quality) -> Stance? { @by_key.get(quality.key())?.stance }
 
@@ -20,6 +24,11 @@ pub fn Statements.stated(self, quality: Quality) -> Stance? { @by_key.get(qualit
 pub fn Statements.stance_on(self, quality: Quality) -> Stance { @stated(quality) else :different }
 
 pub fn Statements.state(edit self, quality: Quality, stance: Stance) {
+  claim every other: Quality {
+    @stated(other)
+      == if other.is_same_as(quality) { some(stance) } else { (old self).stated(other) }
+  }
+
   @by_key[quality.key()] = Statement { quality, stance }
 }
 

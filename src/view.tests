@@ -27,6 +27,17 @@ test "after a reload, the same cards are selected and pinned" {
   expect screen[0] == "Spark" and screen[3].starts_with("* Knight pinned")
 }
 
+test "after a reload, stances come from the file, and follow their columns" {
+  var driver = Driver.new("name,attack,health\nBoar,3,1\nBear,2,2")
+  expect driver.press("")[0].starts_with("Unbeaten 2 Outclassed 0")
+  io.save("cards.csv", "name,HEALTH,attack\nBoar,1,3\nBear,2,2")
+  io.save("qualities.csv", "source,quality,stance\ncolumn,attack,bad\ncolumn,health,good")
+  expect driver.press("r")[3..5] == ["Bear ▼1 2 2", ""]
+
+  // The next stance builds on those that were reloaded.
+  expect driver.press("si\r")[3..5] == ["Bear ▼1 2", ""]
+}
+
 test "an open card that has been removed is closed" {
   var driver = Driver.new()
   _ = driver.press("\rp")
