@@ -3,7 +3,7 @@ import unicode
 import ./cards { Deck, Quality }
 import ./compare { Stance }
 import ./filters { Criterion, Filter, Tab }
-import ./pages { Page }
+import ./pages { Page, is_true_of }
 import ./ranking { Ranking }
 import ./statements { Statements }
 
@@ -23,7 +23,7 @@ pub type App {
   pub picker: Picker? = none,
   pub is_searching: Bool = false,
   // The cards that have been opened one from another. The last is on the screen.
-  pub trail: List<Page> = [],
+  pub readonly trail: List<Page> = [],
   pub pinned: Size? = none,
   // The selected row, while the screen of qualities is open.
   pub quality_row: Size? = none,
@@ -35,6 +35,9 @@ pub type App {
   claim every at, quality in @ranking.deck.qualities {
     @ranking.stances[at] == (@statements.stated(quality) else :different)
   }
+
+  // Nor is any open page out of step with the ranking.
+  claim every page in @trail { is_true_of(page, @ranking) }
 
 // If nothing has been stated yet, that's where the designer starts.
 pub fn App.new(take deck: Deck, take statements: Statements) -> App {
@@ -89,11 +92,17 @@ pub fn App.state(edit self, quality: Quality, stance: Stance) {
       == if other.is_same_as(quality) { some(stance) } else { (old @statements).stated(other) }
   }
 
+  earlier = @ranking
   @statements.state(quality, stance)
-  @ranking = rank(copy @ranking.deck, @statements)
+  @ranking = rank(copy earlier.deck, @statements)
+  @trail = reopened(@trail, earlier.deck, @ranking, @pinned)
 }
 
 pub fn App.open(edit self, card: Size) { @trail.push(Page.new(@ranking, card, @pinned)) }
+
+pub fn App.go_back(edit self) { _ = @trail.pop() }
+
+pub fn App.return_to_list(edit self) { @trail.clear() }
 
 pub fn App.select_rival(edit self, row: Size) {
   if edit @trail.last() is some(page) { page.selected = row }
@@ -116,21 +125,29 @@ pub fn App.reload(edit self, take deck: Deck, take statements: Statements) {
   selected_card = @cards_in(@tab).get(@selected)
   (@ranking, @statements) = (rank(deck, statements), statements)
 
-  @pinned = @find_again(earlier.deck, @pinned)
-  if @find_again(earlier.deck, selected_card) is some(card)
+  @pinned = find_again(@pinned, earlier.deck, @ranking.deck)
+  @trail = reopened(@trail, earlier.deck, @ranking, @pinned)
+  if find_again(selected_card, earlier.deck, @ranking.deck) is some(card)
       and @cards_in(@tab).find(card) is some(row) {
     @selected = row
-  }
-
-  for page in replace(edit @trail, []) {
-    card = @find_again(earlier.deck, page.card) else continue
-    @open(card)
   }
 
   @notice = "Reloaded {@ranking.deck.cards.size.with_noun("card", "cards")}."
 }
 
-fn App.find_again(self, earlier: Deck, position: Size?) -> Size? {
+fn reopened(trail: [Page], earlier: Deck, ranking: Ranking, pinned: Size?) -> List<Page> {
+  claim every page in result { is_true_of(page, ranking) }
+
+  var opened = List<Page>()
+  for page in trail {
+    card = find_again(page.card, earlier, ranking.deck) else continue
+    opened.push(Page.new(ranking, card, pinned))
+  }
+
+  opened
+}
+
+fn find_again(position: Size?, earlier: Deck, deck: Deck) -> Size? {
   key = unicode.name_key(earlier.cards[try position].name)
-  @ranking.deck.cards.find_where(card => unicode.name_key(card.name) == key)
+  deck.cards.find_where(card => unicode.name_key(card.name) == key)
 }

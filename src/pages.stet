@@ -41,12 +41,19 @@ spec fn comes_before(first: Rival, second: Rival) -> Bool {
     or (first.relation == second.relation and first.card < second.card)
 }
 
+// Apart from a pinned card, the page lists exactly the cards that are related to its own.
+pub spec fn is_true_of(page: Page, ranking: Ranking) -> Bool {
+  page.card < ranking.deck.cards.size and is_in_page_order(page.rivals) and every rival: Rival {
+    rival.relation is :pinned
+      or page.rivals.has(rival) == is_related(ranking, page.card, rival.card, rival.relation)
+  }
+}
+
 // The pinned card is listed on every other card's page, so that any two can be compared.
 pub fn Page.new(ranking: Ranking, card: Size, pinned: Size?) -> Page {
   require card < ranking.standings.size
   claim result.card == card
-  claim lists_the_rivals(ranking, card, result.rivals)
-  claim is_in_page_order(result.rivals)
+  claim is_true_of(result, ranking)
   claim every other: Size {
     result.rivals.has(Rival { card: other, relation: :pinned })
       == (pinned == other
@@ -60,13 +67,6 @@ pub fn Page.new(ranking: Ranking, card: Size, pinned: Size?) -> Page {
   }
 
   Page { card, rivals, selected: rivals.find_where(rival => rival.card == pinned) else 0 }
-}
-
-pub spec fn lists_the_rivals(ranking: Ranking, card: Int, rivals: [Rival]) -> Bool {
-  every rival: Rival {
-    rival.relation is :pinned
-      or rivals.has(rival) == is_related(ranking, card, rival.card, rival.relation)
-  }
 }
 
 fn rivals_of(ranking: Ranking, card: Size) -> List<Rival> {

@@ -38,6 +38,14 @@ test "after a reload, stances come from the file, and follow their columns" {
   expect driver.press("si\r")[3..5] == ["Bear ▼1 2", ""]
 }
 
+test "after a reload, going back shows an earlier page as it is now" {
+  var driver = Driver.new()
+  expect driver.press("{right}\r{down}\r")[0] == "Page"
+  save_cards(sample_cards.replace("Knight,Unit,1R,3,3,Armor 2,a\n", ""))
+  screen = driver.press("r{escape}")
+  expect screen[0] == "Squire" and screen[3].starts_with("▼ Page just below")
+}
+
 test "an open card that has been removed is closed" {
   var driver = Driver.new()
   _ = driver.press("\rp")

@@ -34,8 +34,8 @@ pub fn show(edit app: App, page: Page) {
   })
 
   if page.rival() is some(rival) and ui.is_pressed(:enter, help: "open") { app.open(rival.card) }
-  if ui.is_pressed(:escape, help: "back") { _ = app.trail.pop() }
-  if ui.is_pressed(:char('l'), help: "list") { app.trail.clear() }
+  if ui.is_pressed(:escape, help: "back") { app.go_back() }
+  if ui.is_pressed(:char('l'), help: "list") { app.return_to_list() }
   if ui.is_pressed(:char('p'), help: "pin") { app.toggle_pin(page.card) }
 }
 
