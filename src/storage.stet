@@ -31,6 +31,10 @@ const time_to_wait_for_lock = 2s
 // Changes one statement in the file as it is now, so that those made by hand or in another window
 // are kept.
 pub fn Files.save_stance(self, quality: Quality, stance: Stance) {
+  claim never uses files except [io.update]
+  claim before io.update(path, _, _, _) { path == @qualities }
+  claim succeeds == io.update returned _
+
   io.update(@qualities, wait: time_to_wait_for_lock, saved => {
     text = (saved else []).utf8() else fail io.error(@qualities, :not_utf8)
     var stated = statements.read(text)

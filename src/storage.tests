@@ -42,3 +42,31 @@ test "with no faults, every window's save succeeds" {
   _ = tasks.map(names, name => files().save_stance(keyword(name), :good))
   expect names.all(name => saved_stance(name) == :good)
 }
+
+test "a missing file of qualities states nothing, and loading doesn't make it" {
+  io.save("cards.csv", "name")
+  expect files().load().1 == Statements.new() and not io.exists("qualities.csv")
+}
+
+test "a file of qualities that can't be read is neither taken as empty nor replaced" {
+  io.save("cards.csv", "name")
+  latin1 = concat(["source,quality,stance\nkeyword,Caf", [0xe9], ",good\n"])
+  io.save("qualities.csv", latin1)
+  expect files().load() fails Trouble { .. }
+  expect files().save_stance(keyword("Flying"), :good) fails Trouble { .. }
+  expect io.read("qualities.csv") == latin1
+}
+
+test "a stance that was reported as saved outlasts a power cut" {
+  io.save("cards.csv", "name")
+  files().save_stance(keyword("Flying"), :good)
+  var is_saved = false
+  simulate(() => {
+    files().save_stance(keyword("Flying"), :bad) catch _ { return }
+    is_saved = true
+  })
+
+  Disk.restart(Sim.below(9))
+
+  expect saved_stance("Flying") == :bad or (not is_saved and saved_stance("Flying") == :good)
+}

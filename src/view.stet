@@ -10,6 +10,15 @@ import ./screens/qualities
 import ./storage { Files }
 
 pub fn show(edit app: App, files: Files) {
+  // A stance takes effect exactly when it has been saved.
+  claim before App.state(_, quality, stance) {
+    last Files.save_stance(_, quality, stance) returned _
+  }
+
+  claim after Files.save_stance(_, quality, stance) returned _ {
+    App.state(_, quality, stance) called
+  }
+
   ui.intercept_keys(_ => {
     app.notice.clear()
     false
@@ -31,6 +40,15 @@ pub fn show(edit app: App, files: Files) {
 }
 
 fn reload(edit app: App, files: Files) {
+  claim Files.load.calls.size == 1
+  claim every Files.load(_) returned loaded {
+    app.ranking.deck == loaded.0 and identical(app.statements, loaded.1)
+  }
+
+  claim if not Files.load returned _ {
+    app.ranking == old app.ranking and identical(app.statements, old app.statements)
+  }
+
   (deck, statements) = files.load() catch e {
     app.notice = "Can't reload: {e.message}"
     return
