@@ -31,6 +31,7 @@
 - Names, types, keywords and column titles are matched without regard to case.
 - A file is refused, with the line, if two cards share a name, a card has a keyword twice, a cell has
   no column title, or a cost can't be read. After a reload that's refused, the earlier cards stay.
+- A file's cells are separated by commas, semicolons, tabs or bars, whichever its header uses.
 - A cost has no spaces or small letters, and `1R/G` is refused, since those could be misread. `X` is a
   resource like any other letter, and not a variable amount. An amount is below 2^32.
 - A handful pays for a cost even if some of it is left over.

@@ -35,7 +35,7 @@ data Keyword { name: Text, amount: Number? }
 data KeywordUse { name: Text, has_amounts: Bool = false }
 
 pub fn read(text: Str) -> Deck {
-  rows = read_rows(text)
+  rows = read_rows(text, "name")
   first = rows.first() else fail Mistake { line: 1, reason: "the file is empty" }
   header = read_header(first)
   keywords = keywords_in_use(header, rows[1..])
@@ -57,14 +57,35 @@ pub fn read(text: Str) -> Deck {
   Deck { qualities, cards }
 }
 
-// Returns the rows that aren't blank.
-pub fn read_rows(text: Str) -> List<Row> {
-  var reader = csv.reader(text, csv.guess_separator(text)), rows = List<Row>()
+// Returns the rows that aren't blank. `title` is that of a column which the file should have.
+pub fn read_rows(text: Str, title: Str) -> List<Row> {
+  var reader = csv.reader(text, separator_of(text, title)), rows = List<Row>()
+  while next_row(edit reader) is some(row) { rows.push(row) }
+  rows
+}
+
+// A guess is misled by cells that hold other separators, as lists of keywords and rules text do, so
+// it has to find the title in the header too.
+fn separator_of(text: Str, title: Str) -> csv.Separator {
+  guess = csv.guess_separator(text)
+  candidates: [csv.Separator; 5] = [guess, ',', ';', '\t', '|']
+  for separator in candidates {
+    var reader = csv.reader(text, separator)
+    header = next_row(edit reader) catch Mistake(_) { continue }
+    if header is some(row) and row.cells.any(cell => unicode.name_key(cell) == title) {
+      return separator
+    }
+  }
+
+  guess
+}
+
+fn next_row(edit reader: csv.Reader) -> Row? {
   loop {
     has_row = reader.next() catch e { fail Mistake { line: e.line, reason: "{e.kind.message()}" } }
-    if not has_row { return rows }
+    if not has_row { return none }
     cells = reader.row.map(cell => copy unicode.trim(cell))
-    if cells.any(cell => not cell.is_empty()) { rows.push(Row { line: reader.line, cells }) }
+    if cells.any(cell => not cell.is_empty()) { return Row { line: reader.line, cells } }
   }
 }
 

@@ -15,6 +15,17 @@ test "a spreadsheet's habits are accepted" {
   expect read("name\n").cards.is_empty()
 }
 
+test "the separator is the header's, whatever the cells below it hold" {
+  deck = read(
+    each(
+      "name,keywords\nImp\nOgre,Flying;Haste\nBat,Flying;Haste",
+      "name,keywords\nImp,\nOgre,\"A;B\nC;D\nE;F\nG;H\nI;J\nK;L\"\nBat,",
+      ";\ntext;name\n\"If so, draw\nThen, discard\nThen, gain\nThen, lose\nThen, stop\";Imp\n;Ogre\n;Bat",
+    )
+  )
+  expect deck.cards.map(card => card.name) == ["Imp", "Ogre", "Bat"]
+}
+
 test "a mistake is reported with its line" {
   expect mistake_in("") == "line 1: the file is empty"
   expect mistake_in("title,type\n") == "line 1: no column is called name"

@@ -45,7 +45,7 @@ pub fn Statements.to_csv(self) -> Text {
 
 pub fn read(text: Str) -> Statements {
   var statements = Statements.new()
-  rows = sheet.read_rows(text)
+  rows = sheet.read_rows(text, titles[0])
   header = rows.first() else return statements
   if header.cells.map(title => unicode.name_key(title)) != titles {
     fail Mistake { line: header.line, reason: "expected {titles.join(",")}" }

@@ -41,3 +41,23 @@ test "a name that a spreadsheet would run, or that holds separators, reads back"
   name = each("+1 counter", "'=x", "=x", "a;b;c;d;e", "a\tb\tc\td", "say \"go\", then\nstop")
   expect reads_back([(:keyword, name, :good), (:column, name, :bad)])
 }
+
+test "a name of several lines, each with a separator, reads back" {
+  name = "a;b\nc;d\ne;f\ng;h".replace(";", each(",", ";", "\t", "|"))
+  expect reads_back([(:column, name, :good)])
+}
+
+// Random text seldom has several of these together.
+const awkward_pieces: List<Text> = [
+  "a", "1", ",", ";", "\t", "|", "\n", "\r", "\"", "'", "=", "-", " ", "a;b\n",
+]
+
+test "a name that's made of CSV's own marks reads back" (names: List<List<u8>>) {
+  expect reads_back(names.map(picks => {
+    (
+      Source.column,
+      picks.map(pick => awkward_pieces[pick % awkward_pieces.size]).join(""),
+      Stance.good,
+    )
+  }))
+}
