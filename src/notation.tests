@@ -5,6 +5,14 @@ test "one cost can be written in several ways" {
   expect read_cost(second).is_no_worse_than(read_cost(first))
 }
 
+test "each capital letter is a resource of its own" {
+  letters = "ABCDEFGHIJKLMNOPQRSTUVWXYZ".char_list()
+  for ours in letters {
+    expect letters.filter(theirs => read_cost("{ours}").is_no_worse_than(read_cost("{theirs}")))
+      == [ours]
+  }
+}
+
 test "a cost that could be misread is refused" {
   expect read_cost(each("2 GOLD", "2r", "-1", "1.5", "R)", "((R))", "é")) fails :stray_character
 }

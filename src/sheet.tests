@@ -64,7 +64,7 @@ test "the type and every other column are qualities, and so is each keyword" {
 
 test "a number is never rounded" {
   expect column_entry("+2").value == column_entry("2.0").value
-  expect column_entry(each("0.0000001", "99999999999999999999", "1,5")).value is :words(_)
+  expect column_entry(each("0.0000001", "1e-7", "99999999999999999999", "1,5")).value is :words(_)
 }
 
 test "any cells are read or refused" (rows: List<(Text, Text, Text)>) {
@@ -72,4 +72,62 @@ test "any cells are read or refused" (rows: List<(Text, Text, Text)>) {
   out.write_row(["name", "keywords", "attack"])
   for (name, keywords, attack) in rows { out.write_row([name, keywords, attack]) }
   _ = mistake_in(out.take_text())
+}
+
+// A row as the designer means it. Armor may be missing, be by itself, or have an amount.
+type Armor = missing | bare | amount(i8)
+data Meant { cost: u8, attack: i8?, flies: Bool, armor: Armor, is_shouted: Bool }
+
+fn Meant.keywords(self) -> Text {
+  flying = if @flies { "Flying" } else { "" }
+  armor = match @armor {
+    :missing => ""
+    :bare => "Armor"
+    :amount(amount) => "Armor {amount}"
+  }
+
+  if @is_shouted { "{armor} ;\n{flying}".upper_ascii() } else { "{flying}, {armor}" }
+}
+
+fn value_of(deck: Deck, card: Size, source: cards.Source, name: Str) -> cards.Value? {
+  at = try deck.qualities.find_where(
+    quality => quality.source == source and quality.name.lower_ascii() == name
+  )
+  deck.cards[card].entries[at].value
+}
+
+test "cards are read as they were meant, with any separator and order of columns" (
+  rows: List<Meant>,
+  layout: u8,
+) {
+  separators: [csv.Separator; 4] = [',', ';', '\t', '|']
+  var out = csv.Writer.for_programs(separators[layout % 4])
+  first = layout / 4 % 4
+  titles: List<Text> = ["name", "cost", "attack", "keywords"]
+  out.write_row(titles[first..] + titles[..first])
+  for at, row in rows {
+    cells: List<Text> = [
+      "Card {at}",
+      "{row.cost}",
+      row.attack.map(attack => "{attack}") else "",
+      row.keywords(),
+    ]
+    out.write_row(cells[first..] + cells[..first])
+  }
+
+  deck = read(out.take_text())
+  expect deck.cards.size == rows.size
+  for at, row in rows {
+    expect deck.cards[at].name == "Card {at}" and deck.cards[at].cost.total() == row.cost
+    expect value_of(deck, at, :column, "attack")
+      == if row.attack is some(attack) { :number(Number(attack)) } else { :words("") }
+    expect (value_of(deck, at, :keyword, "flying") else :keyword(false)) == :keyword(row.flies)
+    expect (value_of(deck, at, :keyword, "armor") else :keyword(false))
+      == match (row.armor, rows.any(other => other.armor is :amount(_))) {
+        (:amount(amount), _) => :number(Number(amount))
+        (:bare, true) => :number(1)
+        (:missing, true) => :number(0)
+        (armor, false) => :keyword(armor is :bare)
+      }
+  }
 }
