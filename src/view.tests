@@ -46,6 +46,14 @@ test "after a reload, going back shows an earlier page as it is now" {
   expect screen[0] == "Squire" and screen[3].starts_with("▼ Page just below")
 }
 
+test "an open card keeps its pinned rival through a reload that changes their names' case" {
+  var driver = Driver.new()
+  _ = driver.press("p{down}{down}\r")
+  save_cards(sample_cards.replace("Knight", "KNIGHT").replace("Spark", "spark"))
+  screen = driver.press("r")
+  expect screen[0] == "spark" and screen[3].starts_with("* KNIGHT pinned")
+}
+
 test "an open card that has been removed is closed" {
   var driver = Driver.new()
   _ = driver.press("\rp")

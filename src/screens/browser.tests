@@ -29,6 +29,13 @@ test "the selected card's standing is put into words" {
   expect screen_after("{right}{down}").has("▲ Outclassed by Knight and Squire. = Twin of Copycat.")
 }
 
+test "with only some qualities stated, the list opens and says how many are left" {
+  var driver = Driver.new("name,attack,keywords\nBat,1,Flying;Armor 2\nRat,1,")
+  screen = driver.press("")
+  expect screen[0].ends_with("All 2 1 not stated")
+  expect screen[3..5] == ["Bat 1 Flying, Armor 2", "Rat 1"]
+}
+
 test "a file with no cards can be browsed" {
   var driver = Driver.new("name")
   expect driver.press("{down}{right}").has("There are no cards here.")

@@ -1,4 +1,4 @@
-import /src/driver { Driver, down, escape, right, screen_after }
+import /src/driver { Driver, down, escape, right, screen_after, up }
 
 const open_squire = "{right}\r"
 
@@ -34,6 +34,15 @@ test "the comparison marks each respect in which a card is better or worse" {
   expect shows(screen_after("{open_squire}{down}"), "cost + 1R - RR")
 }
 
+test "the comparison names the same winner from either card's page" {
+  expect shows(screen_after(each("\r", open_squire)), "Knight outclasses Squire.")
+}
+
+test "a blank cost is compared as 0" {
+  var driver = Driver.new("name,cost\nPebble,\nRock,1")
+  expect shows(driver.press("\r"), "cost + 0 - 1")
+}
+
 test "Enter opens a rival, Esc goes back, and l returns to the list" {
   expect screen_after("{open_squire}{down}\r")[0] == "Page"
   expect screen_after("{open_squire}{down}\r{escape}") == screen_after("{open_squire}{down}")
@@ -50,6 +59,16 @@ test "a pinned card can be compared with any other" {
   expect shows(screen, "* Knight pinned") and shows(screen, "Neither outclasses the other.")
   expect shows(screen, "type ≠ Spell ≠ Unit") and shows(screen, "health ≠ none ≠ 3")
   expect not shows(screen_after("pp{down}{down}\r"), "pinned")
+}
+
+test "p pins the card that's selected, or the one that's open" {
+  keys = each("{down}p", "{down}\rpl")
+  expect screen_after("{keys}{down}\r")[3].starts_with("* Wall pinned")
+}
+
+test "a pinned card that's already a rival is listed once, and is compared first" {
+  screen = screen_after("{down}p{up}\r")
+  expect shows(screen, "only health keeps Wall") and not shows(screen, "pinned")
 }
 
 test "a comparison that's taller than the screen scrolls after Tab" {

@@ -35,3 +35,23 @@ test "Esc cancels a menu or a search, and then clears the filter" {
   keys = each("t{down}{escape}", "/kn{escape}", "t{down}\r/kn\r{escape}")
   expect screen_after(keys) == screen_after("")
 }
+
+test "a type, a cost and a search apply together, whichever comes last" {
+  (by_type, by_cost, by_name) = ("t{down}\r", "c{down.repeat(3)}\r", "/p\r")
+  keys = each(
+    "{by_type}{by_cost}{by_name}",
+    "{by_name}{by_type}{by_cost}",
+    "{by_cost}{by_name}{by_type}",
+  )
+  expect screen_after(keys)[1] == "Type: Unit Cost: 2 in all Name: p"
+  expect names_after("{all_tab}{keys}") == ["Page", "Copycat"]
+}
+
+test "a menu opens on the current choice" {
+  expect screen_after("t{down}\rt\r") == screen_after("t{down}\r")
+}
+
+test "another tab or filter starts at its first card" {
+  expect screen_after("{down}{right}\r")[0] == "Squire"
+  expect screen_after("{down}t{down}\r\r")[0] == "Knight"
+}
