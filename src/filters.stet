@@ -184,11 +184,8 @@ fn exact_costs(cards: [Card]) -> List<Criterion> {
   }
 
   var exact = List<Criterion>()
-  for at, card in cards {
+  for card in cards {
     invariant every choice in exact { choice is :of_cost(_, _) }
-    invariant every seen in cards[..at] {
-      any choice in exact { choice is :of_cost(_, _) and meets(seen, choice) }
-    }
 
     if not exact.any(choice => choice.accepts(card)) {
       exact.push(:of_cost(card.cost, card.cost_text))

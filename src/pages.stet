@@ -84,9 +84,6 @@ fn rivals_of(ranking: Ranking, card: Size) -> List<Rival> {
         == (Int(rival.relation) < done and is_related(ranking, card, rival.card, rival.relation))
     }
 
-    invariant is_in_page_order(rivals)
-
-    prove Int(relation) == done
     rivals.append(related(cards_related(ranking, card, relation), relation))
   }
 

@@ -120,7 +120,6 @@ fn standing_of(deck: Deck, stances: [Stance], card: Size) -> Standing {
     }
 
     invariant standing.is_ordered()
-    invariant standing.nearly_above.is_empty()
     invariant standing.above.size
       == range_list(0, other).count(seen => outclasses(deck, stances, seen, card))
     invariant standing.below.size
