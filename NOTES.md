@@ -25,6 +25,8 @@
 6. A near miss is a card that nothing beats, and that a rival would outclass if one of its numbers
    were the same as the rival's.
 7. The designer's cards are never changed, and what he has stated about a quality is never lost.
+8. The ranking and the open pages always follow the stances that have been stated.
+9. Cards are listed in the order of the file, and each is counted once.
 
 ## Other rules
 
@@ -45,6 +47,6 @@
 - Two cards can be each other's near miss, as a 3/1 and a 2/2 are. Each one's page then lists the
   other twice, as nearly above and as nearly below.
 - A total in the cost filter is the size of the smallest handful that pays, so `(2/R)` is under 1.
-- Cards are listed in the order of the file.
 - A stance that can't be saved doesn't take effect. Saving keeps the file's other statements, even
-  those about qualities that no card has any longer.
+  those about qualities that no card has any longer. One that's made by hand or in another window
+  takes effect at the next reload.

@@ -50,14 +50,35 @@ These hold for the cards and stances once they've been read:
   that isn't ignored.
 - A card has a near miss exactly when nothing beats it, and a rival would if one of its numbers were
   the same as the rival's.
+- A filter by type accepts exactly the cards of that type, in any case. One by total accepts those
+  whose smallest paying handful is that size, and one by cost those that the same handfuls pay for.
+  A card has to meet the type, the cost and the search. The menus offer every card's type, total and
+  cost.
 - Each tab has exactly the cards with that standing that the filter accepts, judged against the whole
-  deck.
-- A card's page lists exactly its twins, and those above and below it with nothing in between.
+  deck, each once and in the order of the file.
+- The counts behind "Unbeaten 18" and ▲2 are the numbers of cards that there are of each kind.
+- A card's page lists exactly its twins, its near misses above and below, and those above and below it
+  with nothing in between. Each of those groups has a card once, in the order of the file, and a card
+  is in two groups only if each is the other's near miss. That stays true of every open page after a
+  reload. When a page is opened, another card that's pinned is added if it isn't there already.
+- The ranking always uses the stated stances, and "simply different" where there's none. At the start
+  and after a reload, those are the ones that were read. Stating a stance changes that quality's and
+  no other, and takes effect exactly when saving it has succeeded. A reload that's refused changes
+  neither the cards nor the stances.
+- The program writes to no file but that of the qualities, with the lock and the temporary file that
+  saving it takes.
 
-The rest is only tested: reading the files and the costs' notation, matching stances to qualities,
-which cards a filter accepts, saving (with crashes, and several saves at once), reloading, and what's
-drawn. Costs and rankings are also tested against plain models. That the file of cards can't be
-written is enforced at run time.
+The proofs stop at the files and at the screen. These are only tested:
+
+- Reading the files and the costs' notation.
+- What a save puts in the file, also with crashes, power cuts and several saves at once.
+- What each key does, and drawing the lists, counts and comparisons.
+- The order of the menus, and that they repeat nothing.
+- Finding the selected, open and pinned cards again after a reload.
+
+Costs, rankings, sheets and whole sessions are also tested against plain models. Matching names
+without regard to case relies on Stet's `unicode.name_key`. It isn't proved that the program never
+panics. The limits in package.stet also keep the file of cards from being written, at run time.
 
 Ranking compares every pair, at the start and after each change of stance. That takes about 10 ms for
 300 cards, and a second for 3,000. A cost is multiplied out into its ways to pay, so it's slower if
