@@ -65,8 +65,7 @@ These hold for the cards and stances once they've been read:
   and after a reload, those are the ones that were read. Stating a stance changes that quality's and
   no other, and takes effect exactly when saving it has succeeded. A reload that's refused changes
   neither the cards nor the stances.
-- The program writes to no file but that of the qualities, with the lock and the temporary file that
-  saving it takes.
+- Saving a stance is the only time that the program writes a file.
 
 The proofs stop at the files and at the screen. These are only tested:
 
@@ -78,7 +77,7 @@ The proofs stop at the files and at the screen. These are only tested:
 
 Costs, rankings, sheets and whole sessions are also tested against plain models. Matching names
 without regard to case relies on Stet's `unicode.name_key`. It isn't proved that the program never
-panics. The limits in package.stet also keep the file of cards from being written, at run time.
+panics. That the file of cards can't be written is enforced at run time, by package.stet's limits.
 
 Ranking compares every pair, at the start and after each change of stance. That takes about 10 ms for
 300 cards, and a second for 3,000. A cost is multiplied out into its ways to pay, so it's slower if
