@@ -131,3 +131,15 @@ test "cards are read as they were meant, with any separator and order of columns
       }
   }
 }
+
+test "an amount that a comma or a space breaks in two is refused" {
+  amount = each("1,5", "1,000", "1 000")
+  expect mistake_in("name;keywords\nOgre;\"Haste, Armor {amount}\"")
+    == "line 2: can't read Haste, Armor {amount}: write an amount as in 1.5 or 1000,"
+      + " and put a space after a comma between keywords"
+}
+
+test "an amount may follow any kind of space" {
+  deck = read("name,keywords\nOgre,Armor{each("\u{a0}", "\t", "\u{3000}")}2\nImp,Armor 1")
+  expect deck.cards.map(card => values(card)) == [[:number(2)], [:number(1)]]
+}
