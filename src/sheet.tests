@@ -143,3 +143,48 @@ test "an amount may follow any kind of space" {
   deck = read("name,keywords\nOgre,Armor{each("\u{a0}", "\t", "\u{3000}")}2\nImp,Armor 1")
   expect deck.cards.map(card => values(card)) == [[:number(2)], [:number(1)]]
 }
+
+// An amount, and how a designer in some country writes it.
+type Space = plain | no_break | narrow | tab
+type Thousands = joined | comma | spaced(Space)
+type Fraction = whole | point(u8) | comma(u8)
+data Written { gap: Space, units: u32, thousands: Thousands, fraction: Fraction }
+
+table text_of(space: Space) -> Str {
+  :plain    => " "
+  :no_break => "\u{a0}"
+  :narrow   => "\u{202f}"
+  :tab      => "\t"
+}
+
+fn Written.text(self) -> Text {
+  units = Int(@units).with_commas().replace(",", match @thousands {
+    :joined => ""
+    :comma => ","
+    :spaced(space) => text_of(space)
+  })
+
+  match @fraction {
+    :whole => units
+    :point(digits) => "{units}.{digits}"
+    :comma(digits) => "{units},{digits}"
+  }
+}
+
+fn Written.plain_text(self) -> Text {
+  match @fraction {
+    :whole => "{@units}"
+    :point(digits) | :comma(digits) => "{@units}.{digits}"
+  }
+}
+
+test "a keyword's amount is read as it was meant, or else the file is refused" (amount: Written) {
+  keyword = "Armor{text_of(amount.gap)}{amount.text()}"
+  deck = read("name;keywords\nOgre;Speed 2, {keyword},Haste") catch _ {
+    expect amount.text() != amount.plain_text()
+    return
+  }
+
+  expect deck.qualities.map(quality => quality.name) == ["Speed", "Armor", "Haste"]
+  expect deck.cards[0].entries[1].value == column_entry(amount.plain_text()).value
+}
