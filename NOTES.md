@@ -43,6 +43,9 @@
   numbers.
 - If any card gives a keyword an amount, that keyword is a number: 1 by itself, and 0 where it's
   missing. A keyword that never has an amount can't make a near miss.
+- A keyword's amount is a number that follows a space of any kind. One that could be misread gets the
+  file refused: a comma between digits (`Armor 1,5`), or two numbers at the end (`Armor 1 000`).
+  Any other ending is part of the name, so `Armor X` is a keyword of its own.
 - A number that's simply different can make a near miss, as a good or bad one can.
 - Two cards can be each other's near miss, as a 3/1 and a 2/2 are. Each one's page then lists the
   other twice, as nearly above and as nearly below.

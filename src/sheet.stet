@@ -165,11 +165,19 @@ fn keywords_in_use(header: Header, rows: [Row]) -> Map<Text, KeywordUse> {
 
 const keyword_separators = ascii_set(",;\r\n")
 
+const advice_on_amounts =
+  "write an amount as in 1.5 or 1000, and put a space after a comma between keywords"
+
 // Returns a card's keywords, by their `unicode.name_key`.
 fn read_keywords(header: Header, row: Row) -> Map<Text, Keyword> {
+  cell = row.cell(header.keywords)
+  if has_broken_amount(cell) {
+    fail Mistake { line: row.line, reason: "can't read {cell}: {advice_on_amounts}" }
+  }
+
   var keywords = Map<Text, Keyword>()
-  for written in row.cell(header.keywords).split_in(keyword_separators) {
-    keyword = read_keyword(unicode.trim(written))
+  for written in cell.split_in(keyword_separators) {
+    keyword = read_keyword(written)
     if keyword.name.is_empty() { continue }
     key = unicode.name_key(keyword.name)
     if keywords.has(key) {
@@ -182,8 +190,22 @@ fn read_keywords(header: Header, row: Row) -> Map<Text, Keyword> {
   keywords
 }
 
-fn read_keyword(text: Str) -> Keyword {
-  if text.cut_last(' ') is (name, some(last)) and Number.read(last) is some(amount) {
+// Armor 1,5 would be read as Armor 1 and a keyword 5, and Armor 1 000 as none of Armor 1.
+fn has_broken_amount(cell: Str) -> Bool {
+  for at in 2..cell.size {
+    if cell[at - 2].is_digit() and cell[at - 1] == ',' and cell[at].is_digit() { return true }
+  }
+
+  cell.split_in(keyword_separators).any(written => {
+    keyword = read_keyword(written)
+    keyword.amount is not none and read_keyword(keyword.name).amount is not none
+  })
+}
+
+fn read_keyword(written: Str) -> Keyword {
+  text = unicode.trim(written)
+  (name, last_word) = unicode.split_suffix_where(text, char => not char.is_space())
+  if not name.is_empty() and Number.read(last_word) is some(amount) {
     return Keyword { name: unicode.trim(name), amount }
   }
 

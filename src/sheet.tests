@@ -188,3 +188,9 @@ test "a keyword's amount is read as it was meant, or else the file is refused" (
   expect deck.qualities.map(quality => quality.name) == ["Speed", "Armor", "Haste"]
   expect deck.cards[0].entries[1].value == column_entry(amount.plain_text()).value
 }
+
+test "digits that can't be misread may stand beside an amount" {
+  deck = read("name;keywords\nOgre;\"K9 2, 1st strike,Armor 1,+1 counter;Range 2;3\"")
+  expect deck.qualities.map(quality => quality.name)
+    == ["K9", "1st strike", "Armor", "+1 counter", "Range", "3"]
+}
