@@ -97,3 +97,14 @@ test "two cards that are each other's near miss are listed both ways, each with 
   expect shows(screen, "only attack keeps Boar")
   expect shows(driver.press(down), "only health keeps Bear")
 }
+
+test "a card that's no longer pinned leaves the pages that are open" {
+  // Knight is pinned and Spark is opened. Then Spark takes the pin, or Knight gives it up.
+  screen = screen_after("p{down}{down}\r{each("p", "\rp{escape}")}")
+  expect screen[0] == "Spark" and not shows(screen, "* Knight")
+}
+
+test "a card that's pinned joins the pages that were opened before it" {
+  screen = screen_after("\r\r{down}\rp{escape}{escape}")
+  expect screen[0] == "Knight" and shows(screen, "* Page pinned")
+}
