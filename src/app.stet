@@ -24,7 +24,7 @@ pub type App {
   pub is_searching: Bool = false,
   // The cards that have been opened one from another. The last is on the screen.
   pub readonly trail: List<Page> = [],
-  pub pinned: Size? = none,
+  pub readonly pinned: Size? = none,
   // The selected row, while the screen of qualities is open.
   pub quality_row: Size? = none,
   pub is_showing_help: Bool = false,
@@ -36,8 +36,8 @@ pub type App {
     @ranking.stances[at] == (@statements.stated(quality) else :different)
   }
 
-  // Nor is any open page out of step with the ranking.
-  claim every page in @trail { is_true_of(page, @ranking) }
+  // Nor is any open page out of step with the ranking or the pin.
+  claim every page in @trail { is_true_of(page, @ranking, @pinned) }
 
 // If nothing has been stated yet, that's where the designer starts.
 pub fn App.new(take deck: Deck, take statements: Statements) -> App {
@@ -136,7 +136,7 @@ pub fn App.reload(edit self, take deck: Deck, take statements: Statements) {
 }
 
 fn reopened(trail: [Page], earlier: Deck, ranking: Ranking, pinned: Size?) -> List<Page> {
-  claim every page in result { is_true_of(page, ranking) }
+  claim every page in result { is_true_of(page, ranking, pinned) }
 
   var opened = List<Page>()
   for page in trail {

@@ -41,25 +41,29 @@ spec fn comes_before(first: Rival, second: Rival) -> Bool {
     or (first.relation == second.relation and first.card < second.card)
 }
 
-// Apart from a pinned card, the page lists exactly the cards that are related to its own.
-pub spec fn is_true_of(page: Page, ranking: Ranking) -> Bool {
+// The pinned card is listed on every other card's page, so that any two can be compared.
+spec fn is_listed_as_pinned(ranking: Ranking, card: Int, other: Int, pinned: Size?) -> Bool {
+  pinned == other
+    and other != card
+    and not any relation: Relation { is_related(ranking, card, other, relation) }
+}
+
+// The page lists exactly the cards that are related to its own, and the pinned one.
+pub spec fn is_true_of(page: Page, ranking: Ranking, pinned: Size?) -> Bool {
   page.card < ranking.deck.cards.size and is_in_page_order(page.rivals) and every rival: Rival {
-    rival.relation is :pinned
-      or page.rivals.has(rival) == is_related(ranking, page.card, rival.card, rival.relation)
+    page.rivals.has(rival)
+      == if rival.relation is :pinned {
+        is_listed_as_pinned(ranking, page.card, rival.card, pinned)
+      } else {
+        is_related(ranking, page.card, rival.card, rival.relation)
+      }
   }
 }
 
-// The pinned card is listed on every other card's page, so that any two can be compared.
 pub fn Page.new(ranking: Ranking, card: Size, pinned: Size?) -> Page {
   require card < ranking.standings.size
   claim result.card == card
-  claim is_true_of(result, ranking)
-  claim every other: Size {
-    result.rivals.has(Rival { card: other, relation: :pinned })
-      == (pinned == other
-        and other != card
-        and not any relation: Relation { is_related(ranking, card, other, relation) })
-  }
+  claim is_true_of(result, ranking, pinned)
 
   var rivals = rivals_of(ranking, card)
   if pinned is some(other) and other != card and rivals.all(rival => rival.card != other) {
