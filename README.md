@@ -59,8 +59,8 @@ These hold for the cards and stances once they've been read:
 - The counts behind "Unbeaten 18" and ▲2 are the numbers of cards that there are of each kind.
 - A card's page lists exactly its twins, its near misses above and below, and those above and below it
   with nothing in between. Each of those groups has a card once, in the order of the file, and a card
-  is in two groups only if each is the other's near miss. That stays true of every open page after a
-  reload. When a page is opened, another card that's pinned is added if it isn't there already.
+  is in two groups only if each is the other's near miss. Another card that's pinned is added if it
+  isn't there already. All that stays true of every open page after a reload or a change of pin.
 - The ranking always uses the stated stances, and "simply different" where there's none. At the start
   and after a reload, those are the ones that were read. Stating a stance changes that quality's and
   no other, and takes effect exactly when saving it has succeeded. A reload that's refused changes

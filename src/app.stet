@@ -115,6 +115,8 @@ pub fn App.toggle_pin(edit self, card: Size) {
   } else {
     (card, "{name} is pinned. Open any other card to compare the two.")
   }
+
+  @trail = reopened(@trail, @ranking.deck, @ranking, @pinned)
 }
 
 // Takes the files as they are now. The selected, opened and pinned cards are found again by name.
