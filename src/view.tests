@@ -105,3 +105,25 @@ test "no keys, edits or sizes break the screen, or change the cards' file" (step
 
   expect io.read_text("cards.csv") == cards
 }
+
+test "after a reload or a pin, a card is still compared with the same rival" {
+  var driver = Driver.new()
+  _ = driver.press("{right}\r{down}{down}")
+  save_cards(sample_cards.replace("Knight,Unit,1R,3,3,Armor 2,a\n", ""))
+  screen = driver.press(each("r", "p"))
+  expect screen.any(line => line.contains("Squire outclasses Copycat."))
+}
+
+test "after a reload that moves the columns, a stance goes to the quality that was selected" {
+  var driver = Driver.new("name,attack,health\nBoar,3,1")
+  _ = driver.press("s{down}")
+  save_cards("name,speed,attack,health\nBoar,2,3,1")
+  _ = driver.press("rb")
+  expect io.read_text("qualities.csv")
+    == "{sample_qualities.replace("health,good", "health,bad")}\n"
+}
+
+test "after a stance that moves the rows, the same card is selected" {
+  var driver = Driver.new()
+  expect driver.press("{down}{down}s{down}{down}b\r\r")[0] == "Spark"
+}
