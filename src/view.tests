@@ -127,3 +127,67 @@ test "after a stance that moves the rows, the same card is selected" {
   var driver = Driver.new()
   expect driver.press("{down}{down}s{down}{down}b\r\r")[0] == "Spark"
 }
+
+// One of the lists that have a selection. A row is a name, and what tells it from others of that
+// name.
+data Listing { title: Text, rows: List<(Text, Text)>, selected: Size }
+
+fn listings(app: App) -> List<Listing> {
+  deck = app.ranking.deck
+  cards = app.cards_in(app.tab).map(card => (copy deck.cards[card].name, Text()))
+  var all: List<Listing> = [Listing { title: "cards", rows: cards, selected: app.selected }]
+  if app.quality_row is some(selected) {
+    rows = deck.qualities.map(quality => (copy quality.name, "{quality.source}"))
+    all.push(Listing { title: "qualities", rows, selected })
+  }
+
+  for at, page in app.trail {
+    rows = page.rivals.map(rival => (copy deck.cards[rival.card].name, "{rival.relation}"))
+    visit = app.trail[..at].count(earlier => earlier.card == page.card)
+    all.push(Listing {
+      title: "{deck.cards[page.card].name} {visit}",
+      rows,
+      selected: page.selected,
+    })
+  }
+
+  all
+}
+
+// The sample's cards and a pair of mutual near misses, with the rows and the columns rotated.
+fn rearranged(first_row: Size, first_column: Size, drops_one: Bool) -> Text {
+  lines = "{sample_cards}\nBoar,Beast,G,3,1,,h\nBear,Beast,G,2,2,,i".lines().map(line => {
+    cells = line.split(',').list()
+    (cells[first_column..] + cells[..first_column]).join(",")
+  })
+
+  at = 1 + first_row
+  (lines[..1] + lines[if drops_one { at + 1 } else { at }..] + lines[1..at]).join("\n")
+}
+
+test "whatever is selected stays so through any change, as long as it's listed" {
+  set_time_limit(120s)
+  var driver = Driver.new(rearranged(7, 0, false))
+
+  // The list, Boar's page, Squire's, a page that was opened from Squire's, and the qualities.
+  screen = each("", "\r", "{right}\r", "{right}\r{down}\r", "s")
+  _ = driver.press("{screen}{down.repeat(each(0..4))}")
+  before = listings(driver.app)
+
+  // A pin, a reload, a stance, and a stance that's stated from the list.
+  change = each("p", "r", "b", "s{down}b")
+  if change == "r" {
+    save_cards(rearranged(each(1, 3), each(0, 4), each(false, true)))
+  }
+
+  _ = driver.press(change)
+
+  for now in listings(driver.app) {
+    // A stance moves on to the next quality.
+    if now.title == "qualities" and change.ends_with("b") { continue }
+    earlier = before.first_where(listing => listing.title == now.title) else panic("it's new")
+    chosen = earlier.rows.get(earlier.selected) else continue
+    if now.rows.has(chosen) { expect now.rows[now.selected] == chosen }
+    if now.rows.any(row => row.0 == chosen.0) { expect now.rows[now.selected].0 == chosen.0 }
+  }
+}
