@@ -49,6 +49,8 @@
 - A number that's simply different can make a near miss, as a good or bad one can.
 - Two cards can be each other's near miss, as a 3/1 and a 2/2 are. Each one's page then lists the
   other twice, as nearly above and as nearly below.
+- The selected card, rival or quality stays selected through a reload, a stance or a pin, as long as
+  it's still listed. Stating a stance moves on to the next quality.
 - A total in the cost filter is the size of the smallest handful that pays, so `(2/R)` is under 1.
 - A stance that can't be saved doesn't take effect. Saving keeps the file's other statements, even
   those about qualities that no card has any longer. One that's made by hand or in another window

@@ -73,7 +73,7 @@ The proofs stop at the files and at the screen. These are only tested:
 - What a save puts in the file, also with crashes, power cuts and several saves at once.
 - What each key does, and drawing the lists, counts and comparisons.
 - The order of the menus, and that they repeat nothing.
-- Finding the selected, open and pinned cards again after a reload.
+- Finding the open and pinned cards again after a reload, and keeping what's selected.
 
 Costs, rankings, sheets and whole sessions are also tested against plain models. Matching names
 without regard to case relies on Stet's `unicode.name_key`. It isn't proved that the program never

@@ -3,7 +3,7 @@ import unicode
 import ./cards { Deck, Quality }
 import ./compare { Stance }
 import ./filters { Criterion, Filter, Tab }
-import ./pages { Page, is_true_of }
+import ./pages { Page, Rival, is_true_of }
 import ./ranking { Ranking }
 import ./statements { Statements }
 
@@ -55,6 +55,13 @@ fn rank(take deck: Deck, statements: Statements) -> Frozen<Ranking> {
 
 pub fn App.cards_in(self, tab: Tab) -> List<Size> { filters.cards_in(@ranking, tab, @filter) }
 
+fn App.selected_card(self) -> Size? { @cards_in(@tab).get(@selected) }
+
+// If the card isn't listed, the selection stays on its row.
+fn App.select_card(edit self, card: Size?) {
+  if card is some(wanted) and @cards_in(@tab).find(wanted) is some(row) { @selected = row }
+}
+
 pub fn App.show_tab(edit self, tab: Tab) {
   if tab != @tab { (@tab, @selected) = (tab, 0) }
 }
@@ -93,9 +100,11 @@ pub fn App.state(edit self, quality: Quality, stance: Stance) {
   }
 
   earlier = @ranking
+  selected_card = @selected_card()
   @statements.state(quality, stance)
   @ranking = rank(copy earlier.deck, @statements)
   @trail = reopened(@trail, earlier.deck, @ranking, @pinned)
+  @select_card(selected_card)
 }
 
 pub fn App.open(edit self, card: Size) { @trail.push(Page.new(@ranking, card, @pinned)) }
@@ -119,19 +128,20 @@ pub fn App.toggle_pin(edit self, card: Size) {
   @trail = reopened(@trail, @ranking.deck, @ranking, @pinned)
 }
 
-// Takes the files as they are now. The selected, opened and pinned cards are found again by name.
+// Takes the files as they are now. Whatever is selected, open or pinned is found again by name.
 pub fn App.reload(edit self, take deck: Deck, take statements: Statements) {
   claim @ranking.deck == old deck and identical(@statements, old statements)
 
   earlier = @ranking
-  selected_card = @cards_in(@tab).get(@selected)
+  selected_card = @selected_card()
   (@ranking, @statements) = (rank(deck, statements), statements)
 
   @pinned = find_again(@pinned, earlier.deck, @ranking.deck)
   @trail = reopened(@trail, earlier.deck, @ranking, @pinned)
-  if find_again(selected_card, earlier.deck, @ranking.deck) is some(card)
-      and @cards_in(@tab).find(card) is some(row) {
-    @selected = row
+  @select_card(find_again(selected_card, earlier.deck, @ranking.deck))
+  if @quality_row is some(row) and earlier.deck.qualities.get(row) is some(selected) {
+    @quality_row =
+      @ranking.deck.qualities.find_where(quality => quality.key() == selected.key()) else row
   }
 
   @notice = "Reloaded {@ranking.deck.cards.size.with_noun("card", "cards")}."
@@ -143,7 +153,13 @@ fn reopened(trail: [Page], earlier: Deck, ranking: Ranking, pinned: Size?) -> Li
   var opened = List<Page>()
   for page in trail {
     card = find_again(page.card, earlier, ranking.deck) else continue
-    opened.push(Page.new(ranking, card, pinned))
+    var again = Page.new(ranking, card, pinned)
+    if page.rival() is some(rival)
+        and find_again(rival.card, earlier, ranking.deck) is some(other) {
+      again.selected = again.row_of(Rival { ..rival, card: other }) else again.selected
+    }
+
+    opened.push(again)
   }
 
   opened

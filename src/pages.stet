@@ -124,6 +124,11 @@ fn related(cards: [Size], relation: Relation) -> List<Rival> {
 
 pub fn Page.rival(self) -> Rival? { @rivals.get(@selected) }
 
+// Returns the rival's row, or else the one that its card has under another relation.
+pub fn Page.row_of(self, rival: Rival) -> Size? {
+  @rivals.find(rival) else @rivals.find_where(listed => listed.card == rival.card)
+}
+
 // A page never contradicts itself, as by calling a rival both above and below. The one way to be
 // listed twice is for two cards to be each other's near miss, as a 3/1 and a 2/2 are.
 pub proof fn relations_agree(

@@ -175,7 +175,7 @@ test "whatever is selected stays so through any change, as long as it's listed" 
   before = listings(driver.app)
 
   // A pin, a reload, a stance, and a stance that's stated from the list.
-  change = each("p", "r", "b", "s{down}b")
+  change = each("p", "r", "b", "sdb")
   if change == "r" {
     save_cards(rearranged(each(1, 3), each(0, 4), each(false, true)))
   }
