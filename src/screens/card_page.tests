@@ -108,3 +108,9 @@ test "a card that's pinned joins the pages that were opened before it" {
   screen = screen_after("\r\r{down}\rp{escape}{escape}")
   expect screen[0] == "Knight" and shows(screen, "* Page pinned")
 }
+
+test "the comparison tells apart qualities whose names begin alike" {
+  var driver = Driver.new("name,keywords\nMonk,Immune to fire\nNun,Immune to frost")
+  screen = driver.press("\rp{down}\r")
+  expect shows(screen, "fire") and shows(screen, "frost")
+}

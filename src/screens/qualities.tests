@@ -50,3 +50,10 @@ test "cards with no qualities leave nothing to state" {
   var driver = Driver.new("name\nOgre", "")
   expect driver.press("sg\r")[3] == "Ogre" and Fs.files.is_empty()
 }
+
+test "qualities whose names begin alike are told apart" {
+  titles = "Damage dealt each turn to units,Damage dealt each turn to its owner"
+  var driver = Driver.new("name,{titles}\nOgre,1,2", "")
+  screen = driver.press("").join("\n")
+  expect screen.contains("units") and screen.contains("owner")
+}
