@@ -191,3 +191,18 @@ test "whatever is selected stays so through any change, as long as it's listed" 
     if now.rows.any(row => row.0 == chosen.0) { expect now.rows[now.selected].0 == chosen.0 }
   }
 }
+
+type NameLength = Int where 1 <= it <= 60
+type Columns = Int where 60 <= it <= 120
+
+test "a quality's whole name is shown where it's stated, and where it's compared" (
+  length: NameLength,
+  word_length: NameLength,
+  columns: Columns,
+) {
+  // Nothing else on these screens has a Z.
+  name = List.filled_by(length, at => if (at + 1) % word_length == 0 { "Z " } else { "Z" }).join("")
+  var driver = Driver.new("name,{name}\nOgre,1\nImp,2", "source,quality,stance\ncolumn,{name},good")
+  driver.session.resize((columns, 24))
+  expect driver.press(each("s", "\r")).join("").count("Z") == length
+}
