@@ -56,7 +56,7 @@ fn sides(cards: [Card], describe: fn(Card, Card) -> Side) -> List<Side> {
 
 fn line(title: Str, plain: Style, shown: [Side]) {
   ui.row(() => {
-    ui.label(title, style: Style { dim: plain.dim }, width: :weighted(3))
+    ui.text(title, style: Style { dim: plain.dim }, width: :weighted(3))
     for side in shown {
       style = if side.verdict is :same { plain } else { style_of(side.verdict) }
       ui.label(" {sign(side.verdict)} ", style: style)

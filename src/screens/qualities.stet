@@ -35,7 +35,8 @@ pub fn show(edit app: App, row: Size, files: Files) {
   )
   count = app.ranking.deck.qualities.size
   selected = ui.table_list("qualities", columns, count, row, (at, column) => {
-    ui.styled_text([cell(app, at, column)], wraps: false)
+    // A name that was cut short could be taken for another.
+    ui.styled_text([cell(app, at, column)], wraps: column == 0)
   })
 
   app.quality_row = selected
