@@ -11,6 +11,13 @@
   in the game, so a card that costs 3 isn't shown as unbeaten if one that costs 2 outclasses it.
 - **What is a blank number?** It may mean 0, or "doesn't apply", so it's simply different from every
   number. That can hide a pointless card, but it never condemns a good one.
+- **Can a keyword's amount be a price, as in `Cycling 2`?** A missing keyword counts as 0, so if
+  Cycling is stated to be bad, a card without it outclasses one with it. Whatever the stance, `Cycling 0`
+  is the same as no Cycling. For now, such a price belongs in a column, left blank on other cards.
+- **Could `2G1W` mean two G and one W?** It's read as three of anything, a G and a W, so it's the same
+  cost as `1G2W`, with no warning. It could be refused, as `1R/G` is. For now, write `GGW`.
+- **Should a column of TRUE and FALSE, or yes and no, be ranked?** They're words, so stating that it's
+  good changes nothing. That can hide a pointless card. For now, use 1 and 0, or a keyword.
 
 ## Rules that must always hold
 

@@ -17,7 +17,7 @@ If it's missing, the program begins by asking, and makes it.
 | The list | ← → choose a tab: unbeaten, outclassed, twins, near misses or all. `t` filters by type, `c` by cost and `/` by name, and Esc clears the filter. Enter opens a card. |
 | A card | ↑ ↓ choose one of the cards just above or below it, a twin or a near miss, and compare the two side by side. Enter opens that one, Esc goes back and `l` returns to the list. Tab moves to the comparison, to scroll it. |
 | Qualities (`s` in the list) | `g`, `b`, `d` and `i` state that a quality is good, bad, simply different or ignored. Each is saved at once. |
-| Anywhere | `r` reloads the files, `?` explains the marks, and `q` quits. |
+| Any of those | `r` reloads the files, `?` explains the marks, and `q` quits. Close a menu, a search or the help with Esc first. |
 
 To compare any two cards, pin one with `p` and open the other.
 
@@ -33,7 +33,7 @@ They're in a UTF-8 CSV file, as a spreadsheet exports it. Only `name` is require
   kind. So `2RR` is two of anything and two R. A choice goes in brackets, as in `(R/G)` or `{2/R}`.
   A blank is free. For a price that nothing else can stand in for, such as life, add a column and
   state that it's bad.
-- **keywords** are separated by commas or semicolons, and may end in an amount.
+- **keywords** are separated by commas or semicolons, and may end in an amount, as in `Armor 1.5`.
 - **type** and every other column are qualities, as each keyword is. Until you say otherwise, a
   quality is simply different, so cards that differ in it never outclass each other. State that
   columns such as ids, art and notes are ignored.
@@ -81,7 +81,9 @@ panics. That the file of cards can't be written is enforced at run time, by pack
 
 Ranking compares every pair, at the start and after each change of stance. That takes about 10 ms for
 300 cards, and a second for 3,000. A cost is multiplied out into its ways to pay, so it's slower if
-costs have many different choices: 300 cards with eight each take about half a second.
+costs have many different choices. With eight pairs such as `(R/G)` on each of 300 cards it takes
+about half a second, with up to eight of `(W/U/B/R/G)` six seconds, and with up to seven choices of
+seven letters over half a minute. A number, which means resources of any kind, takes no extra time.
 
 ## The code
 
