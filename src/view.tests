@@ -203,6 +203,8 @@ test "a quality's whole name is shown where it's stated, and where it's compared
   // Nothing else on these screens has a Z.
   name = List.filled_by(length, at => if (at + 1) % word_length == 0 { "Z " } else { "Z" }).join("")
   var driver = Driver.new("name,{name}\nOgre,1\nImp,2", "source,quality,stance\ncolumn,{name},good")
-  driver.session.resize((columns, 24))
+
+  // This is tall enough that the comparison doesn't have to be scrolled.
+  driver.session.resize((columns, 60))
   expect driver.press(each("s", "\r")).join("").count("Z") == length
 }
