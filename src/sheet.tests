@@ -194,3 +194,10 @@ test "digits that can't be misread may stand beside an amount" {
   expect deck.qualities.map(quality => quality.name)
     == ["K9", "1st strike", "Armor", "+1 counter", "Range", "3"]
 }
+
+test "a cost with a digit straight after a letter is refused, with advice" {
+  cost = each("2G1W", "G2W1", "R1", "(2G1W/R)", `{R/G1}`, "2g1w", "G1/R")
+  expect mistake_in("name,cost\nMill,{cost}\nBarn,1G2W\nSilo,3G1W")
+    == "line 2: can't read the cost {cost}: a number means resources of any kind, and can't follow"
+      + " a letter, so write two G and a W as GGW"
+}

@@ -69,6 +69,14 @@ test "a reload that fails keeps the cards, and says why" {
   expect driver.press("x") == screen_after("")
 }
 
+test "a reload that brings the cost 2G1W keeps the cards, and shows all of the advice" {
+  var driver = Driver.new()
+  save_cards("name,cost\nMill,2G1W")
+  screen = driver.press("r").join(" ")
+  expect screen.contains("Can't reload: cards.csv, line 2:") and screen.contains("GGW")
+  expect driver.press("x") == screen_after("")
+}
+
 test "? explains the marks and the keys" {
   expect screen_after("?").any(line => line.contains("= is identical to this card"))
   expect screen_after("?{escape}") == screen_after("")
