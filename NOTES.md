@@ -2,8 +2,7 @@
 
 ## Open questions about the spec
 
-- **Could `2G1W` mean two G and one W?** It's read as three of anything, a G and a W, so it's the same
-  cost as `1G2W`, with no warning. It could be refused, as `1R/G` is. For now, write `GGW`.
+None.
 
 ## Rules that must always hold
 
@@ -32,6 +31,7 @@
 - A file's cells are separated by commas, semicolons, tabs or bars, whichever its header uses.
 - A cost has no spaces or small letters, and `1R/G` is refused, since those could be misread. `X` is a
   resource like any other letter, and not a variable amount. An amount is below 2^32.
+- A cost is refused if a digit comes straight after a letter, inside brackets too.
 - A handful pays for a cost even if some of it is left over.
 - The game may have resources that no cost names, so `1` is strictly cheaper than `(R/G)`, even if R
   and G are the only letters in the file.

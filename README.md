@@ -33,6 +33,9 @@ They're in a UTF-8 CSV file, as a spreadsheet exports it. Only `name` is require
   kind. So `2RR` is two of anything and two R. A choice goes in brackets, as in `(R/G)` or `{2/R}`.
   A blank is free. For a price that nothing else can stand in for, such as life, add a column and
   state that it's bad.
+
+  **A number never counts the letter beside it.** `2G` is two of anything and one G. Two G and a W is
+  written `GGW`, and a cost with a digit straight after a letter, such as `2G1W` or `R1`, is refused.
 - **keywords** are separated by commas or semicolons, and may end in an amount, as in `Armor 1.5`.
 - **type** and every other column are qualities, as each keyword is. Until you say otherwise, a
   quality is simply different, so cards that differ in it never outclass each other. State that

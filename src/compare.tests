@@ -47,5 +47,5 @@ test "a trade-off or a difference keeps both cards, however strong one is" {
 }
 
 test "twins may be written differently, and differ in what's ignored" {
-  expect verdict_on("unit,R1,2.0,2,1,b.png,Flying;Goblin", "{plain}goblin;flying") == :same
+  expect verdict_on("unit,R(1),2.0,2,1,b.png,Flying;Goblin", "{plain}goblin;flying") == :same
 }

@@ -22,7 +22,8 @@ test "a cost is better if it's smaller or easier to meet" {
 }
 
 test "a smaller cost isn't better if it needs something else" {
-  (first, second) = each(("R", "G"), ("R", "5"), ("RR", "3R"), ("(R/G)", "(R/B)"), ("(3/R)", "2"))
+  (first, second) =
+    each(("R", "G"), ("R", "5"), ("RR", "3R"), ("(R/G)", "(R/B)"), ("(3/R)", "2"), ("GGW", "GWW"))
   expect not is_no_worse(first, second) and not is_no_worse(second, first)
 }
 
@@ -50,6 +51,7 @@ fn Choice.text(self) -> Text {
   match self {
     :one(slot) => slot.text()
     :two(:anything, :anything) => "2"
+    :two(first, :anything) => "1{first.text()}"
     :two(first, second) => "{first.text()}{second.text()}"
   }
 }

@@ -20,7 +20,7 @@ pub const sample_cards = """
   Page,Unit,RR,2,2,,c
   Copycat,Unit,RR,2,2,,d
   Peasant,Unit,2R,1,1,,e
-  Wall,Unit,R1,0,4,,f
+  Wall,Unit,R(1),0,4,,f
   Spark,Spell,R,2,,,g
   """
 

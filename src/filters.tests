@@ -1,7 +1,7 @@
 import ./notation { read_cost }
 import ./sheet
 
-const deck_text = "name,type,cost\nOgre,Unit,1R\nImp,unit,R1\nRelic,,\nBolt,Spell,(2/R)G\n"
+const deck_text = "name,type,cost\nOgre,Unit,1R\nImp,unit,R(1)\nRelic,,\nBolt,Spell,(2/R)G\n"
 
 test "each type is offered once" {
   expect type_choices(sheet.read(deck_text)).map(choice => choice.title())

@@ -3,6 +3,7 @@ import ./costs { Bundle, Cost, Symbol }
 
 pub table Problem | message: Str {
   stray_character | "write a number and capital letters with no spaces, as in 2RR or 1(R/G)"
+  counted_letter  | "a number means resources of any kind, and can't follow a letter, so write two G and a W as GGW"
   bare_choice     | "put a choice in brackets, as in 1(R/G)"
   unclosed        | "a bracket isn't closed"
   empty_choice    | "a choice is empty, so write 0 if it's free"
@@ -11,6 +12,11 @@ pub table Problem | message: Str {
 
 // A blank cost is free.
 pub fn read_cost(text: Str) -> Cost {
+  // 2G1W could mean GGW or 3GW.
+  for at in 1..text.size {
+    if text[at - 1].is_letter() and text[at].is_digit() { fail Problem.counted_letter }
+  }
+
   var cost = Cost.free(), rest = text.bytes
   while rest.first() is some(first) {
     if first is '(' | '{' {

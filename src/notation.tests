@@ -1,6 +1,13 @@
 test "one cost can be written in several ways" {
-  (first, second) =
-    each(("2RR", `{2}{R}{R}`), ("2RR", "R1R1"), ("", "0"), ("12", "(6)(6)"), ("1(R/G)", "(1G/1R)"))
+  (first, second) = each(
+    ("2RR", `{2}{R}{R}`),
+    ("2RR", "R(1)R(1)"),
+    ("", "0"),
+    ("12", "(6)(6)"),
+    ("1(R/G)", "(1G/1R)"),
+    ("(R/G)1", "(1G/1R)"),
+    (`{2}{G}{1}{W}`, "3GW"),
+  )
   expect read_cost(first).is_no_worse_than(read_cost(second))
   expect read_cost(second).is_no_worse_than(read_cost(first))
 }

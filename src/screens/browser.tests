@@ -6,7 +6,7 @@ test "the list opens on the cards that nothing beats" {
     "Type: any Cost: any",
     "Name Type Cost Standing attack health Keywords",
     "Knight Unit 1R ▼4 3 3 Armor 2",
-    "Wall Unit R1 △2 0 4",
+    "Wall Unit R(1) △2 0 4",
     "Spark Spell R 2",
     "",
   ]
