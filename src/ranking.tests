@@ -2,21 +2,46 @@ import ./sheet
 
 // With so few values, generated cards often outclass each other.
 type Small = Int where 0 <= it <= 2
-data Sample { generic: Small, is_red: Bool, attack: Small, health: Small, flies: Bool }
+type Cell = number(Small) | blank | word
+type Cycling = missing | bare | amount(Small)
 
-// The stances on attack, health and Flying.
-type Stances = [Stance; 3]
+data Sample {
+  generic: Small,
+  is_red: Bool = true,
+  attack: Small = 1,
+  health: Cell,
+  flies: Bool = false,
+  cycling: Cycling,
+}
+
+// The stances on these qualities.
+const quality_names: List<Text> = ["attack", "health", "Flying", "Cycling"]
+type Stances = [Stance; 4]
+
+fn Sample.cells(self) -> Text {
+  cost = "{@generic}{if @is_red { "R" } else { "" }}"
+  health = match @health {
+    :number(number) => "{number}"
+    :blank => ""
+    :word => "X"
+  }
+
+  cycling = match @cycling {
+    :missing => ""
+    :bare => "Cycling"
+    :amount(amount) => "Cycling {amount}"
+  }
+
+  "{cost},{@attack},{health},{if @flies { "Flying" } else { "" }};{cycling}"
+}
 
 fn rank(samples: [Sample], stances: Stances) -> Ranking {
   var text = "name,cost,attack,health,keywords\n"
-  for at, sample in samples {
-    cost = "{sample.generic}{if sample.is_red { "R" } else { "" }}"
-    keywords = if sample.flies { "Flying" } else { "" }
-    text.add("Card {at},{cost},{sample.attack},{sample.health},{keywords}\n")
-  }
-
+  for at, sample in samples { text.add("Card {at},{sample.cells()}\n") }
   deck = sheet.read(text)
-  Ranking.new(deck, copy stances[..deck.qualities.size])
+  Ranking.new(deck, deck.qualities.map(quality => {
+    stances[quality_names.find(quality.name) else panic("no sample has {quality.name}")]
+  }))
 }
 
 // The model works from the samples, in the brief's words.
@@ -24,8 +49,17 @@ fn Sample.is_paid_by(self, red: Int, other: Int) -> Bool {
   if @is_red { red >= 1 and red - 1 + other >= @generic } else { red + other >= @generic }
 }
 
-fn Sample.amounts(self) -> [Int; 3] {
-  [@attack, @health, if @flies { 1 } else { 0 }]
+// A missing keyword is 0.
+fn Sample.amount(self, at: Size) -> Cell {
+  missing: Cell = :number(0)
+  match (at, @cycling) {
+    (0, _) => :number(@attack)
+    (1, _) => @health
+    (2, _) => if @flies { :number(1) } else { missing }
+    (_, :missing) => missing
+    (_, :bare) => :number(1)
+    (_, :amount(amount)) => :number(amount)
+  }
 }
 
 fn Sample.is_no_worse(self, theirs: Sample, stances: Stances) -> Bool {
@@ -35,11 +69,11 @@ fn Sample.is_no_worse(self, theirs: Sample, stances: Stances) -> Bool {
     }
   }
 
-  [0, 1, 2].all(at => match stances[at] {
-    :good => @amounts()[at] >= theirs.amounts()[at]
-    :bad => @amounts()[at] <= theirs.amounts()[at]
-    :different => @amounts()[at] == theirs.amounts()[at]
-    :ignored => true
+  [0, 1, 2, 3].all(at => match (stances[at], @amount(at), theirs.amount(at)) {
+    (:ignored, _, _) => true
+    (:good, :number(our), :number(their)) => our >= their
+    (:bad, :number(our), :number(their)) => our <= their
+    (_, our, their) => our == their
   })
 }
 
@@ -56,13 +90,15 @@ fn is_next(samples: [Sample], stances: Stances, upper: Sample, lower: Sample) ->
 
 // Flying isn't a number, and neither is the cost.
 fn is_near_miss(samples: [Sample], stances: Stances, card: Sample, rival: Sample) -> Bool {
-  not samples.any(other => other.outclasses(card, stances))
-    and (rival.outclasses(Sample { ..card, attack: rival.attack }, stances)
-      or rival.outclasses(Sample { ..card, health: rival.health }, stances))
+  is_number =
+    [0, 1, 2, 3].map(at => card.amount(at) is :number(_) and rival.amount(at) is :number(_))
+  hangs_on_one = rival.outclasses(Sample { ..card, attack: rival.attack }, stances)
+    or (is_number[1] and rival.outclasses(Sample { ..card, health: rival.health }, stances))
+    or (is_number[3] and rival.outclasses(Sample { ..card, cycling: rival.cycling }, stances))
+  hangs_on_one and not samples.any(other => other.outclasses(card, stances))
 }
 
-test "a ranking agrees with the model" (samples: List<Sample>, stances: Stances) {
-  set_time_limit(120s)
+fn check_against_model(samples: [Sample], stances: Stances) {
   ranking = rank(samples, stances)
   all: List<Size> = List.filled_by(samples.size, at => at)
   for at, card in samples {
@@ -85,6 +121,25 @@ test "a ranking agrees with the model" (samples: List<Sample>, stances: Stances)
     expect ranking.just_below(at)
       == all.filter(other => is_next(samples, stances, card, samples[other]))
   }
+}
+
+test "a ranking agrees with the model" (samples: List<Sample>, stances: Stances) {
+  set_time_limit(120s)
+  check_against_model(samples, stances)
+}
+
+test "every kind of cell and of keyword is ranked as the model says, under every stance" {
+  set_time_limit(120s)
+  var samples = List<Sample>()
+  for generic in 0..2 {
+    for health in [Cell.number(0), :number(1), :blank, :word] {
+      for cycling in [Cycling.missing, :bare, :amount(0), :amount(1), :amount(2)] {
+        samples.push(Sample { generic, health, cycling })
+      }
+    }
+  }
+
+  check_against_model(samples, [:good, each(Stance.all), :good, each(Stance.all)])
 }
 
 test "both of two twins are just above a card, and a card beyond them isn't" {
