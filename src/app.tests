@@ -41,7 +41,7 @@ fn Game.qualities_text(self) -> Text {
 fn Game.is_no_worse(self, ours: Stats, theirs: Stats) -> Bool {
   [0, 1].all(at => match @stances[at] {
     :good => ours[at] >= theirs[at]
-    :bad => ours[at] <= theirs[at]
+    :bad | :price => ours[at] <= theirs[at]
     :different => ours[at] == theirs[at]
     :ignored => true
   })

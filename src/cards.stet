@@ -7,9 +7,13 @@ pub type Number = Decimal(6)
 // What a card has of one quality.
 pub type Value =
   | number(Number)
+  // It lacks a keyword that other cards give a number to.
+  | no_amount
   // Whether it has a keyword that no card gives a number to.
   | keyword(Bool)
-  // Anything else, such as a type or a blank, by its `unicode.name_key`.
+  // An empty cell.
+  | blank
+  // Anything else, such as a type, by its `unicode.name_key`.
   | words(Text)
 
 pub type Source = column | keyword

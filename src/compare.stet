@@ -1,24 +1,30 @@
 // How one card compares with another. A card's respects are its cost and each of its qualities, and
 // `stances` always has one item for each quality.
-import ./cards { Card, Value }
+import ./cards { Card, Number, Value }
 import ./costs { Cost, is_as_easy_to_pay }
 
-// What the designer says of having more of a quality.
-pub type Stance = good | bad | different | ignored
+// What the designer says of having more of a quality. A price is good to have, at the least amount.
+pub type Stance = good | bad | different | ignored | price
 
 // How ours compares with theirs in one respect.
 pub type Verdict = better | same | worse | different
 
 // The brief's rules, which the code below is proved to follow.
 
+// A missing amount counts as 0, except as a price.
+spec fn counted(stance: Stance, value: Value) -> Value {
+  if value is :no_amount and stance is not :price { :number(0) } else { value }
+}
+
 pub spec fn is_no_worse(stance: Stance, ours: Value, theirs: Value) -> Bool {
-  if stance is :ignored or ours == theirs { return true }
-  match (stance, ours, theirs) {
+  match (stance, counted(stance, ours), counted(stance, theirs)) {
+    (:ignored, _, _) => true
     (:good, :number(our), :number(their)) => our >= their
-    (:bad, :number(our), :number(their)) => our <= their
-    (:good, :keyword(true), :keyword(false)) => true
+    (:bad | :price, :number(our), :number(their)) => our <= their
+    (:price, :number(_), :no_amount | :blank) => true
+    (:good | :price, :keyword(true), :keyword(false)) => true
     (:bad, :keyword(false), :keyword(true)) => true
-    else => false
+    (_, our, their) => our == their
   }
 }
 
@@ -46,16 +52,21 @@ pub spec fn are_identical(stances: [Stance], ours: Card, theirs: Card) -> Bool {
     and every at, stance in stances {
       ours.entries.get(at) is some(our)
         and theirs.entries.get(at) is some(their)
-        and (stance is :ignored or our.value == their.value)
+        and (stance is :ignored or counted(stance, our.value) == counted(stance, their.value))
     }
+}
+
+spec fn has_number_at(stances: [Stance], card: Card, at: Int) -> Bool {
+  stances.get(at) is some(stance)
+    and card.entries.get(at) is some(entry)
+    and counted(stance, entry.value) is :number(_)
 }
 
 // Whether the rival doesn't beat the card, but would if the card's number at `at` were the rival's.
 pub spec fn is_saved_by(stances: [Stance], card: Card, rival: Card, at: Int) -> Bool {
-  own = card.entries.get(at) else return false
   other = rival.entries.get(at) else return false
-  own.value is :number(_)
-    and other.value is :number(_)
+  has_number_at(stances, card, at)
+    and has_number_at(stances, rival, at)
     and not beats(stances, rival, card)
     and beats(stances, rival, Card { ..card, entries: card.entries.with_item_at(at, other) })
 }
@@ -64,19 +75,32 @@ pub fn Verdict.is_no_worse(self) -> Bool { self is :better | :same }
 
 pub fn Verdict.is_no_better(self) -> Bool { self is :worse | :same }
 
+fn number_in(stance: Stance, value: Value) -> Number? {
+  match value {
+    :number(number) => number
+    :no_amount if stance is not :price => 0
+    else => none
+  }
+}
+
 pub fn judge_value(stance: Stance, ours: Value, theirs: Value) -> Verdict {
   claim result.is_no_worse() == is_no_worse(stance, ours, theirs)
   claim result.is_no_better() == is_no_worse(stance, theirs, ours)
 
   if stance is :ignored or ours == theirs { return :same }
-  if stance is :different { return :different }
-  has_more = match (ours, theirs) {
-    (:number(our), :number(their)) => our > their
-    (:keyword(has_it), :keyword(_)) => has_it
-    else => return :different
+  if (number_in(stance, ours), number_in(stance, theirs)) is (some(our), some(their)) {
+    if our == their { return :same }
+    if stance is :different { return :different }
+    return if (our > their) == (stance is :good) { :better } else { :worse }
   }
 
-  if has_more == (stance is :good) { :better } else { :worse }
+  match (stance, ours, theirs) {
+    (:good | :price, :keyword(has_it), :keyword(_)) => if has_it { :better } else { :worse }
+    (:bad, :keyword(has_it), :keyword(_)) => if has_it { :worse } else { :better }
+    (:price, :number(_), :no_amount | :blank) => :better
+    (:price, :no_amount | :blank, :number(_)) => :worse
+    else => :different
+  }
 }
 
 pub fn judge_cost(ours: Cost, theirs: Cost) -> Verdict {
@@ -143,7 +167,9 @@ pub fn saving_number(stances: [Stance], card: Card, rival: Card) -> Size? {
     verdict = judge_value(stance, other, own)
     if verdict.is_no_worse() {
       rest = combined(rest, verdict)
-    } else if saving is none and own is :number(_) and other is :number(_) {
+    } else if saving is none
+        and number_in(stance, own) is not none
+        and number_in(stance, other) is not none {
       saving = at
     } else {
       return none
@@ -158,8 +184,8 @@ pub fn saving_number(stances: [Stance], card: Card, rival: Card) -> Size? {
 }
 
 spec fn is_edge_in_a_number(stances: [Stance], card: Card, rival: Card, at: Int) -> Bool {
-  card.entries.get(at)?.value is some(:number(_))
-    and rival.entries.get(at)?.value is some(:number(_))
+  has_number_at(stances, card, at)
+    and has_number_at(stances, rival, at)
     and not is_no_worse_at(stances, rival, card, at)
 }
 
@@ -181,7 +207,8 @@ pub proof fn an_edge_saves_a_card(
 ) {
   require at < stances.size, at < card.entries.size, at < rival.entries.size
 
-  spec (own, other) = (card.entries[at].value, rival.entries[at].value)
+  spec own = counted(stances[at], card.entries[at].value)
+  spec other = counted(stances[at], rival.entries[at].value)
   claim if beats(stances, rival, card) and own is :number(ours) and other is :number(theirs) {
     not (stances[at] is :good and ours > theirs) and not (stances[at] is :bad and ours < theirs)
   }
@@ -191,5 +218,21 @@ pub proof fn an_edge_saves_a_card(
       and costs.is_real(handful)
       and costs.pays(handful, card.cost.symbols) {
     costs.pays(handful, rival.cost.symbols)
+  }
+}
+
+// A card that offers something at a price is never outclassed by, or the twin of, one that doesn't
+// offer it or charges more.
+pub proof fn a_better_price_saves_a_card(stances: [Stance], card: Card, rival: Card, at: Size) {
+  require at < stances.size, at < card.entries.size, at < rival.entries.size
+
+  spec has_better_offer = match (card.entries[at].value, rival.entries[at].value) {
+    (:number(ours), :number(theirs)) => ours < theirs
+    (:number(_) | :keyword(true) | :words(_), :no_amount | :keyword(false) | :blank) => true
+    else => false
+  }
+
+  claim if stances[at] is :price and has_better_offer {
+    not beats(stances, rival, card) and not are_identical(stances, card, rival)
   }
 }

@@ -2,6 +2,8 @@
 import extra/term_ui as ui
 import extra/tui { Frame }
 import ./app { App }
+import ./pages
+import ./screens/look
 import ./sheet
 import ./statements
 import ./storage { Files }
@@ -56,4 +58,18 @@ pub fn Driver.press(edit self, keys: Str) -> List<Text> {
 pub fn screen_after(keys: Str) -> List<Text> {
   var driver = Driver.new()
   driver.press(keys)
+}
+
+// Returns a line for each card, with the rivals that its page lists, such as "Squire ▲Knight
+// ▼Page".
+pub fn Driver.rivals(self) -> List<Text> {
+  cards = @app.ranking.deck.cards
+  List.filled_by(cards.size, card => {
+    var line = copy cards[card].name
+    for rival in pages.Page.new(@app.ranking, card, none).rivals {
+      line.add(" {look.mark(rival.relation)}{cards[rival.card].name}")
+    }
+
+    line
+  })
 }

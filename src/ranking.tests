@@ -49,9 +49,9 @@ fn Sample.is_paid_by(self, red: Int, other: Int) -> Bool {
   if @is_red { red >= 1 and red - 1 + other >= @generic } else { red + other >= @generic }
 }
 
-// A missing keyword is 0.
-fn Sample.amount(self, at: Size) -> Cell {
-  missing: Cell = :number(0)
+// A missing keyword is 0, except as a price.
+fn Sample.amount(self, at: Size, stances: Stances) -> Cell {
+  missing: Cell = if stances[at] is :price { :blank } else { :number(0) }
   match (at, @cycling) {
     (0, _) => :number(@attack)
     (1, _) => @health
@@ -69,10 +69,12 @@ fn Sample.is_no_worse(self, theirs: Sample, stances: Stances) -> Bool {
     }
   }
 
-  [0, 1, 2, 3].all(at => match (stances[at], @amount(at), theirs.amount(at)) {
+  [0, 1, 2, 3].all(at => match (stances[at], @amount(at, stances), theirs.amount(at, stances)) {
     (:ignored, _, _) => true
     (:good, :number(our), :number(their)) => our >= their
     (:bad, :number(our), :number(their)) => our <= their
+    (:price, :number(our), :number(their)) => our <= their
+    (:price, :number(_), :blank) => true
     (_, our, their) => our == their
   })
 }
@@ -88,13 +90,17 @@ fn is_next(samples: [Sample], stances: Stances, upper: Sample, lower: Sample) ->
     )
 }
 
-// Flying isn't a number, and neither is the cost.
+// Flying isn't a number, and neither is the cost. Cycling is one if any card gives it an amount.
 fn is_near_miss(samples: [Sample], stances: Stances, card: Sample, rival: Sample) -> Bool {
-  is_number =
-    [0, 1, 2, 3].map(at => card.amount(at) is :number(_) and rival.amount(at) is :number(_))
+  is_number = [0, 1, 2, 3].map(
+    at => card.amount(at, stances) is :number(_) and rival.amount(at, stances) is :number(_)
+  )
+  has_amounts = samples.any(sample => sample.cycling is :amount(_))
   hangs_on_one = rival.outclasses(Sample { ..card, attack: rival.attack }, stances)
     or (is_number[1] and rival.outclasses(Sample { ..card, health: rival.health }, stances))
-    or (is_number[3] and rival.outclasses(Sample { ..card, cycling: rival.cycling }, stances))
+    or (has_amounts
+      and is_number[3]
+      and rival.outclasses(Sample { ..card, cycling: rival.cycling }, stances))
   hangs_on_one and not samples.any(other => other.outclasses(card, stances))
 }
 

@@ -138,14 +138,15 @@ fn read_card(header: Header, keywords: Map<Text, KeywordUse>, row: Row) -> Card 
 }
 
 fn column_entry(text: Str) -> Entry {
+  if text.is_empty() { return Entry { value: :blank, text } }
   if Number.read(text) is some(number) { return Entry { value: :number(number), text } }
   Entry { value: :words(unicode.name_key(text)), text }
 }
 
-// Where a keyword has amounts, it counts as 1 by itself, and as 0 on a card that lacks it.
+// Where a keyword has amounts, it counts as 1 by itself.
 fn keyword_entry(keyword: Keyword?, has_amounts: Bool) -> Entry {
   found = keyword
-    else return Entry { value: if has_amounts { :number(0) } else { :keyword(false) }, text: "" }
+    else return Entry { value: if has_amounts { :no_amount } else { :keyword(false) }, text: "" }
   if not has_amounts { return Entry { value: :keyword(true), text: "yes" } }
   amount = found.amount else 1
   Entry { value: :number(amount), text: amount.text().without_trailing_zeros() }

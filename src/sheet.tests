@@ -56,9 +56,9 @@ test "the type and every other column are qualities, and so is each keyword" {
   expect values(deck.cards[0])
     == [:words("unit"), :number(3), :number(-1.5), :keyword(true), :number(2), :keyword(false)]
   expect values(deck.cards[1])
-    == [:words("unit"), :words("*"), :words(""), :keyword(false), :number(1), :keyword(true)]
+    == [:words("unit"), :words("*"), :blank, :keyword(false), :number(1), :keyword(true)]
   expect values(deck.cards[2])
-    == [:words("spell"), :words(""), :words(""), :keyword(false), :number(0), :keyword(false)]
+    == [:words("spell"), :blank, :blank, :keyword(false), :no_amount, :keyword(false)]
   expect deck.cards.map(card => card.cost.total()) == [3, 0, 1]
 }
 
@@ -120,13 +120,13 @@ test "cards are read as they were meant, with any separator and order of columns
   for at, row in rows {
     expect deck.cards[at].name == "Card {at}" and deck.cards[at].cost.total() == row.cost
     expect value_of(deck, at, :column, "attack")
-      == if row.attack is some(attack) { :number(Number(attack)) } else { :words("") }
+      == if row.attack is some(attack) { :number(Number(attack)) } else { :blank }
     expect (value_of(deck, at, :keyword, "flying") else :keyword(false)) == :keyword(row.flies)
     expect (value_of(deck, at, :keyword, "armor") else :keyword(false))
       == match (row.armor, rows.any(other => other.armor is :amount(_))) {
         (:amount(amount), _) => :number(Number(amount))
         (:bare, true) => :number(1)
-        (:missing, true) => :number(0)
+        (:missing, true) => :no_amount
         (armor, false) => :keyword(armor is :bare)
       }
   }

@@ -71,7 +71,7 @@ fn read_statement(row: Row) -> Statement {
     else fail Mistake { line, reason: "expected column or keyword, not {source_word}" }
   stance = Stance.from_name(unicode.name_key(stance_word)) else fail Mistake {
     line,
-    reason: "expected good, bad, different or ignored, not {stance_word}",
+    reason: "expected good, bad, different, ignored or price, not {stance_word}",
   }
 
   Statement { quality: Quality { source, name: csv.unescape_formula(name) }, stance }

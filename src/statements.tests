@@ -19,7 +19,7 @@ test "a mistake is reported with its line" {
   expect mistake_in("column,attack,good,I think") == "line 2: expected three cells"
   expect mistake_in("number,attack,good") == "line 2: expected column or keyword, not number"
   expect mistake_in("column,attack,great")
-    == "line 2: expected good, bad, different or ignored, not great"
+    == "line 2: expected good, bad, different, ignored or price, not great"
   expect mistake_in("column,attack,good\ncolumn,Attack,bad") == "line 3: Attack is stated twice"
 }
 

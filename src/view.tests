@@ -194,6 +194,13 @@ test "whatever is selected stays so through any change, as long as it's listed" 
     // A stance moves on to the next quality.
     if now.title == "qualities" and change.ends_with("b") { continue }
     earlier = before.first_where(listing => listing.title == now.title) else panic("it's new")
+
+    // Among the qualities, p is a stance too.
+    if now.title == "qualities" and change == "p" {
+      expect now.selected == earlier.selected + 1
+      continue
+    }
+
     chosen = earlier.rows.get(earlier.selected) else continue
     if now.rows.has(chosen) { expect now.rows[now.selected] == chosen }
     if now.rows.any(row => row.0 == chosen.0) { expect now.rows[now.selected].0 == chosen.0 }

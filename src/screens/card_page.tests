@@ -1,4 +1,4 @@
-import /src/driver { Driver, down, escape, right, screen_after, up }
+import /src/driver { Driver, down, escape, left, right, screen_after, up }
 
 const open_squire = "{right}\r"
 
@@ -113,4 +113,23 @@ test "the comparison tells apart qualities whose names begin alike" {
   var driver = Driver.new("name,keywords\nMonk,Immune to fire\nNun,Immune to frost")
   screen = driver.press("\rp{down}\r")
   expect shows(screen, "fire") and shows(screen, "frost")
+}
+
+const prices = "source,quality,stance\nkeyword,Cycling,price\ncolumn,kicker,price"
+
+test "two amounts of a price make a near miss, and an amount against none doesn't" {
+  var driver =
+    Driver.new("name,cost,keywords\nPlain,1R,\nDear,2R,Cycling 2\nCheap,3R,Cycling 1", prices)
+  expect driver.press("")[0] == "Unbeaten 3 Outclassed 0 Twins 0 Near misses 1 All 3"
+  expect driver.rivals() == ["Plain", "Dear ▽Cheap", "Cheap △Dear"]
+  screen = driver.press("{right.repeat(3)}\r")
+  expect shows(screen, "only Cycling keeps Cheap") and shows(screen, "Cycling + 1 - 2")
+  expect shows(driver.press("pl{left.repeat(3)}\r"), "Cycling - none + 1")
+}
+
+test "in a column of prices, a blank is the worst, and a word is simply different" {
+  var driver = Driver.new("name,cost,kicker\nLow,1R,1\nHigh,1R,3\nBare,1R,\nOdd,1R,X", prices)
+  expect driver.rivals() == ["Low ▼High", "High ▲Low ▼Bare", "Bare ▲High", "Odd"]
+  expect shows(driver.press("{down}p{right}\r{up}"), "kicker + 3 - none")
+  expect shows(driver.press("\r"), "kicker ≠ none ≠ X")
 }

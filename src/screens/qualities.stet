@@ -1,4 +1,4 @@
-// The screen on which the designer states which qualities are good, bad or simply different.
+// The screen for stating which qualities are good, bad, simply different or a price.
 import extra/term_ui as ui
 import extra/tui { Run, Style }
 import /src/app { App }
@@ -19,6 +19,7 @@ table key_for(stance: Stance) -> Char {
   :bad       => 'b'
   :different => 'd'
   :ignored   => 'i'
+  :price     => 'p'
 }
 
 table style_of(stance: Stance) -> Style {
@@ -26,6 +27,7 @@ table style_of(stance: Stance) -> Style {
   :bad       => Style { color: :red }
   :different => Style { color: :cyan }
   :ignored   => look.muted
+  :price     => Style { color: :magenta }
 }
 
 pub fn show(edit app: App, row: Size, files: Files) {
@@ -42,6 +44,10 @@ pub fn show(edit app: App, row: Size, files: Files) {
   app.quality_row = selected
 
   ui.separator()
+  ui.text(
+    "As a price, less is better, but lacking it is worse than any amount, even 0.",
+    style: look.muted,
+  )
   outclassed = app.ranking.standings.count(standing => not standing.is_unbeaten())
   ui.label(
     "Outclassed: {outclassed} of {app.ranking.standings.size}. What isn't stated counts as different."

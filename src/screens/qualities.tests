@@ -57,3 +57,33 @@ test "qualities whose names begin alike are told apart" {
   screen = driver.press("").join("\n")
   expect screen.contains("units") and screen.contains("owner")
 }
+
+const cycling_cards = """
+  name,cost,keywords
+  Plain,1R,
+  Free,1R,Cycling 0
+  Cheap,1R,Cycling 1
+  Dear,1R,Cycling 2
+  """
+
+test "p states a price, which is saved, and puts any amount above none" {
+  var driver = Driver.new(cycling_cards, "")
+  screen = driver.press("p\r")
+  expect screen[0] == "Unbeaten 1 Outclassed 3 Twins 0 Near misses 0 All 4"
+  expect driver.rivals()
+    == ["Plain ▲Dear", "Free ▼Cheap", "Cheap ▲Free ▼Dear", "Dear ▲Cheap ▼Plain"]
+  expect saved() == "source,quality,stance\nkeyword,Cycling,price\n"
+
+  var restarted = Driver.new(cycling_cards, saved())
+  expect restarted.press("") == screen and restarted.rivals() == driver.rivals()
+
+  // Once it's bad, a missing amount is 0 again.
+  expect restarted.press("sb\r")[0] == "Unbeaten 2 Outclassed 2 Twins 2 Near misses 0 All 4"
+  expect restarted.rivals()[..2] == ["Plain =Free ▼Cheap", "Free =Plain ▼Cheap"]
+}
+
+test "the screen says what a price is, and which key states it" {
+  screen = screen_after("s")
+  expect screen.has("As a price, less is better, but lacking it is worse than any amount, even 0.")
+  expect screen.last() == "g good b bad d different i ignored p price enter done ? help q quit"
+}
