@@ -9,7 +9,7 @@ pub type Value =
   | number(Number)
   // It lacks a keyword that other cards give a number to.
   | no_amount
-  // Whether it has a keyword that no card gives a number to.
+  // Whether it has a keyword that no card gives a number to, or a yes in a column of yes and no.
   | keyword(Bool)
   // An empty cell.
   | blank

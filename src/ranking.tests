@@ -153,3 +153,27 @@ test "both of two twins are just above a card, and a card beyond them isn't" {
   expect ranking.just_above(0) == [1, 3] and ranking.just_below(2) == [1, 3]
   expect ranking.standings[0].above == [1, 2, 3] and ranking.standings[1].twins == [3]
 }
+
+const yeses: List<Text> = ["TRUE", "true", "yes", "Yes", " YES "]
+const noes: List<Text> = ["FALSE", "False", "no", "NO", "", " "]
+
+data Ticked { cost: Small, attack: Small, flies: Bool, spelling: u8 }
+
+test "a column of yes and no gives every card the standing that a keyword would" (
+  cards: List<Ticked>,
+  on_attack: Stance,
+) {
+  var as_column = "name,cost,attack,flying\n", as_keyword = "name,cost,attack,keywords\n"
+  for at, card in cards {
+    start = "Card {at},{card.cost},{card.attack}"
+    spellings = if card.flies { yeses } else { noes }
+    as_column.add("{start},{spellings[card.spelling % spellings.size]}\n")
+    as_keyword.add("{start},{if card.flies { "Flying" } else { "" }}\n")
+  }
+
+  // A keyword that no card has isn't a quality.
+  stances: List<Stance> = [on_attack, each(Stance.all)]
+  deck = sheet.read(as_keyword)
+  expect Ranking.new(sheet.read(as_column), stances).standings
+    == Ranking.new(deck, copy stances[..deck.qualities.size]).standings
+}

@@ -28,6 +28,9 @@ data Header {
   qualities: List<Size>,
 }
 
+// A column of a quality, as the whole file uses it.
+data ColumnUse { at: Size, is_yes_or_no: Bool }
+
 // A keyword on one card, such as Flying or Armor 2.
 data Keyword { name: Text, amount: Number? }
 
@@ -38,11 +41,12 @@ pub fn read(text: Str) -> Deck {
   rows = read_rows(text, "name")
   first = rows.first() else fail Mistake { line: 1, reason: "the file is empty" }
   header = read_header(first)
+  columns = columns_in_use(header, rows[1..])
   keywords = keywords_in_use(header, rows[1..])
 
   var cards = List<Card>(), line_by_name = Map<Text, Size>()
   for row in rows[1..] {
-    card = read_card(header, keywords, row)
+    card = read_card(header, columns, keywords, row)
     key = unicode.name_key(card.name)
     if line_by_name.get(key) is some(line) {
       fail Mistake { line: row.line, reason: "{card.name} is already on line {line}" }
@@ -113,7 +117,12 @@ fn read_header(row: Row) -> Header {
   }
 }
 
-fn read_card(header: Header, keywords: Map<Text, KeywordUse>, row: Row) -> Card {
+fn read_card(
+  header: Header,
+  columns: [ColumnUse],
+  keywords: Map<Text, KeywordUse>,
+  row: Row,
+) -> Card {
   for column, cell in row.cells {
     has_title = header.titles.get(column) is some(title) and not title.is_empty()
     if not has_title and not cell.is_empty() {
@@ -132,12 +141,31 @@ fn read_card(header: Header, keywords: Map<Text, KeywordUse>, row: Row) -> Card 
   }
 
   own = read_keywords(header, row)
-  entries = header.qualities.map(column => column_entry(row.cell(column)))
+  entries = columns.map(column => column_entry(row.cell(column.at), column.is_yes_or_no))
     + keywords.map((key, keyword) => keyword_entry(own.get(key), keyword.has_amounts))
   Card { name, type_name: row.cell(header.type_name), cost, cost_text, entries }
 }
 
-fn column_entry(text: Str) -> Entry {
+fn columns_in_use(header: Header, rows: [Row]) -> List<ColumnUse> {
+  header.qualities.map(at => ColumnUse {
+    at,
+    is_yes_or_no: rows.all(row => read_yes_or_no(row.cell(at)) is not none),
+  })
+}
+
+fn read_yes_or_no(text: Str) -> Bool? {
+  match unicode.name_key(text) {
+    "true" | "yes" => true
+    "false" | "no" | "" => false
+    else => none
+  }
+}
+
+fn column_entry(text: Str, is_yes_or_no: Bool = false) -> Entry {
+  if is_yes_or_no {
+    return Entry { value: :keyword(read_yes_or_no(text) == true), text }
+  }
+
   if text.is_empty() { return Entry { value: :blank, text } }
   if Number.read(text) is some(number) { return Entry { value: :number(number), text } }
   Entry { value: :words(unicode.name_key(text)), text }

@@ -117,10 +117,18 @@ test "cards are read as they were meant, with any separator and order of columns
 
   deck = read(out.take_text())
   expect deck.cards.size == rows.size
+
+  // A column that's all blank is one of yes and no, which every card lacks.
+  no_attack: cards.Value = if rows.all(row => row.attack is none) {
+    :keyword(false)
+  } else {
+    :blank
+  }
+
   for at, row in rows {
     expect deck.cards[at].name == "Card {at}" and deck.cards[at].cost.total() == row.cost
     expect value_of(deck, at, :column, "attack")
-      == if row.attack is some(attack) { :number(Number(attack)) } else { :blank }
+      == if row.attack is some(attack) { :number(Number(attack)) } else { no_attack }
     expect (value_of(deck, at, :keyword, "flying") else :keyword(false)) == :keyword(row.flies)
     expect (value_of(deck, at, :keyword, "armor") else :keyword(false))
       == match (row.armor, rows.any(other => other.armor is :amount(_))) {

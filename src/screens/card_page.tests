@@ -133,3 +133,12 @@ test "in a column of prices, a blank is the worst, and a word is simply differen
   expect shows(driver.press("{down}p{right}\r{up}"), "kicker + 3 - none")
   expect shows(driver.press("\r"), "kicker ≠ none ≠ X")
 }
+
+test "a column of yes and no makes no near miss, and is compared as it's written" {
+  var driver = Driver.new(
+    "name,cost,flying\nHawk,2R,TRUE\nHen,1R,FALSE",
+    "source,quality,stance\ncolumn,flying,good",
+  )
+  expect driver.press("")[0] == "Unbeaten 2 Outclassed 0 Twins 0 Near misses 0 All 2"
+  expect shows(driver.press("p{down}\r"), "flying - FALSE + TRUE")
+}

@@ -93,7 +93,8 @@ fn usage(deck: Deck, at: Size) -> Text {
 
   numbers =
     having.filter_map(((_, entry)) => if entry.value is :number(number) { number } else { none })
-  words = having.filter(((_, entry)) => entry.value is :words(_))
+  is_column = deck.qualities[at].source is :column
+  words = having.filter(((_, entry)) => is_column and entry.value is not :number(_))
 
   var parts: List<Text> = [having.size.with_noun("card", "cards")]
   if (numbers.min(), numbers.max()) is (some(low), some(high)) {

@@ -87,3 +87,31 @@ test "the screen says what a price is, and which key states it" {
   expect screen.has("As a price, less is better, but lacking it is worse than any amount, even 0.")
   expect screen.last() == "g good b bad d different i ignored p price enter done ? help q quit"
 }
+
+const birds = "name,cost,flying\nHawk,1R,TRUE\nOwl,1R,Yes\nHen,1R,false\nEgg,1R,"
+
+test "a column of yes and no is ranked by its stance" {
+  (key, expected) = each(
+    (
+      "g",
+      ["Hawk =Owl ▼Hen ▼Egg", "Owl =Hawk ▼Hen ▼Egg", "Hen ▲Hawk ▲Owl =Egg", "Egg ▲Hawk ▲Owl =Hen"],
+    ),
+    (
+      "p",
+      ["Hawk =Owl ▼Hen ▼Egg", "Owl =Hawk ▼Hen ▼Egg", "Hen ▲Hawk ▲Owl =Egg", "Egg ▲Hawk ▲Owl =Hen"],
+    ),
+    (
+      "b",
+      ["Hawk ▲Hen ▲Egg =Owl", "Owl ▲Hen ▲Egg =Hawk", "Hen =Egg ▼Hawk ▼Owl", "Egg =Hen ▼Hawk ▼Owl"],
+    ),
+    ("d", ["Hawk =Owl", "Owl =Hawk", "Hen =Egg", "Egg =Hen"]),
+  )
+  var driver = Driver.new(birds, "")
+  expect driver.press(key)[2].ends_with("3 cards, TRUE, Yes, false")
+  expect driver.rivals().join(", ") == expected.join(", ")
+}
+
+test "one other cell leaves a column's yes and no as words" {
+  var driver = Driver.new("{birds}\nBat,1R,{each("maybe", "1", "0", "y")}", "")
+  expect driver.press("g\r")[0] == "Unbeaten 5 Outclassed 0 Twins 0 Near misses 0 All 5"
+}
