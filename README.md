@@ -16,7 +16,7 @@ If it's missing, the program begins by asking, and makes it.
 |-|-|
 | The list | ← → choose a tab: unbeaten, outclassed, twins, near misses or all. `t` filters by type, `c` by cost and `/` by name, and Esc clears the filter. Enter opens a card. |
 | A card | ↑ ↓ choose one of the cards just above or below it, a twin or a near miss, and compare the two side by side. Enter opens that one, Esc goes back and `l` returns to the list. Tab moves to the comparison, to scroll it. |
-| Qualities (`s` in the list) | `g`, `b`, `d` and `i` state that a quality is good, bad, simply different or ignored. Each is saved at once. |
+| Qualities (`s` in the list) | `g`, `b`, `d`, `i` and `p` state that a quality is good, bad, simply different, ignored or a price. Each is saved at once. |
 | Any of those | `r` reloads the files, `?` explains the marks, and `q` quits. Close a menu, a search or the help with Esc first. |
 
 To compare any two cards, pin one with `p` and open the other.
@@ -31,7 +31,7 @@ They're in a UTF-8 CSV file, as a spreadsheet exports it. Only `name` is require
 
 - **cost** has a number for resources of any kind, and a capital letter for each resource of one
   kind. So `2RR` is two of anything and two R. A choice goes in brackets, as in `(R/G)` or `{2/R}`.
-  A blank is free. For a price that nothing else can stand in for, such as life, add a column and
+  A blank is free. For a cost that nothing else can stand in for, such as life, add a column and
   state that it's bad.
 
   **A number never counts the letter beside it.** `2G` is two of anything and one G. Two G and a W is
@@ -40,6 +40,12 @@ They're in a UTF-8 CSV file, as a spreadsheet exports it. Only `name` is require
 - **type** and every other column are qualities, as each keyword is. Until you say otherwise, a
   quality is simply different, so cards that differ in it never outclass each other. State that
   columns such as ids, art and notes are ignored.
+- A column in which every cell is TRUE, FALSE, yes, no or blank, in any case, ranks like a keyword
+  that the cards with TRUE or yes have. Any other cell in it makes them all words, which aren't ranked.
+
+State that a keyword or a column is a **price** if it's good to have, but its amount is what you pay,
+as in `Cycling 2`. A smaller amount is then better, and a missing keyword or a blank cell is worse than
+any amount, even 0.
 
 ## What's proved
 
@@ -50,7 +56,9 @@ These hold for the cards and stances once they've been read:
   A rival never outclasses a card that has a better number than it, or that can be paid for when the
   rival can't. Going upward never leads in a circle.
 - Two cards are twins exactly when the same handfuls pay for them, and they're equal in every quality
-  that isn't ignored.
+  that isn't ignored. A keyword's missing amount counts as the number 0, except as a price.
+- Where a quality is a price, a card that has it is never outclassed by, or the twin of, one that lacks
+  it or charges more for it.
 - A card has a near miss exactly when nothing beats it, and a rival would if one of its numbers were
   the same as the rival's.
 - A filter by type accepts exactly the cards of that type, in any case. One by total accepts those
@@ -72,7 +80,8 @@ These hold for the cards and stances once they've been read:
 
 The proofs stop at the files and at the screen. These are only tested:
 
-- Reading the files and the costs' notation.
+- Reading the files and the costs' notation, and so that a column of yes and no gives each card the
+  standing that a keyword would.
 - What a save puts in the file, also with crashes, power cuts and several saves at once.
 - What each key does, and drawing the lists, counts and comparisons.
 - The order of the menus, and that they repeat nothing.
