@@ -2,7 +2,10 @@
 
 ## Open questions about the spec
 
-None.
+- Should the list of cards show a column that has an order, but is ignored? For now it doesn't, just as
+  it leaves out an ignored column of numbers.
+- Should a handwritten `keyword,…,order,…` or `keyword,…,blank,0` be kept, and do nothing? It could
+  never fit any cards, so for now it's refused as a row of no known form.
 
 ## Rules that must always hold
 
@@ -17,15 +20,19 @@ None.
 6. A near miss is a card that nothing beats, and that a rival would outclass if one of its numbers
    were the same as the rival's.
 7. The designer's cards are never changed, and what he has stated about a quality is never lost.
-8. The ranking and the open pages always follow the stances that have been stated.
+8. The ranking and the open pages always follow what has been stated.
 9. Cards are listed in the order of the file, and each is counted once.
 10. Where a quality is a price, a card that has it is never outclassed by, or the twin of, one that
     lacks it or charges more for it.
 11. A column of yes and no gives every card the same standing as if it had been written as a keyword.
+12. Every card has exactly the standing that it would have if its included keywords, and its zeros
+    outside prices, were written out in its row.
+13. No save leaves a file of qualities that the program would refuse.
+14. A file of qualities that has only stances opens, and ranks every deck, as it always has.
 
 ## Other rules
 
-- Names, types, keywords and column titles are matched without regard to case.
+- Names, types, keywords, words and column titles are matched without regard to case.
 - A file is refused, with the line, if two cards share a name, a card has a keyword twice, a cell has
   no column title, or a cost can't be read. After a reload that's refused, the earlier cards stay.
 - A file's cells are separated by commas, semicolons, tabs or bars, whichever its header uses.
@@ -39,14 +46,14 @@ None.
   one that costs 2 outclasses it, even where the filter hides that one.
 - A number is written with a point, has at most six decimal places, and is within about nine
   trillion of 0. Any other cell counts as a word, and is never rounded. Different words are simply
-  different, even in a column that's good or bad. The screen of qualities points out a word among
+  different unless both are in the column's order. The screen of qualities points out a word among
   numbers.
-- A blank number is simply different from every number, except as a price.
+- A blank number is simply different from every number, except as a price or where blanks count as 0.
 - If any card gives a keyword an amount, that keyword is a number: 1 by itself, and 0 where it's
   missing, except as a price. A keyword that never has an amount can't make a near miss.
 - As a price, a smaller amount is better. A missing keyword or a blank cell is worse than any amount,
   even 0, and two cards that lack it are equal in it. A keyword that never has an amount ranks as if
-  it were good. A word is simply different from numbers, blanks and other words.
+  it were good. A word that has no order is simply different from numbers, blanks and other words.
 - Two amounts of a price can make a near miss, but an amount against none can't.
 - A column whose every cell is TRUE, FALSE, yes, no or blank, in any case, ranks under every stance
   like a keyword that has no amounts, which TRUE and yes have. With any other cell in the column,
@@ -58,9 +65,22 @@ None.
 - A number that's simply different can make a near miss, as a good or bad one can.
 - Two cards can be each other's near miss, as a 3/1 and a 2/2 are. Each one's page then lists the
   other twice, as nearly above and as nearly below.
-- The selected card, rival or quality stays selected through a reload, a stance or a pin, as long as
-  it's still listed. Stating a stance moves on to the next quality.
+- The selected card, rival or quality stays selected through a reload, a statement or a pin, as long
+  as it's still listed. Stating a stance moves on to the next quality, and `o`, `z` and `n` don't.
 - A total in the cost filter is the size of the smallest handful that pays, so `(2/R)` is under 1.
-- A stance that can't be saved doesn't take effect. Saving keeps the file's other statements, even
+- A statement that can't be saved doesn't take effect. Saving keeps the file's other statements, even
   those about qualities that no card has any longer. One that's made by hand or in another window
   takes effect at the next reload.
+- Saving an order replaces the file's, but keeps any word there that the window didn't show. Such a
+  word stays after the words that came before it.
+- An order may have a single word, but a row with none is refused. A repeated row for blanks or for an
+  inclusion counts once.
+- Circles are judged by all the inclusions, even those that don't fit today's cards, and both by what
+  the window shows and by what the file has now.
+- An inclusion fits if each side is a keyword or a column of yes and no. Nothing is passed on through
+  one that doesn't fit. A name that no card could have as a keyword, such as `Armor 2`, never fits.
+- A keyword that no card has written is among the qualities as long as some card has it by inclusion.
+- A statement that doesn't fit is marked on its quality's row, and can be taken back there. If that
+  quality is gone, the statement is only in the file.
+- The list of cards shows cells and keywords as they're written. In a chain of inclusions, the
+  comparison names the step just before.
