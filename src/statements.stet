@@ -45,7 +45,7 @@ pub fn Statements.to_csv(self) -> Text {
 
 pub fn read(text: Str) -> Statements {
   var statements = Statements.new()
-  rows = sheet.read_rows(text, titles[0])
+  rows = sheet.read_rows(text, titles[0]).map(row => without_padding(row))
   header = rows.first() else return statements
   if header.cells.map(title => unicode.name_key(title)) != titles {
     fail Mistake { line: header.line, reason: "expected {titles.join(",")}" }
@@ -61,6 +61,12 @@ pub fn read(text: Str) -> Statements {
   }
 
   statements
+}
+
+// A spreadsheet adds empty cells to make every row as long as the longest.
+fn without_padding(take row: Row) -> Row {
+  while row.cells.last() is some(cell) and cell.is_empty() { _ = row.cells.pop() }
+  row
 }
 
 fn read_statement(row: Row) -> Statement {

@@ -23,6 +23,13 @@ test "a mistake is reported with its line" {
   expect mistake_in("column,attack,good\ncolumn,Attack,bad") == "line 3: Attack is stated twice"
 }
 
+test "empty cells at the end of any row are ignored" {
+  plain = "source,quality,stance\ncolumn,attack,good\n\nkeyword,Fragile,bad\n"
+  padded = plain.replace("\n", each(",\n", ",,,\r\n", ", ,\"\"\n"))
+  expect read(padded.replace(",", each(",", ";", "\t"))) == read(plain)
+  expect mistake_in("column,attack,good,,I think") == "line 2: expected three cells"
+}
+
 fn reads_back(stated: [(Source, Text, Stance)]) -> Bool {
   var statements = Statements.new()
   for (source, name, stance) in stated {
