@@ -1,11 +1,10 @@
 // The state of the interface, and what the designer can do to it. It knows nothing of the screen.
 import unicode
 import ./cards { Deck, Quality }
-import ./compare { Stance }
 import ./filters { Criterion, Filter, Tab }
 import ./pages { Page, Rival, is_true_of }
 import ./ranking { Ranking }
-import ./statements { Statements }
+import ./statements { Change, Statements }
 
 pub type Facet = card_type | cost
 
@@ -92,16 +91,20 @@ pub fn App.unstated_count(self) -> Size {
   @ranking.deck.qualities.count(quality => @statements.stated(quality) is none)
 }
 
-pub fn App.state(edit self, quality: Quality, stance: Stance) {
+pub fn App.state(edit self, change: Change) {
   claim @ranking.deck == old @ranking.deck
   claim every other: Quality {
     @statements.stated(other)
-      == if other.is_same_as(quality) { some(stance) } else { (old @statements).stated(other) }
+      == if change is :stance(quality, stance) and other.is_same_as(quality) {
+        some(stance)
+      } else {
+        (old @statements).stated(other)
+      }
   }
 
   earlier = @ranking
   selected_card = @selected_card()
-  @statements.state(quality, stance)
+  @statements.apply(change)
   @ranking = rank(copy earlier.deck, @statements)
   @trail = reopened(@trail, earlier.deck, @ranking, @pinned)
   @select_card(selected_card)

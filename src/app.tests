@@ -3,6 +3,7 @@
 import io
 import system { FakeDisk }
 import ./driver { Driver, down, right }
+import ./compare { Stance }
 
 with Fs, Disk = FakeDisk.new()
 

@@ -19,12 +19,12 @@ data Options {
 
 Options is cli.Cli { cards as "CARDS", qualities as "QUALITIES" }
 
-// The program starts from what the files held, and the one thing that it writes is a stance.
+// The program starts from what the files held, and the one thing that it writes is a statement.
 claim before App.new(deck, statements) {
   last Files.load returned loaded and identical(loaded, (deck, statements))
 }
 
-claim never uses files except [files.read, Files.save_stance]
+claim never uses files except [files.read, Files.save]
 
 // How long the program has to finish after a signal such as SIGTERM.
 const time_to_stop = 5s

@@ -9,6 +9,9 @@ const titles: List<Text> = ["source", "quality", "stance"]
 
 data Statement { quality: Quality, stance: Stance }
 
+// Something that the designer states, changes or takes back.
+pub type Change = | stance(Quality, Stance)
+
 // These may cover qualities that no card has any longer.
 pub type Statements { by_key: Map<(Source, Text), Statement> }
 
@@ -30,6 +33,12 @@ pub fn Statements.state(edit self, quality: Quality, stance: Stance) {
   }
 
   @by_key[quality.key()] = Statement { quality, stance }
+}
+
+pub fn Statements.apply(edit self, change: Change) {
+  match change {
+    :stance(quality, stance) => @state(quality, stance)
+  }
 }
 
 pub fn Statements.to_csv(self) -> Text {

@@ -1,9 +1,8 @@
 // The designer's two files.
 import io
-import ./cards { Deck, Quality }
-import ./compare { Stance }
+import ./cards { Deck }
 import ./sheet { Mistake }
-import ./statements { Statements }
+import ./statements { Change, Statements }
 
 pub data Files { cards: Path, qualities: Path }
 
@@ -30,7 +29,7 @@ const time_to_wait_for_lock = 2s
 
 // Changes one statement in the file as it is now, so that those made by hand or in another window
 // are kept.
-pub fn Files.save_stance(self, quality: Quality, stance: Stance) {
+pub fn Files.save(self, change: Change) {
   claim never uses files except [io.update]
   claim before io.update(path, _, _, _) { path == @qualities }
   claim succeeds == io.update returned _
@@ -38,7 +37,7 @@ pub fn Files.save_stance(self, quality: Quality, stance: Stance) {
   io.update(@qualities, wait: time_to_wait_for_lock, saved => {
     text = (saved else []).utf8() else fail io.error(@qualities, :not_utf8)
     var stated = statements.read(text)
-    stated.state(quality, stance)
+    stated.apply(change)
     stated.to_csv().into_bytes()
   }) catch e {
     fail match e {

@@ -1,6 +1,8 @@
 import sim
 import system { FakeDisk }
 import tasks
+import ./cards { Quality }
+import ./compare { Stance }
 
 with Fs, Disk, FileInfo, FileControl = FakeDisk.new()
 
@@ -16,7 +18,7 @@ test "stances that several windows save at once are all kept" {
   var saved = List<Bool>()
   simulate(() => {
     saved = tasks.map(names, name => {
-      files().save_stance(keyword(name), :good) catch _ { return false }
+      files().save(:stance(keyword(name), :good)) catch _ { return false }
       true
     })
   })
@@ -26,9 +28,9 @@ test "stances that several windows save at once are all kept" {
 
 test "a crash or a failing disk never loses an earlier stance" {
   io.save("cards.csv", "name")
-  files().save_stance(keyword("Flying"), :good)
+  files().save(:stance(keyword("Flying"), :good))
   simulate(() => sim.with_crashes(() => {
-    files().save_stance(keyword("Fragile"), :bad) catch _ {}
+    files().save(:stance(keyword("Fragile"), :bad)) catch _ {}
   }))
 
   Disk.restart(Sim.below(9))
@@ -39,7 +41,7 @@ test "a crash or a failing disk never loses an earlier stance" {
 test "with no faults, every window's save succeeds" {
   io.save("cards.csv", "name")
   names: List<Text> = ["Flying", "Haste", "Armor"]
-  _ = tasks.map(names, name => files().save_stance(keyword(name), :good))
+  _ = tasks.map(names, name => files().save(:stance(keyword(name), :good)))
   expect names.all(name => saved_stance(name) == :good)
 }
 
@@ -53,16 +55,16 @@ test "a file of qualities that can't be read is neither taken as empty nor repla
   latin1 = concat(["source,quality,stance\nkeyword,Caf", [0xe9], ",good\n"])
   io.save("qualities.csv", latin1)
   expect files().load() fails Trouble { .. }
-  expect files().save_stance(keyword("Flying"), :good) fails Trouble { .. }
+  expect files().save(:stance(keyword("Flying"), :good)) fails Trouble { .. }
   expect io.read("qualities.csv") == latin1
 }
 
 test "a stance that was reported as saved outlasts a power cut" {
   io.save("cards.csv", "name")
-  files().save_stance(keyword("Flying"), :good)
+  files().save(:stance(keyword("Flying"), :good))
   var is_saved = false
   simulate(() => {
-    files().save_stance(keyword("Flying"), :bad) catch _ { return }
+    files().save(:stance(keyword("Flying"), :bad)) catch _ { return }
     is_saved = true
   })
 

@@ -10,14 +10,10 @@ import ./screens/qualities
 import ./storage { Files }
 
 pub fn show(edit app: App, files: Files) {
-  // A stance takes effect exactly when it has been saved.
-  claim before App.state(_, quality, stance) {
-    last Files.save_stance(_, quality, stance) returned _
-  }
+  // A statement takes effect exactly when it has been saved.
+  claim before App.state(_, change) { last Files.save(_, change) returned _ }
 
-  claim after Files.save_stance(_, quality, stance) returned _ {
-    App.state(_, quality, stance) called
-  }
+  claim after Files.save(_, change) returned _ { App.state(_, change) called }
 
   ui.intercept_keys(_ => {
     app.notice.clear()

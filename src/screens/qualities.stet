@@ -4,8 +4,10 @@ import extra/tui { Run, Style }
 import /src/app { App }
 import /src/cards { Deck, Quality }
 import /src/compare { Stance }
+import /src/statements { Change }
 import /src/storage { Files }
 import ./look
+import ./saving
 
 const columns = [
   ui.TableColumn { title: "Quality", width: :at_most(24) },
@@ -55,23 +57,12 @@ pub fn show(edit app: App, row: Size, files: Files) {
 
   for stance in Stance.all {
     if count > 0 and ui.is_pressed(:char(key_for(stance)), help: stance.name) {
-      state(edit app, selected, stance, files)
+      change = Change.stance(app.ranking.deck.qualities[selected], stance)
+      if saving.state(edit app, change, files) { app.quality_row = min(selected + 1, count - 1) }
     }
   }
 
   if ui.is_pressed(:enter, help: "done") or ui.is_pressed(:escape) { app.quality_row = none }
-}
-
-// A stance takes effect only once it's saved, so none that's on the screen can be lost.
-fn state(edit app: App, at: Size, stance: Stance, files: Files) {
-  quality = app.ranking.deck.qualities[at]
-  files.save_stance(quality, stance) catch e {
-    app.notice = "Can't save that: {e.message}"
-    return
-  }
-
-  app.state(quality, stance)
-  app.quality_row = min(at + 1, app.ranking.deck.qualities.size - 1)
 }
 
 fn cell(app: App, at: Size, column: Size) -> Run {
