@@ -2,6 +2,7 @@
 import unicode
 import ./cards { Deck, Quality }
 import ./filters { Criterion, Filter, Tab }
+import ./meaning
 import ./pages { Page, Rival, is_true_of }
 import ./ranking { Ranking }
 import ./statements { Change, Statements }
@@ -11,8 +12,10 @@ pub type Facet = card_type | cost
 // A menu of the ways to filter by one facet.
 pub data Picker { facet: Facet, choices: List<Criterion>, selected: Size }
 
-// The state is copied at each key, so the ranking is shared.
+// The state is copied at each key, so the cards and the ranking are shared.
 pub type App {
+  // The cards as the file has them. Those in the ranking have what's stated written out.
+  pub readonly written: Frozen<Deck>,
   pub readonly ranking: Frozen<Ranking>,
   pub readonly statements: Statements,
   pub tab: Tab = :unbeaten,
@@ -31,6 +34,7 @@ pub type App {
   pub notice: Text = "",
 }
   // The ranking is never out of step with what the designer has stated.
+  claim @ranking.deck == meaning.written_out(@written, @statements)
   claim every at, quality in @ranking.deck.qualities {
     @ranking.stances[at] == (@statements.stated(quality) else :different)
   }
@@ -40,14 +44,21 @@ pub type App {
 
 // If nothing has been stated yet, that's where the designer starts.
 pub fn App.new(take deck: Deck, take statements: Statements) -> App {
-  claim result.ranking.deck == old deck and identical(result.statements, old statements)
+  claim result.written == old deck and identical(result.statements, old statements)
 
-  is_fresh =
-    deck.qualities.size > 0 and deck.qualities.all(quality => statements.stated(quality) is none)
-  App { ranking: rank(deck, statements), statements, quality_row: if is_fresh { 0 } else { none } }
+  ranking = rank(deck, statements)
+  qualities = ranking.deck.qualities
+  is_fresh = qualities.size > 0 and qualities.all(quality => statements.stated(quality) is none)
+  App {
+    written: Frozen.of(deck),
+    ranking,
+    statements,
+    quality_row: if is_fresh { 0 } else { none },
+  }
 }
 
-fn rank(take deck: Deck, statements: Statements) -> Frozen<Ranking> {
+fn rank(written: Deck, statements: Statements) -> Frozen<Ranking> {
+  deck = meaning.written_out(written, statements)
   stances = deck.qualities.map(quality => statements.stance_on(quality))
   Frozen.of(Ranking.new(deck, stances))
 }
@@ -92,7 +103,7 @@ pub fn App.unstated_count(self) -> Size {
 }
 
 pub fn App.state(edit self, change: Change) {
-  claim @ranking.deck == old @ranking.deck
+  claim @written == old @written
   claim every other: Quality {
     @statements.stated(other)
       == if change is :stance(quality, stance) and other.is_same_as(quality) {
@@ -105,7 +116,7 @@ pub fn App.state(edit self, change: Change) {
   earlier = @ranking
   selected_card = @selected_card()
   @statements.apply(change)
-  @ranking = rank(copy earlier.deck, @statements)
+  @ranking = rank(@written, @statements)
   @trail = reopened(@trail, earlier.deck, @ranking, @pinned)
   @select_card(selected_card)
 }
@@ -133,11 +144,12 @@ pub fn App.toggle_pin(edit self, card: Size) {
 
 // Takes the files as they are now. Whatever is selected, open or pinned is found again by name.
 pub fn App.reload(edit self, take deck: Deck, take statements: Statements) {
-  claim @ranking.deck == old deck and identical(@statements, old statements)
+  claim @written == old deck and identical(@statements, old statements)
 
   earlier = @ranking
   selected_card = @selected_card()
   (@ranking, @statements) = (rank(deck, statements), statements)
+  @written = Frozen.of(deck)
 
   @pinned = find_again(@pinned, earlier.deck, @ranking.deck)
   @trail = reopened(@trail, earlier.deck, @ranking, @pinned)

@@ -25,13 +25,23 @@ pub spec fn Quality.is_same_as(self, other: Quality) -> Bool {
 }
 
 // Two qualities are the same one if they have the same key.
-pub fn Quality.key(self) -> (Source, Text) { (@source, unicode.name_key(@name)) }
+pub type QualityKey = (Source, Text)
 
-// `text` is how the value is shown, which is empty for a blank or a missing keyword.
-pub data Entry { value: Value, text: Text }
+pub fn Quality.key(self) -> QualityKey { (@source, unicode.name_key(@name)) }
+
+// Why a card has the value that it has.
+pub type Origin = written | blank_as_zero
+
+// `text` is what the card has written, which is empty for a blank or a missing keyword.
+pub data Entry { value: Value, text: Text, origin: Origin = :written }
 
 pub data Card { name: Text, type_name: Text, cost: Cost, cost_text: Text, entries: List<Entry> }
 
 // A card's entries are in the order of `qualities`.
 pub data Deck { qualities: List<Quality>, cards: List<Card> }
   where every card in cards { card.entries.size == qualities.size }
+
+// Whether this is a keyword, or a column of yes and no.
+pub fn Deck.is_like_keyword(self, at: Size) -> Bool {
+  @qualities[at].source is :keyword or @cards.all(card => card.entries[at].value is :keyword(_))
+}

@@ -73,3 +73,10 @@ pub fn Driver.rivals(self) -> List<Text> {
     line
   })
 }
+
+// Returns the names of the cards that nothing beats.
+pub fn Driver.unbeaten(self) -> List<Text> {
+  @app.cards_in(:unbeaten).map(card => @app.ranking.deck.cards[card].name)
+}
+
+pub fn shows(screen: [Text], text: Str) -> Bool { screen.any(line => line.contains(text)) }

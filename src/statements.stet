@@ -1,7 +1,7 @@
 // What the designer has stated about each quality, and the CSV file that keeps it.
 import csv
 import unicode
-import ./cards { Quality, Source }
+import ./cards { Number, Quality, QualityKey, Source }
 import ./compare { Stance }
 import ./sheet { Mistake, Row }
 
@@ -10,18 +10,22 @@ const titles: List<Text> = ["source", "quality", "stance"]
 data Statement { quality: Quality, stance: Stance }
 
 // Something that the designer states, changes or takes back.
-pub type Change = | stance(Quality, Stance)
+pub type Change = stance(Quality, Stance) | blanks(Quality, are_zero: Bool)
 
 // These may cover qualities that no card has any longer.
-pub type Statements { by_key: Map<(Source, Text), Statement> }
+pub type Statements {
+  stances: Map<QualityKey, Statement> = Map(),
+  // The columns whose blanks count as 0.
+  zeros: Map<QualityKey, Quality> = Map(),
+}
 
 pub fn Statements.new() -> Statements {
   claim every quality: Quality { result.stated(quality) is none }
 
-  Statements { by_key: Map() }
+  Statements {}
 }
 
-pub fn Statements.stated(self, quality: Quality) -> Stance? { @by_key.get(quality.key())?.stance }
+pub fn Statements.stated(self, quality: Quality) -> Stance? { @stances.get(quality.key())?.stance }
 
 // Until the designer speaks, a quality is simply different, which condemns no card.
 pub fn Statements.stance_on(self, quality: Quality) -> Stance { @stated(quality) else :different }
@@ -32,12 +36,16 @@ pub fn Statements.state(edit self, quality: Quality, stance: Stance) {
       == if other.is_same_as(quality) { some(stance) } else { (old self).stated(other) }
   }
 
-  @by_key[quality.key()] = Statement { quality, stance }
+  @stances[quality.key()] = Statement { quality, stance }
 }
+
+pub fn Statements.counts_blanks_as_zero(self, column: Quality) -> Bool { @zeros.has(column.key()) }
 
 pub fn Statements.apply(edit self, change: Change) {
   match change {
     :stance(quality, stance) => @state(quality, stance)
+    :blanks(column, true) => @zeros[column.key()] = column
+    :blanks(column, false) => @zeros.retain((key, _) => key != column.key())
   }
 }
 
@@ -45,8 +53,12 @@ pub fn Statements.to_csv(self) -> Text {
   // The file may be opened in a spreadsheet, where a name such as +1 counter would be a formula.
   var out = csv.Writer.for_people(',', line_ending: :lf)
   out.write_row(titles)
-  for _, statement in @by_key {
+  for _, statement in @stances {
     out.write_row([statement.quality.source.name, statement.quality.name, statement.stance.name])
+  }
+
+  for _, column in @zeros {
+    out.write_row([column.source.name, column.name, "blank", "0"])
   }
 
   out.take_text()
@@ -61,12 +73,12 @@ pub fn read(text: Str) -> Statements {
   }
 
   for row in rows[1..] {
-    Statement { quality, stance } = read_statement(row)
-    if statements.stated(quality) is not none {
+    change = read_statement(row)
+    if change is :stance(quality, _) and statements.stated(quality) is not none {
       fail Mistake { line: row.line, reason: "{quality.name} is stated twice" }
     }
 
-    statements.state(quality, stance)
+    statements.apply(change)
   }
 
   statements
@@ -78,16 +90,39 @@ fn without_padding(take row: Row) -> Row {
   row
 }
 
-fn read_statement(row: Row) -> Statement {
+fn read_statement(row: Row) -> Change {
   line = row.line
-  [source_word, name, stance_word] = row.cells
-    else fail Mistake { line, reason: "expected three cells" }
+  [source, name, word, ..] = row.cells else fail Mistake { line, reason: "expected three cells" }
+  quality = read_quality(source, name, line)
+  rest = row.cells[3..]
+  match unicode.name_key(word) {
+    "blank" => read_blanks(quality, rest, line)
+    else => :stance(quality, read_stance(word, rest, line))
+  }
+}
+
+fn read_quality(source_word: Str, name: Str, line: Size) -> Quality {
   source = Source.from_name(unicode.name_key(source_word))
     else fail Mistake { line, reason: "expected column or keyword, not {source_word}" }
-  stance = Stance.from_name(unicode.name_key(stance_word)) else fail Mistake {
-    line,
-    reason: "expected good, bad, different, ignored or price, not {stance_word}",
+  Quality { source, name: csv.unescape_formula(name) }
+}
+
+fn read_stance(word: Str, rest: [Text], line: Size) -> Stance {
+  match (Stance.from_name(unicode.name_key(word)), rest.is_empty()) {
+    (some(stance), true) => stance
+    (some(_), false) => fail Mistake { line, reason: "expected three cells" }
+    (none, true) => fail Mistake {
+      line,
+      reason: "expected good, bad, different, ignored or price, not {word}",
+    }
+    (none, false) => fail Mistake { line, reason: "expected blank, not {word}" }
+  }
+}
+
+fn read_blanks(column: Quality, rest: [Text], line: Size) -> Change {
+  if column.source is not :column or rest.size != 1 or Number.read(rest[0]) != 0 {
+    fail Mistake { line, reason: "expected a row like column,draw,blank,0" }
   }
 
-  Statement { quality: Quality { source, name: csv.unescape_formula(name) }, stance }
+  :blanks(column, true)
 }

@@ -30,6 +30,15 @@ test "empty cells at the end of any row are ignored" {
   expect mistake_in("column,attack,good,,I think") == "line 2: expected three cells"
 }
 
+test "a row may say that a column's blanks count as 0, and as nothing else" {
+  statements = read("source,quality,stance\nColumn,DRAW,Blank,0,,\ncolumn,draw,blank,0.0")
+  expect statements.counts_blanks_as_zero(Quality { source: :column, name: "Draw" })
+  expect statements.to_csv() == "source,quality,stance\ncolumn,draw,blank,0\n"
+  expect mistake_in(
+    each("column,draw,blank", "column,draw,blank,1", "column,a,blank,0,0", "keyword,Armor,blank,0")
+  ) == "line 2: expected a row like column,draw,blank,0"
+}
+
 fn reads_back(stated: [(Source, Text, Stance)]) -> Bool {
   var statements = Statements.new()
   for (source, name, stance) in stated {

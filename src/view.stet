@@ -38,7 +38,7 @@ pub fn show(edit app: App, files: Files) {
 fn reload(edit app: App, files: Files) {
   claim Files.load.calls.size == 1
   claim every Files.load(_) returned loaded {
-    app.ranking.deck == loaded.0 and identical(app.statements, loaded.1)
+    app.written == loaded.0 and identical(app.statements, loaded.1)
   }
 
   claim if not Files.load returned _ {

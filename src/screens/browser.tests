@@ -1,4 +1,4 @@
-import /src/driver { Driver, down, right, screen_after }
+import /src/driver { Driver, down, right, sample_qualities, screen_after }
 
 test "the list opens on the cards that nothing beats" {
   expect screen_after("")[..7] == [
@@ -39,4 +39,10 @@ test "with only some qualities stated, the list opens and says how many are left
 test "a file with no cards can be browsed" {
   var driver = Driver.new("name")
   expect driver.press("{down}{right}").has("There are no cards here.")
+}
+
+test "blanks that count as 0 are listed as blanks, and don't bring in their column" {
+  var driver = Driver.new(qualities: "{sample_qualities}\ncolumn,health,blank,0")
+  expect driver.press("")[5] == "Spark Spell R 2"
+  expect driver.press("/Spark\r")[2] == "Name Type Cost Standing attack Keywords"
 }

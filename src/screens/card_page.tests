@@ -1,8 +1,6 @@
-import /src/driver { Driver, down, escape, left, right, screen_after, up }
+import /src/driver { Driver, down, escape, left, right, screen_after, shows, up }
 
 const open_squire = "{right}\r"
-
-fn shows(screen: [Text], text: Str) -> Bool { screen.any(line => line.contains(text)) }
 
 test "an opened card lists those just above and below it" {
   screen = screen_after(open_squire)
@@ -141,4 +139,13 @@ test "a column of yes and no makes no near miss, and is compared as it's written
   )
   expect driver.press("")[0] == "Unbeaten 2 Outclassed 0 Twins 0 Near misses 0 All 2"
   expect shows(driver.press("p{down}\r"), "flying - FALSE + TRUE")
+}
+
+test "the comparison marks a blank that counts as 0, and not one that's a price" {
+  (stance, line) = each(("good", "draw + 1 - blank, as 0"), ("price", "draw + 1 - none"))
+  var driver = Driver.new(
+    "name,draw\nSage,1\nBare,",
+    "source,quality,stance\ncolumn,draw,{stance}\ncolumn,draw,blank,0",
+  )
+  expect shows(driver.press("\r"), line)
 }

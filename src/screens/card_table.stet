@@ -2,7 +2,7 @@
 import unicode
 import extra/term_ui as ui
 import extra/tui { Run }
-import /src/cards { Card }
+import /src/cards { Card, Entry }
 import /src/pages { Relation }
 import /src/ranking { Ranking, Standing }
 import ./look
@@ -24,12 +24,16 @@ fn columns_for(ranking: Ranking, shown: [Size]) -> List<Column> {
   for at, quality in ranking.deck.qualities {
     if quality.source is :column
         and ranking.stances[at] is not :ignored
-        and shown.any(card => ranking.deck.cards[card].entries[at].value is :number(_)) {
+        and shown.any(card => is_written_number(ranking.deck.cards[card].entries[at])) {
       columns.push(:number(at))
     }
   }
 
   columns + [:keywords]
+}
+
+fn is_written_number(entry: Entry) -> Bool {
+  entry.value is :number(_) and entry.origin is :written
 }
 
 fn heading(ranking: Ranking, shown: [Size], column: Column) -> ui.TableColumn {

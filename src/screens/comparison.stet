@@ -1,7 +1,7 @@
 // Two cards side by side, with a line for each respect.
 import extra/term_ui as ui
 import extra/tui { Style }
-import /src/cards { Card }
+import /src/cards { Card, Entry }
 import /src/compare { Verdict, judge_card, judge_cost, judge_value, saving_number }
 import /src/pages { Relation, Rival }
 import /src/ranking { Ranking }
@@ -40,18 +40,28 @@ pub fn show(ranking: Ranking, card: Size, rival: Rival?) {
   }))
 
   for at, quality in ranking.deck.qualities {
-    if cards.all(shown => shown.entries[at].text.is_empty()) { continue }
+    if cards.all(shown => is_absent(shown.entries[at])) { continue }
     stance = ranking.stances[at]
     line(quality.name, Style { dim: stance is :ignored }, sides(cards, (ours, theirs) => Side {
-      text: if ours.entries[at].text.is_empty() { "none" } else { ours.entries[at].text },
+      text: describe(ours.entries[at]),
       verdict: judge_value(stance, ours.entries[at].value, theirs.entries[at].value),
     }))
   }
 }
 
+fn is_absent(entry: Entry) -> Bool { entry.text.is_empty() and entry.origin is :written }
+
+// The cell as it's written, and what it counts as if that's something else.
+fn describe(entry: Entry) -> Text {
+  match entry.origin {
+    :written => if entry.text.is_empty() { "none" } else { entry.text }
+    :blank_as_zero => "blank, as 0"
+  }
+}
+
 // Describes each of two cards against the other, or a single card against itself.
-fn sides(cards: [Card], describe: fn(Card, Card) -> Side) -> List<Side> {
-  List.filled_by(cards.size, at => describe(cards[at], cards[cards.size - 1 - at]))
+fn sides(cards: [Card], side_of: fn(Card, Card) -> Side) -> List<Side> {
+  List.filled_by(cards.size, at => side_of(cards[at], cards[cards.size - 1 - at]))
 }
 
 fn line(title: Str, plain: Style, shown: [Side]) {

@@ -1,4 +1,5 @@
-// The screen for stating which qualities are good, bad, simply different or a price.
+// The screen for stating which qualities are good, bad, simply different or a price, and how their
+// values are counted.
 import extra/term_ui as ui
 import extra/tui { Run, Style }
 import /src/app { App }
@@ -7,6 +8,7 @@ import /src/compare { Stance }
 import /src/statements { Change }
 import /src/storage { Files }
 import ./look
+import ./remarks
 import ./saving
 
 const columns = [
@@ -38,10 +40,13 @@ pub fn show(edit app: App, row: Size, files: Files) {
     style: look.heading,
   )
   count = app.ranking.deck.qualities.size
-  selected = ui.table_list("qualities", columns, count, row, (at, column) => {
+  selected = ui.table_list("qualities", columns, count, row, (at, column) => ui.column(() => {
     // A name that was cut short could be taken for another.
     ui.styled_text([cell(app, at, column)], wraps: column == 0)
-  })
+    if column == columns.size - 1 {
+      for remark in remarks.on(app.ranking.deck, at, app.statements) { ui.styled_text([remark]) }
+    }
+  }))
 
   app.quality_row = selected
 
@@ -55,6 +60,8 @@ pub fn show(edit app: App, row: Size, files: Files) {
     "Outclassed: {outclassed} of {app.ranking.standings.size}. What isn't stated counts as different."
   )
 
+  ui.text("z counts blanks as 0.", style: look.muted)
+  if count > 0 and ui.is_pressed(:char('z')) { toggle_zero(edit app, selected, files) }
   for stance in Stance.all {
     if count > 0 and ui.is_pressed(:char(key_for(stance)), help: stance.name) {
       change = Change.stance(app.ranking.deck.qualities[selected], stance)
@@ -63,6 +70,18 @@ pub fn show(edit app: App, row: Size, files: Files) {
   }
 
   if ui.is_pressed(:enter, help: "done") or ui.is_pressed(:escape) { app.quality_row = none }
+}
+
+// A statement that no longer fits can still be taken back.
+fn toggle_zero(edit app: App, at: Size, files: Files) {
+  column = app.ranking.deck.qualities[at]
+  is_stated = app.statements.counts_blanks_as_zero(column)
+  if app.ranking.deck.is_like_keyword(at) and not is_stated {
+    app.notice = "A keyword, or a column of yes and no, has no blanks to count as 0."
+    return
+  }
+
+  _ = saving.state(edit app, :blanks(column, not is_stated), files)
 }
 
 fn cell(app: App, at: Size, column: Size) -> Run {

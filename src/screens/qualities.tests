@@ -1,5 +1,5 @@
 import system { FakeDisk }
-import /src/driver { Driver, down, escape, sample_qualities, screen_after }
+import /src/driver { Driver, down, escape, sample_qualities, screen_after, shows }
 
 with Fs, Disk = FakeDisk.new()
 
@@ -114,4 +114,50 @@ test "a column of yes and no is ranked by its stance" {
 test "one other cell leaves a column's yes and no as words" {
   var driver = Driver.new("{birds}\nBat,1R,{each("maybe", "1", "0", "y")}", "")
   expect driver.press("g\r")[0] == "Unbeaten 5 Outclassed 0 Twins 0 Near misses 0 All 5"
+}
+
+const drawers = "name,cost,draw\nSage,1R,1\nNil,1R,0\nBare,1R,\nSeer,2R,2"
+
+test "z counts a column's blanks as 0, except as a price, and z again takes that back" {
+  var driver = Driver.new(drawers, "")
+  (screen_at_first, rivals_at_first) = (driver.press("g"), driver.rivals())
+  expect driver.unbeaten() == ["Sage", "Bare", "Seer"]
+
+  expect driver.press("z")[3] == "blanks count as 0"
+  expect driver.rivals() == [
+    "Sage ▼Nil ▼Bare ▽Seer",
+    "Nil ▲Sage =Bare ▽Seer",
+    "Bare ▲Sage =Nil ▽Seer",
+    "Seer △Sage △Nil △Bare",
+  ]
+  expect saved() == "source,quality,stance\ncolumn,draw,good\ncolumn,draw,blank,0\n"
+  expect Driver.new(drawers, saved()).rivals() == driver.rivals()
+
+  expect shows(driver.press("p"), "blanks count as 0, but not as a")
+  expect driver.rivals() == ["Sage ▲Nil ▼Bare ▼Seer", "Nil ▼Sage", "Bare ▲Sage", "Seer ▲Sage"]
+
+  expect driver.press("gz") == screen_at_first and driver.rivals() == rivals_at_first
+  expect saved() == "source,quality,stance\ncolumn,draw,good\n"
+}
+
+test "z that can't be saved has no effect" {
+  var driver = Driver.new(drawers, "source,quality,stance\ncolumn,draw,good")
+  Fs.files["qualities.csv"] = copy "my notes".bytes
+  screen = driver.press("sz")
+  expect shows(screen, "Can't save that") and not shows(screen, "blanks count as 0")
+  expect driver.unbeaten() == ["Sage", "Bare", "Seer"] and saved() == "my notes"
+}
+
+test "z states nothing of a keyword, or of a column of yes and no" {
+  var driver = Driver.new(each(cycling_cards, birds), "")
+  expect shows(driver.press("z"), "has no blanks to count as 0") and Fs.files.is_empty()
+}
+
+test "blanks as 0 do nothing to a column that's now of yes and no, and can be taken back" {
+  stance = "source,quality,stance\ncolumn,flying,good\n"
+  Fs.files["qualities.csv"] = copy "{stance}column,flying,blank,0".bytes
+  var driver = Driver.new(birds, saved())
+  expect driver.rivals() == Driver.new(birds, stance).rivals()
+  expect driver.press("s").join(" ").contains("blanks count as 0 (doesn't fit the cards)")
+  expect not shows(driver.press("z"), "blanks count as 0") and saved() == stance
 }

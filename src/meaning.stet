@@ -1,0 +1,35 @@
+// What the designer's statements make of his cards. The ranking sees only the result, in which all
+// that they imply is written out.
+import ./cards { Card, Deck, Entry, Quality }
+import ./statements { Statements }
+
+// How the cells of one quality are counted.
+data Counting { blank_is_zero: Bool }
+
+pub fn written_out(deck: Deck, statements: Statements) -> Deck {
+  countings = deck.qualities.map(quality => counting_of(quality, statements))
+  Deck { qualities: deck.qualities, cards: deck.cards.map(card => counted_card(card, countings)) }
+}
+
+// As a price, a blank stays worse than any amount.
+fn counting_of(quality: Quality, statements: Statements) -> Counting {
+  Counting {
+    blank_is_zero: statements.counts_blanks_as_zero(quality)
+      and statements.stance_on(quality) is not :price,
+  }
+}
+
+fn counted_card(card: Card, countings: [Counting]) -> Card {
+  require card.entries.size == countings.size
+
+  entries = List.filled_by(countings.size, at => counted_entry(card.entries[at], countings[at]))
+  Card { ..card, entries }
+}
+
+// Keywords and columns of yes and no have no blanks, so they're left as they are.
+fn counted_entry(entry: Entry, counting: Counting) -> Entry {
+  match entry.value {
+    :blank if counting.blank_is_zero => Entry { ..entry, value: :number(0), origin: :blank_as_zero }
+    else => entry
+  }
+}
