@@ -15,6 +15,8 @@ pub type Value =
   | blank
   // Anything else, such as a type, by its `unicode.name_key`.
   | words(Text)
+  // A word that the designer has put in order, by its place there, from the least.
+  | ordered(Size)
 
 pub type Source = column | keyword
 

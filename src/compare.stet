@@ -22,6 +22,9 @@ pub spec fn is_no_worse(stance: Stance, ours: Value, theirs: Value) -> Bool {
     (:good, :number(our), :number(their)) => our >= their
     (:bad | :price, :number(our), :number(their)) => our <= their
     (:price, :number(_), :no_amount | :blank) => true
+    (:good, :ordered(our), :ordered(their)) => our >= their
+    (:bad | :price, :ordered(our), :ordered(their)) => our <= their
+    (:price, :ordered(_), :no_amount | :blank) => true
     (:good | :price, :keyword(true), :keyword(false)) => true
     (:bad, :keyword(false), :keyword(true)) => true
     (_, our, their) => our == their
@@ -97,8 +100,10 @@ pub fn judge_value(stance: Stance, ours: Value, theirs: Value) -> Verdict {
   match (stance, ours, theirs) {
     (:good | :price, :keyword(has_it), :keyword(_)) => if has_it { :better } else { :worse }
     (:bad, :keyword(has_it), :keyword(_)) => if has_it { :worse } else { :better }
-    (:price, :number(_), :no_amount | :blank) => :better
-    (:price, :no_amount | :blank, :number(_)) => :worse
+    (:good, :ordered(our), :ordered(their)) => if our > their { :better } else { :worse }
+    (:bad | :price, :ordered(our), :ordered(their)) => if our < their { :better } else { :worse }
+    (:price, :number(_) | :ordered(_), :no_amount | :blank) => :better
+    (:price, :no_amount | :blank, :number(_) | :ordered(_)) => :worse
     else => :different
   }
 }
@@ -213,6 +218,10 @@ pub proof fn an_edge_saves_a_card(
     not (stances[at] is :good and ours > theirs) and not (stances[at] is :bad and ours < theirs)
   }
 
+  claim if beats(stances, rival, card) and own is :ordered(ours) and other is :ordered(theirs) {
+    not (stances[at] is :good and ours > theirs) and not (stances[at] is :bad and ours < theirs)
+  }
+
   claim if beats(stances, rival, card) and stances[at] is :different { own == other }
   claim if beats(stances, rival, card)
       and costs.is_real(handful)
@@ -228,6 +237,8 @@ pub proof fn a_better_price_saves_a_card(stances: [Stance], card: Card, rival: C
 
   spec has_better_offer = match (card.entries[at].value, rival.entries[at].value) {
     (:number(ours), :number(theirs)) => ours < theirs
+    (:ordered(ours), :ordered(theirs)) => ours < theirs
+    (:ordered(_), :no_amount | :keyword(false) | :blank) => true
     (:number(_) | :keyword(true) | :words(_), :no_amount | :keyword(false) | :blank) => true
     else => false
   }

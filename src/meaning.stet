@@ -1,10 +1,11 @@
 // What the designer's statements make of his cards. The ranking sees only the result, in which all
 // that they imply is written out.
+import unicode
 import ./cards { Card, Deck, Entry, Quality }
 import ./statements { Statements }
 
-// How the cells of one quality are counted.
-data Counting { blank_is_zero: Bool }
+// How the cells of one quality are counted. `order` has each word's `unicode.name_key`.
+data Counting { order: List<Text>, blank_is_zero: Bool }
 
 pub fn written_out(deck: Deck, statements: Statements) -> Deck {
   countings = deck.qualities.map(quality => counting_of(quality, statements))
@@ -14,6 +15,7 @@ pub fn written_out(deck: Deck, statements: Statements) -> Deck {
 // As a price, a blank stays worse than any amount.
 fn counting_of(quality: Quality, statements: Statements) -> Counting {
   Counting {
+    order: statements.order_of(quality).map(word => unicode.name_key(word)),
     blank_is_zero: statements.counts_blanks_as_zero(quality)
       and statements.stance_on(quality) is not :price,
   }
@@ -26,10 +28,14 @@ fn counted_card(card: Card, countings: [Counting]) -> Card {
   Card { ..card, entries }
 }
 
-// Keywords and columns of yes and no have no blanks, so they're left as they are.
+// Keywords and columns of yes and no have no words or blanks, so they're left as they are.
 fn counted_entry(entry: Entry, counting: Counting) -> Entry {
   match entry.value {
     :blank if counting.blank_is_zero => Entry { ..entry, value: :number(0), origin: :blank_as_zero }
+    :words(word) if counting.order.find(word) is some(place) => Entry {
+      ..entry,
+      value: :ordered(place),
+    }
     else => entry
   }
 }

@@ -9,12 +9,19 @@ const titles: List<Text> = ["source", "quality", "stance"]
 
 data Statement { quality: Quality, stance: Stance }
 
+// A column's words, from least to most. Some of them may be on no card.
+data Order { column: Quality, words: List<Text> }
+
 // Something that the designer states, changes or takes back.
-pub type Change = stance(Quality, Stance) | blanks(Quality, are_zero: Bool)
+pub type Change =
+  | stance(Quality, Stance)
+  | order(Quality, words: List<Text>)
+  | blanks(Quality, are_zero: Bool)
 
 // These may cover qualities that no card has any longer.
 pub type Statements {
   stances: Map<QualityKey, Statement> = Map(),
+  orders: Map<QualityKey, Order> = Map(),
   // The columns whose blanks count as 0.
   zeros: Map<QualityKey, Quality> = Map(),
 }
@@ -39,11 +46,17 @@ pub fn Statements.state(edit self, quality: Quality, stance: Stance) {
   @stances[quality.key()] = Statement { quality, stance }
 }
 
+// This is empty if the column has no order.
+pub fn Statements.order_of(self, column: Quality) -> List<Text> {
+  @orders.get(column.key())?.words else []
+}
+
 pub fn Statements.counts_blanks_as_zero(self, column: Quality) -> Bool { @zeros.has(column.key()) }
 
 pub fn Statements.apply(edit self, change: Change) {
   match change {
     :stance(quality, stance) => @state(quality, stance)
+    :order(column, words) => @orders[column.key()] = Order { column, words }
     :blanks(column, true) => @zeros[column.key()] = column
     :blanks(column, false) => @zeros.retain((key, _) => key != column.key())
   }
@@ -54,15 +67,19 @@ pub fn Statements.to_csv(self) -> Text {
   var out = csv.Writer.for_people(',', line_ending: :lf)
   out.write_row(titles)
   for _, statement in @stances {
-    out.write_row([statement.quality.source.name, statement.quality.name, statement.stance.name])
+    out.write_row(cells_of(statement.quality) + [statement.stance.name])
   }
 
-  for _, column in @zeros {
-    out.write_row([column.source.name, column.name, "blank", "0"])
+  for _, order in @orders {
+    out.write_row(cells_of(order.column) + ["order"] + order.words)
   }
+
+  for _, column in @zeros { out.write_row(cells_of(column) + ["blank", "0"]) }
 
   out.take_text()
 }
+
+fn cells_of(quality: Quality) -> List<Text> { [quality.source.name, quality.name] }
 
 pub fn read(text: Str) -> Statements {
   var statements = Statements.new()
@@ -74,14 +91,20 @@ pub fn read(text: Str) -> Statements {
 
   for row in rows[1..] {
     change = read_statement(row)
-    if change is :stance(quality, _) and statements.stated(quality) is not none {
-      fail Mistake { line: row.line, reason: "{quality.name} is stated twice" }
-    }
-
+    if repetition(statements, change) is some(reason) { fail Mistake { line: row.line, reason } }
     statements.apply(change)
   }
 
   statements
+}
+
+// Says what's wrong with a row that would replace an earlier one.
+fn repetition(earlier: Statements, change: Change) -> Text? {
+  match change {
+    :stance(quality, _) if earlier.stated(quality) is not none => "{quality.name} is stated twice"
+    :order(column, _) if not earlier.order_of(column).is_empty() => "{column.name} has two orders"
+    else => none
+  }
 }
 
 // A spreadsheet adds empty cells to make every row as long as the longest.
@@ -96,6 +119,7 @@ fn read_statement(row: Row) -> Change {
   quality = read_quality(source, name, line)
   rest = row.cells[3..]
   match unicode.name_key(word) {
+    "order" => read_order(quality, rest, line)
     "blank" => read_blanks(quality, rest, line)
     else => :stance(quality, read_stance(word, rest, line))
   }
@@ -115,8 +139,29 @@ fn read_stance(word: Str, rest: [Text], line: Size) -> Stance {
       line,
       reason: "expected good, bad, different, ignored or price, not {word}",
     }
-    (none, false) => fail Mistake { line, reason: "expected blank, not {word}" }
+    (none, false) => fail Mistake { line, reason: "expected order or blank, not {word}" }
   }
+}
+
+fn read_order(column: Quality, cells: [Text], line: Size) -> Change {
+  if column.source is not :column or cells.is_empty() {
+    fail Mistake { line, reason: "expected a row like column,speed,order,slow,fast" }
+  }
+
+  words = cells.map(cell => copy unicode.trim(csv.unescape_formula(cell)))
+  var seen = Set<Text>()
+  for word in words {
+    if word.is_empty() { fail Mistake { line, reason: "an order can't have a blank" } }
+    if Number.read(word) is not none {
+      fail Mistake { line, reason: "an order has only words, and {word} is a number" }
+    }
+
+    if not seen.add(unicode.name_key(word)) {
+      fail Mistake { line, reason: "the order has {word} twice" }
+    }
+  }
+
+  :order(column, words)
 }
 
 fn read_blanks(column: Quality, rest: [Text], line: Size) -> Change {

@@ -39,6 +39,18 @@ test "a row may say that a column's blanks count as 0, and as nothing else" {
   ) == "line 2: expected a row like column,draw,blank,0"
 }
 
+test "an order has words, each once, and a column has one order" {
+  expect mistake_in("column,speed,order,slow,Slow") == "line 2: the order has Slow twice"
+  number = each("2", "-1.5", "+2")
+  expect mistake_in("column,speed,order,slow,{number}")
+    == "line 2: an order has only words, and {number} is a number"
+  expect mistake_in("column,speed,order,slow, ,fast") == "line 2: an order can't have a blank"
+  expect mistake_in("column,speed,order,slow\ncolumn,SPEED,Order,slow")
+    == "line 3: SPEED has two orders"
+  expect mistake_in(each("column,speed,order,,", "keyword,Haste,order,slow,fast"))
+    == "line 2: expected a row like column,speed,order,slow,fast"
+}
+
 fn reads_back(stated: [(Source, Text, Stance)]) -> Bool {
   var statements = Statements.new()
   for (source, name, stance) in stated {

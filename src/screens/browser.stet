@@ -18,7 +18,7 @@ pub fn show(edit app: App) {
     return ui.spacer()
   }
 
-  app.selected = card_table.show(app.ranking, shown, app.selected)
+  app.selected = card_table.show(app.ranking, app.statements, shown, app.selected)
   card = shown[app.selected]
   ui.separator()
   summary.show(app.ranking, card)

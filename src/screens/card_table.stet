@@ -5,27 +5,34 @@ import extra/tui { Run }
 import /src/cards { Card, Entry }
 import /src/pages { Relation }
 import /src/ranking { Ranking, Standing }
+import /src/statements { Statements }
 import ./look
 
-type Column = name | type_name | cost | standing | number(at: Size) | keywords
+type Column = name | type_name | cost | standing | number(at: Size) | ordered(at: Size) | keywords
 
 // Returns the row that's selected now.
-pub fn show(ranking: Ranking, shown: [Size], selected: Size) -> Size {
-  columns = columns_for(ranking, shown)
+pub fn show(ranking: Ranking, statements: Statements, shown: [Size], selected: Size) -> Size {
+  columns = columns_for(ranking, statements, shown)
   headings = columns.map(column => heading(ranking, shown, column))
   ui.table_list("cards", headings, shown.size, selected, takes_focus: false, (row, at) => {
     ui.styled_text(cell(ranking, shown[row], columns[at]), wraps: false, align: headings[at].align)
   })
 }
 
-// A column of numbers is left out if it's ignored, or if none of these cards has one.
-fn columns_for(ranking: Ranking, shown: [Size]) -> List<Column> {
+// A column that isn't ignored is shown if one of these cards has a number in it, or it has an
+// order.
+fn columns_for(ranking: Ranking, statements: Statements, shown: [Size]) -> List<Column> {
   var columns: List<Column> = [:name, :type_name, :cost, :standing]
   for at, quality in ranking.deck.qualities {
-    if quality.source is :column
-        and ranking.stances[at] is not :ignored
-        and shown.any(card => is_written_number(ranking.deck.cards[card].entries[at])) {
+    if quality.source is not :column or ranking.stances[at] is :ignored { continue }
+
+    // The type has a column already.
+    is_type = unicode.name_key(quality.name) == "type"
+    has_order = not statements.order_of(quality).is_empty() and not ranking.deck.is_like_keyword(at)
+    if shown.any(card => is_written_number(ranking.deck.cards[card].entries[at])) {
       columns.push(:number(at))
+    } else if has_order and not is_type {
+      columns.push(:ordered(at))
     }
   }
 
@@ -43,6 +50,7 @@ fn heading(ranking: Ranking, shown: [Size], column: Column) -> ui.TableColumn {
     :cost => ("Cost", 14)
     :standing => ("Standing", 16)
     :number(at) => (ranking.deck.qualities[at].name[..], 10)
+    :ordered(at) => (ranking.deck.qualities[at].name[..], 12)
     :keywords => return ui.TableColumn { title: "Keywords" }
   }
 
@@ -65,7 +73,7 @@ fn cell(ranking: Ranking, position: Size, column: Column) -> List<Run> {
     :name => card.name
     :type_name => card.type_name
     :cost => card.cost_text
-    :number(at) => card.entries[at].text
+    :number(at) | :ordered(at) => card.entries[at].text
     :keywords => keywords_of(ranking, card)
   }
 

@@ -161,3 +161,18 @@ test "blanks as 0 do nothing to a column that's now of yes and no, and can be ta
   expect driver.press("s").join(" ").contains("blanks count as 0 (doesn't fit the cards)")
   expect not shows(driver.press("z"), "blanks count as 0") and saved() == stance
 }
+
+test "a column that's good, bad or a price says how many of its words have no order" {
+  (key, is_said) = each(("g", true), ("b", true), ("p", true), ("d", false), ("i", false))
+  cards = "name,speed\nA,slow\nB,Fast\nC,FAST\nD,ritual\nE,\nF,2"
+  var driver = Driver.new(cards, "")
+  expect driver.press(key).has("3 words have no order") == is_said
+
+  driver = Driver.new(cards, "source,quality,stance\ncolumn,speed,order,slow,fast,instant")
+  screen = driver.press(key)
+  expect screen[3] == "order: slow < fast < instant"
+    and screen.has("1 word has no order") == is_said
+
+  driver = Driver.new(cards, "source,quality,stance\ncolumn,speed,order,slow,fast,ritual")
+  expect not shows(driver.press(key), "no order")
+}

@@ -7,13 +7,37 @@ import ./look
 // Returns a line for each thing that there is to say.
 pub fn on(deck: Deck, at: Size, statements: Statements) -> List<Run> {
   quality = deck.qualities[at]
+  stance = statements.stance_on(quality)
   var lines = List<Run>()
+
+  order = statements.order_of(quality)
+  if not order.is_empty() {
+    lines.push(statement("order: {order.join(" < ")}", fits: not deck.is_like_keyword(at)))
+  }
+
+  if stance is :good | :bad | :price {
+    unordered = unordered_count(deck, at)
+    if unordered > 0 {
+      text = "{unordered.with_noun("word has", "words have")} no order"
+      lines.push(Run { text, style: look.attention })
+    }
+  }
+
   if statements.counts_blanks_as_zero(quality) {
-    but = if statements.stance_on(quality) is :price { ", but not as a price" } else { "" }
+    but = if stance is :price { ", but not as a price" } else { "" }
     lines.push(statement("blanks count as 0{but}", fits: not deck.is_like_keyword(at)))
   }
 
   lines
+}
+
+fn unordered_count(deck: Deck, at: Size) -> Size {
+  var words = Set<Text>()
+  for card in deck.cards {
+    if card.entries[at].value is :words(word) { _ = words.add(word) }
+  }
+
+  words.size
 }
 
 fn statement(text: Str, fits: Bool) -> Run {
