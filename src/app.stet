@@ -1,5 +1,6 @@
 // The state of the interface, and what the designer can do to it. It knows nothing of the screen.
 import unicode
+import ./arrangement { Arrangement }
 import ./cards { Deck, Quality }
 import ./filters { Criterion, Filter, Tab }
 import ./meaning
@@ -11,6 +12,9 @@ pub type Facet = card_type | cost
 
 // A menu of the ways to filter by one facet.
 pub data Picker { facet: Facet, choices: List<Criterion>, selected: Size }
+
+// An order that hasn't been saved yet. `on_cards` has the column's words.
+pub data OrderDraft { arrangement: Arrangement, on_cards: List<Text>, selected: Size = 0 }
 
 // The state is copied at each key, so the cards and the ranking are shared.
 pub type App {
@@ -29,6 +33,7 @@ pub type App {
   pub readonly pinned: Size? = none,
   // The selected row, while the screen of qualities is open.
   pub quality_row: Size? = none,
+  pub order_draft: OrderDraft? = none,
   pub is_showing_help: Bool = false,
   // This is shown until the next key.
   pub notice: Text = "",

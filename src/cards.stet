@@ -47,3 +47,16 @@ pub data Deck { qualities: List<Quality>, cards: List<Card> }
 pub fn Deck.is_like_keyword(self, at: Size) -> Bool {
   @qualities[at].source is :keyword or @cards.all(card => card.entries[at].value is :keyword(_))
 }
+
+// Returns each word that the cards have in a column once, as it's first written.
+pub fn Deck.words_in(self, at: Size) -> List<Text> {
+  var by_key = Map<Text, Text>()
+  for card in @cards {
+    entry = card.entries[at]
+    if entry.value is :words(_) | :ordered(_) {
+      _ = by_key.get_or_insert(unicode.name_key(entry.text), entry.text)
+    }
+  }
+
+  by_key.values()
+}

@@ -1,4 +1,5 @@
 // Runs the view with no terminal, for the tests of each screen.
+import io
 import extra/term_ui as ui
 import extra/tui { Frame }
 import ./app { App }
@@ -42,6 +43,13 @@ pub fn Driver.new(cards: Str = sample_cards, qualities: Str = sample_qualities) 
     app: App.new(sheet.read(cards), statements.read(qualities)),
     session: ui.Session.new((80, 24)),
   }
+}
+
+// Puts the files on the disk too, for a test that reloads or saves.
+pub fn Driver.on_files(cards: Str, qualities: Str) -> Driver {
+  io.save("cards.csv", cards)
+  io.save("qualities.csv", qualities)
+  Driver.new(cards, qualities)
 }
 
 pub fn Driver.render(edit self) -> Frame {

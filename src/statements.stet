@@ -1,6 +1,7 @@
 // What the designer has stated about each quality, and the CSV file that keeps it.
 import csv
 import unicode
+import ./arrangement { Arrangement }
 import ./cards { Number, Quality, QualityKey, Source }
 import ./compare { Stance }
 import ./sheet { Mistake, Row }
@@ -13,10 +14,7 @@ data Statement { quality: Quality, stance: Stance }
 data Order { column: Quality, words: List<Text> }
 
 // Something that the designer states, changes or takes back.
-pub type Change =
-  | stance(Quality, Stance)
-  | order(Quality, words: List<Text>)
-  | blanks(Quality, are_zero: Bool)
+pub type Change = stance(Quality, Stance) | order(Arrangement) | blanks(Quality, are_zero: Bool)
 
 // These may cover qualities that no card has any longer.
 pub type Statements {
@@ -51,12 +49,22 @@ pub fn Statements.order_of(self, column: Quality) -> List<Text> {
   @orders.get(column.key())?.words else []
 }
 
+fn Statements.arrange(edit self, arranged: Arrangement) {
+  column = arranged.column
+  words = arranged.replacing(@order_of(column))
+  if words.is_empty() {
+    @orders.retain((key, _) => key != column.key())
+  } else {
+    @orders[column.key()] = Order { column, words }
+  }
+}
+
 pub fn Statements.counts_blanks_as_zero(self, column: Quality) -> Bool { @zeros.has(column.key()) }
 
 pub fn Statements.apply(edit self, change: Change) {
   match change {
     :stance(quality, stance) => @state(quality, stance)
-    :order(column, words) => @orders[column.key()] = Order { column, words }
+    :order(arranged) => @arrange(arranged)
     :blanks(column, true) => @zeros[column.key()] = column
     :blanks(column, false) => @zeros.retain((key, _) => key != column.key())
   }
@@ -102,7 +110,8 @@ pub fn read(text: Str) -> Statements {
 fn repetition(earlier: Statements, change: Change) -> Text? {
   match change {
     :stance(quality, _) if earlier.stated(quality) is not none => "{quality.name} is stated twice"
-    :order(column, _) if not earlier.order_of(column).is_empty() => "{column.name} has two orders"
+    :order(Arrangement { column, .. }) if not earlier.order_of(column).is_empty() =>
+      "{column.name} has two orders"
     else => none
   }
 }
@@ -161,7 +170,7 @@ fn read_order(column: Quality, cells: [Text], line: Size) -> Change {
     }
   }
 
-  :order(column, words)
+  :order(Arrangement { column, words })
 }
 
 fn read_blanks(column: Quality, rest: [Text], line: Size) -> Change {

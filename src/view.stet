@@ -6,6 +6,7 @@ import ./screens/browser
 import ./screens/card_page
 import ./screens/help
 import ./screens/look
+import ./screens/order_dialog
 import ./screens/qualities
 import ./storage { Files }
 
@@ -31,7 +32,14 @@ pub fn show(edit app: App, files: Files) {
   if ui.is_pressed(:char('r')) { reload(edit app, files) }
   if ui.is_pressed(:char('?'), help: "help") { app.is_showing_help = true }
   if ui.is_pressed(:char('q'), help: "quit") { ui.quit() }
-  if app.notice.is_empty() { ui.key_help() } else { ui.text(app.notice, style: look.attention) }
+
+  // A dialog that can save has this line itself.
+  if app.order_draft is not none {
+    order_dialog.show(edit app, files)
+  } else {
+    look.notice_or_keys(app.notice)
+  }
+
   if app.is_showing_help { help.show(edit app) }
 }
 

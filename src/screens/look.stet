@@ -1,4 +1,5 @@
-// The colors and marks that the screens share. Nothing is told by its color alone.
+// The colors, marks and last line that the screens share. Nothing is told by its color alone.
+import extra/term_ui as ui
 import extra/tui { Style }
 import /src/pages { Relation }
 
@@ -21,4 +22,8 @@ pub table style(relation: Relation) -> Style {
   :below                         => Style { color: :green }
   :nearly_above or :nearly_below => Style { color: :yellow }
   :pinned                        => Style { color: :magenta }
+}
+
+pub fn notice_or_keys(notice: Str) {
+  if notice.is_empty() { ui.key_help() } else { ui.text(notice, style: attention) }
 }

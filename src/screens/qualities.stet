@@ -8,6 +8,7 @@ import /src/compare { Stance }
 import /src/statements { Change }
 import /src/storage { Files }
 import ./look
+import ./order_dialog
 import ./remarks
 import ./saving
 
@@ -60,7 +61,8 @@ pub fn show(edit app: App, row: Size, files: Files) {
     "Outclassed: {outclassed} of {app.ranking.standings.size}. What isn't stated counts as different."
   )
 
-  ui.text("z counts blanks as 0.", style: look.muted)
+  ui.text("o orders a column's words. z counts its blanks as 0.", style: look.muted)
+  if count > 0 and ui.is_pressed(:char('o')) { order_dialog.open(edit app, selected) }
   if count > 0 and ui.is_pressed(:char('z')) { toggle_zero(edit app, selected, files) }
   for stance in Stance.all {
     if count > 0 and ui.is_pressed(:char(key_for(stance)), help: stance.name) {

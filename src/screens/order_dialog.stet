@@ -1,0 +1,84 @@
+// The dialog in which a column's words are put in order.
+import extra/term_ui as ui
+import extra/tui { Run }
+import /src/app { App, OrderDraft }
+import /src/arrangement { Arrangement, has_word }
+import /src/storage { Files }
+import ./look
+import ./saving
+
+pub fn open(edit app: App, at: Size) {
+  column = app.ranking.deck.qualities[at]
+  on_cards = app.ranking.deck.words_in(at)
+  arrangement = Arrangement.new(column, app.statements.order_of(column), on_cards)
+  if arrangement.row_count() == 0 {
+    app.notice = "{column.name} has no words to put in order."
+  } else {
+    app.order_draft = OrderDraft { arrangement, on_cards }
+  }
+}
+
+pub fn show(edit app: App, files: Files) {
+  var draft = app.order_draft else return
+  ui.dialog("order", "Order", width: :fixed(70), () => {
+    ui.text(
+      "The words of {draft.arrangement.column.name}, from least to most:",
+      style: look.heading,
+    )
+    arrange(edit draft)
+    app.order_draft = draft
+
+    has_order = not app.statements.order_of(draft.arrangement.column).is_empty()
+    if ui.is_pressed(:enter, help: "save") {
+      // With nothing stated and nothing taken back, an order that's saved elsewhere has to stay.
+      if has_order or not draft.arrangement.words.is_empty() {
+        save(edit app, draft.arrangement, files)
+      } else {
+        app.order_draft = none
+      }
+    }
+
+    if has_order and ui.is_pressed(:char('x'), help: "take the order back") {
+      save(edit app, draft.arrangement.emptied(), files)
+    }
+
+    if ui.is_pressed(:escape, help: "abandon") { app.order_draft = none }
+    look.notice_or_keys(app.notice)
+  })
+}
+
+fn arrange(edit draft: OrderDraft) {
+  count = draft.arrangement.row_count()
+  row = ui.list("words", count, draft.selected, height: :at_most(12), at => {
+    ui.styled_text(line(draft, at))
+  })
+
+  draft.selected = row
+  ui.separator()
+  ui.text("Space adds a word to the end of the order, or takes it out.", style: look.muted)
+  ui.text("← moves it earlier, and → later.", style: look.muted)
+  if ui.is_pressed(:char(' ')) { draft.selected = draft.arrangement.toggle(row) }
+  if ui.is_pressed(:left) { draft.selected = draft.arrangement.move(row, -1) }
+  if ui.is_pressed(:right) { draft.selected = draft.arrangement.move(row, 1) }
+}
+
+fn line(draft: OrderDraft, row: Size) -> List<Run> {
+  Arrangement { words, left_out, .. } = draft.arrangement
+  (place, word) = if row < words.size {
+    ("{row + 1}.", words[row])
+  } else {
+    ("-", left_out[row - words.size])
+  }
+
+  var runs: List<Run> = [Run { text: "{place.pad_end(3)} {word}" }]
+  if not has_word(draft.on_cards, word) {
+    runs.push(Run { text: " (on no card)", style: look.muted })
+  }
+
+  runs
+}
+
+// If saving fails, the dialog stays open, so that the work can be saved again.
+fn save(edit app: App, arranged: Arrangement, files: Files) {
+  if saving.state(edit app, :order(arranged), files) { app.order_draft = none }
+}

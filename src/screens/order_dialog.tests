@@ -1,0 +1,106 @@
+import io
+import system { FakeDisk }
+import /src/driver { Driver, down, escape, left, right, shows, up }
+
+with Fs, Disk = FakeDisk.new()
+
+const speeds =
+  "name,cost,speed\nCrawl,1R,slow\nDash,1R,Fast\nBlink,1R,instant\nOdd,1R,ritual\nBare,1R,\n"
+
+const good = "source,quality,stance\ncolumn,speed,good\n"
+const ordered = "{good}column,speed,order,slow,Fast,instant\n"
+
+fn saved() -> Text { io.read_text("qualities.csv") }
+
+test "o puts words in order, which is saved, and kept when the stance changes" {
+  var driver = Driver.on_files(speeds, good)
+  expect driver.unbeaten().size == 5 and driver.press("s").has("4 words have no order")
+
+  screen = driver.press("o {down} {down} \r")
+  expect screen[3..5] == ["order: slow < Fast < instant", "1 word has no order"]
+  expect driver.unbeaten() == ["Blink", "Odd", "Bare"]
+  expect driver.rivals()[1] == "Dash ▲Blink ▼Crawl" and saved() == ordered
+
+  var restarted = Driver.new(speeds, saved())
+  expect restarted.press("s") == screen and restarted.rivals() == driver.rivals()
+
+  _ = driver.press("b")
+  expect driver.unbeaten() == ["Crawl", "Odd", "Bare"]
+  _ = driver.press("p")
+  expect driver.unbeaten() == ["Crawl", "Odd"] and driver.rivals()[4] == "Bare ▲Blink"
+}
+
+test "an order keeps a word that no card has, and makes no near miss" {
+  var driver = Driver.on_files(speeds, ordered)
+  without_dash = speeds.replace("Dash,1R,Fast\n", "")
+  io.save("cards.csv", without_dash)
+  _ = driver.press("r")
+  expect driver.rivals()[0] == "Crawl ▲Blink"
+  _ = driver.press("sg\r")
+  expect saved() == ordered
+
+  io.save("cards.csv", without_dash.replace("Blink,1R", "Blink,2R"))
+  expect driver.press("r")[0] == "Unbeaten 4 Outclassed 0 Twins 0 Near misses 0 All 4"
+
+  expect shows(driver.press("so"), "2. Fast (on no card)")
+  _ = driver.press("{right}{right}\r")
+  expect saved() == "{good}column,speed,order,Fast,instant,slow\n"
+}
+
+test "words can be moved, added and taken out, and the selection follows them" {
+  (keys, order) = each(
+    ("{right}", "Fast,slow,instant"),
+    ("{left}{right.repeat(5)}", "Fast,instant,slow"),
+    ("{down}{down}{left}{left}", "instant,slow,Fast"),
+    ("{down} ", "slow,instant"),
+    ("  ", "Fast,instant,slow"),
+    ("{down.repeat(3)}{left}", "slow,Fast,instant"),
+    ("{down.repeat(3)} {left}", "slow,Fast,ritual,instant"),
+  )
+  var driver = Driver.on_files(speeds, ordered)
+  _ = driver.press("so{keys}\r")
+  expect saved() == "{good}column,speed,order,{order}\n"
+}
+
+test "Esc abandons the arranging, and the screen's keys do nothing meanwhile" {
+  var driver = Driver.on_files(speeds, ordered)
+  (before, rivals) = (driver.press("s"), driver.rivals())
+  expect driver.press("o{right} bzr{escape}") == before
+  expect saved() == ordered and driver.rivals() == rivals
+}
+
+test "an order is taken back by x, or by taking out every word" {
+  var driver = Driver.on_files(speeds, ordered)
+  screen = driver.press("so{each("x", "{down}{down} {up} {up} \r")}")
+  expect screen[3] == "4 words have no order" and saved() == good and driver.unbeaten().size == 5
+}
+
+test "an order that can't be saved has no effect, and can be saved again" {
+  var driver = Driver.on_files(speeds, good)
+  io.save("qualities.csv", "my notes")
+  expect shows(driver.press("so {down} {down} \r"), "Can't save that: qualities.csv, line 1")
+  expect driver.unbeaten().size == 5 and saved() == "my notes"
+
+  io.save("qualities.csv", good)
+  _ = driver.press("\r")
+  expect driver.unbeaten().size == 3 and saved() == ordered
+}
+
+test "saving an order loses no word that was added to the file meanwhile" {
+  var driver = Driver.on_files(speeds, ordered)
+  io.save("qualities.csv", ordered.replace("slow,", "still,slow,brisk,"))
+  _ = driver.press("so{down}{right}\r")
+  expect saved() == "{good}column,speed,order,still,slow,brisk,instant,Fast\n"
+}
+
+test "arranging nothing leaves an order that another window has saved" {
+  var driver = Driver.on_files(speeds, good)
+  io.save("qualities.csv", ordered)
+  expect not shows(driver.press("sox\r"), "from least to most") and saved() == ordered
+}
+
+test "keywords, numbers and columns of yes and no have no words to order" {
+  var driver =
+    Driver.new("name,{each("keywords\nA,Haste", "attack\nA,1", "flying\nA,yes\nB,no")}", "")
+  expect shows(driver.press("o"), "has no words to put in order.") and Fs.files.is_empty()
+}
