@@ -1,5 +1,6 @@
 // What the designer has stated about each quality, and the CSV file that keeps it.
 import csv
+import graph
 import unicode
 import ./arrangement { Arrangement }
 import ./cards { Number, Quality, QualityKey, Source }
@@ -13,8 +14,15 @@ data Statement { quality: Quality, stance: Stance }
 // A column's words, from least to most. Some of them may be on no card.
 data Order { column: Quality, words: List<Text> }
 
+// A card that has `whole` has `part` too.
+pub data Inclusion { whole: Quality, part: Quality }
+
 // Something that the designer states, changes or takes back.
-pub type Change = stance(Quality, Stance) | order(Arrangement) | blanks(Quality, are_zero: Bool)
+pub type Change =
+  | stance(Quality, Stance)
+  | order(Arrangement)
+  | blanks(Quality, are_zero: Bool)
+  | inclusion(Inclusion, holds: Bool)
 
 // These may cover qualities that no card has any longer.
 pub type Statements {
@@ -22,6 +30,8 @@ pub type Statements {
   orders: Map<QualityKey, Order> = Map(),
   // The columns whose blanks count as 0.
   zeros: Map<QualityKey, Quality> = Map(),
+  // These are by the key of the whole, and never form a circle.
+  inclusions: Map<QualityKey, List<Inclusion>> = Map(),
 }
 
 pub fn Statements.new() -> Statements {
@@ -61,12 +71,56 @@ fn Statements.arrange(edit self, arranged: Arrangement) {
 
 pub fn Statements.counts_blanks_as_zero(self, column: Quality) -> Bool { @zeros.has(column.key()) }
 
+// Returns what a quality is stated to include, without what those include in turn.
+pub fn Statements.parts_of(self, whole: QualityKey) -> List<Quality> {
+  inclusions = @inclusions.get(whole) else return []
+  inclusions.map(inclusion => inclusion.part)
+}
+
+pub fn Statements.includes(self, whole: Quality, part: Quality) -> Bool {
+  @parts_of(whole.key()).any(stated => stated.key() == part.key())
+}
+
+fn Statements.include(edit self, inclusion: Inclusion) {
+  if @includes(inclusion.whole, inclusion.part) { return }
+  @inclusions.get_or_insert(inclusion.whole.key(), []).push(inclusion)
+}
+
+fn Statements.take_back(edit self, inclusion: Inclusion) {
+  edit stated = @inclusions.get(inclusion.whole.key()) else return
+  stated.retain(other => other.part.key() != inclusion.part.key())
+  @inclusions.retain((_, left) => not left.is_empty())
+}
+
+fn Statements.leads_to(self, start: Quality, goal: Quality) -> Bool {
+  graph.reachable([start.key()], key => @parts_of(key).map(part => part.key())).has(goal.key())
+}
+
+// A change is refused if it would make a circle. This returns the reason, which names that.
+pub fn Statements.objection_to(self, change: Change) -> Text? {
+  :inclusion(Inclusion { whole, part }, true) = change else return none
+  if not @leads_to(part, whole) { return none }
+
+  var reason = "{whole.name} includes {part.name}", step = part
+  while step.key() != whole.key() {
+    step = @parts_of(step.key()).first_where(next => @leads_to(next, whole))
+      else panic("each step of a circle leads on")
+    reason.add(", which includes {step.name}")
+  }
+
+  "this makes a circle: {reason}"
+}
+
 pub fn Statements.apply(edit self, change: Change) {
+  require @objection_to(change) is none
+
   match change {
     :stance(quality, stance) => @state(quality, stance)
     :order(arranged) => @arrange(arranged)
     :blanks(column, true) => @zeros[column.key()] = column
     :blanks(column, false) => @zeros.retain((key, _) => key != column.key())
+    :inclusion(inclusion, true) => @include(inclusion)
+    :inclusion(inclusion, false) => @take_back(inclusion)
   }
 }
 
@@ -84,6 +138,12 @@ pub fn Statements.to_csv(self) -> Text {
 
   for _, column in @zeros { out.write_row(cells_of(column) + ["blank", "0"]) }
 
+  for _, inclusions in @inclusions {
+    for inclusion in inclusions {
+      out.write_row(cells_of(inclusion.whole) + ["includes"] + cells_of(inclusion.part))
+    }
+  }
+
   out.take_text()
 }
 
@@ -99,7 +159,10 @@ pub fn read(text: Str) -> Statements {
 
   for row in rows[1..] {
     change = read_statement(row)
-    if repetition(statements, change) is some(reason) { fail Mistake { line: row.line, reason } }
+    if (repetition(statements, change) else statements.objection_to(change)) is some(reason) {
+      fail Mistake { line: row.line, reason }
+    }
+
     statements.apply(change)
   }
 
@@ -130,6 +193,7 @@ fn read_statement(row: Row) -> Change {
   match unicode.name_key(word) {
     "order" => read_order(quality, rest, line)
     "blank" => read_blanks(quality, rest, line)
+    "includes" => read_inclusion(quality, rest, line)
     else => :stance(quality, read_stance(word, rest, line))
   }
 }
@@ -137,8 +201,11 @@ fn read_statement(row: Row) -> Change {
 fn read_quality(source_word: Str, name: Str, line: Size) -> Quality {
   source = Source.from_name(unicode.name_key(source_word))
     else fail Mistake { line, reason: "expected column or keyword, not {source_word}" }
-  Quality { source, name: csv.unescape_formula(name) }
+  Quality { source, name: unescaped(name) }
 }
+
+// A ' may hide a space that the next reading would trim.
+fn unescaped(cell: Str) -> Text { copy unicode.trim(csv.unescape_formula(cell)) }
 
 fn read_stance(word: Str, rest: [Text], line: Size) -> Stance {
   match (Stance.from_name(unicode.name_key(word)), rest.is_empty()) {
@@ -148,7 +215,7 @@ fn read_stance(word: Str, rest: [Text], line: Size) -> Stance {
       line,
       reason: "expected good, bad, different, ignored or price, not {word}",
     }
-    (none, false) => fail Mistake { line, reason: "expected order or blank, not {word}" }
+    (none, false) => fail Mistake { line, reason: "expected order, blank or includes, not {word}" }
   }
 }
 
@@ -157,7 +224,7 @@ fn read_order(column: Quality, cells: [Text], line: Size) -> Change {
     fail Mistake { line, reason: "expected a row like column,speed,order,slow,fast" }
   }
 
-  words = cells.map(cell => copy unicode.trim(csv.unescape_formula(cell)))
+  words = cells.map(cell => unescaped(cell))
   var seen = Set<Text>()
   for word in words {
     if word.is_empty() { fail Mistake { line, reason: "an order can't have a blank" } }
@@ -179,4 +246,13 @@ fn read_blanks(column: Quality, rest: [Text], line: Size) -> Change {
   }
 
   :blanks(column, true)
+}
+
+fn read_inclusion(whole: Quality, rest: [Text], line: Size) -> Change {
+  [source, name] = rest else fail Mistake {
+    line,
+    reason: "expected a row like keyword,Double strike,includes,keyword,First strike",
+  }
+
+  :inclusion(Inclusion { whole, part: read_quality(source, name, line) }, true)
 }

@@ -51,6 +51,32 @@ test "an order has words, each once, and a column has one order" {
     == "line 2: expected a row like column,speed,order,slow,fast"
 }
 
+test "an inclusion has a keyword or a column on each side, and counts once" {
+  row = "keyword,Hover,includes,column,reach"
+  statements = read("source,quality,stance\n{row}\n{row.upper_ascii()},,")
+  expect statements.to_csv() == "source,quality,stance\n{row}\n"
+  expect mistake_in(
+    each("keyword,A,includes", "keyword,A,includes,B", "keyword,A,includes,keyword,", "{row},B")
+  ) == "line 2: expected a row like keyword,Double strike,includes,keyword,First strike"
+  expect mistake_in("keyword,A,includes,B,C") == "line 2: expected column or keyword, not B"
+  expect mistake_in("keyword,A,has,keyword,B")
+    == "line 2: expected order, blank or includes, not has"
+}
+
+// Each pair is a keyword's letter, and that of one which it includes.
+fn inclusion_rows(pairs: Str) -> Text {
+  pairs.words().map(pair => "keyword,{pair[..1]},includes,keyword,{pair[1..]}").join("\n")
+}
+
+test "a circle is refused, and named, on the line that closes it" {
+  expect mistake_in(inclusion_rows("Aa")) == "line 2: this makes a circle: A includes a"
+  expect mistake_in(inclusion_rows("AX AB BC cA CD"))
+    == "line 5: this makes a circle: c includes A, which includes B, which includes C"
+
+  // Two ways to one keyword aren't a circle, and neither is a column of the same name.
+  expect mistake_in("{inclusion_rows("AB AC BD CD")}\nkeyword,D,includes,column,A") == "none"
+}
+
 fn reads_back(stated: [(Source, Text, Stance)]) -> Bool {
   var statements = Statements.new()
   for (source, name, stance) in stated {
@@ -88,4 +114,85 @@ test "a name that's made of CSV's own marks reads back" (names: List<List<u8>>) 
       Stance.good,
     )
   }))
+}
+
+type Few = Int where 0 <= it <= 3
+
+type Drawn =
+  | stance(Source, Few, Stance)
+  | order(Few, picks: List<Few>)
+  | blanks(Few, Bool)
+  | inclusion(Source, Few, Source, Few, Bool)
+
+fn awkward_text(picks: [u8]) -> Text {
+  picks.map(pick => awkward_pieces[pick % awkward_pieces.size]).join("")
+}
+
+// Any of these may be a column's title, or a word in a cell. Neither of those is ever empty.
+fn awkward_names(pieces: [[u8; 3]; 4]) -> List<Text> {
+  pieces.map(picks => {
+    name = copy unicode.trim(awkward_text(picks))
+    if name.is_empty() { "a" } else { name }
+  })
+}
+
+fn Drawn.change(self, names: [Text]) -> Change {
+  match self {
+    :stance(source, at, stance) => :stance(Quality { source, name: names[at] }, stance)
+    :blanks(at, are_zero) => :blanks(Quality { source: :column, name: names[at] }, are_zero)
+    :order(at, picks) => {
+      // The dialog offers each word once, and no number.
+      words = Set.of(picks.map(pick => names[pick])).keys()
+      :order(Arrangement {
+        column: Quality { source: :column, name: names[at] },
+        words: words.filter(word => Number.read(word) is none),
+      })
+    }
+    :inclusion(source, at, part_source, part_at, holds) => :inclusion(
+      Inclusion {
+        whole: Quality { source, name: names[at] },
+        part: Quality { source: part_source, name: names[part_at] },
+      },
+      holds,
+    )
+  }
+}
+
+test "after any changes that aren't refused, what's written reads back" (
+  pieces: [[u8; 3]; 4],
+  changes: List<Drawn>,
+) {
+  names = awkward_names(pieces)
+  var statements = Statements.new()
+  for drawn in changes {
+    change = drawn.change(names)
+    if statements.objection_to(change) is none { statements.apply(change) }
+  }
+
+  expect read(statements.to_csv()) == statements
+}
+
+test "a handwritten row that's accepted is still accepted once it has been saved" (
+  first: List<u8>,
+  second: List<u8>,
+) {
+  (one, other) = (awkward_text(first), awkward_text(second))
+  rows: List<List<Text>> = [
+    ["column", "speed", "order", one, other],
+    ["column", one, "blank", "0"],
+    ["keyword", one, "includes", "keyword", other],
+  ]
+  for row in rows {
+    var out = csv.Writer.for_programs(',')
+    out.write_row(titles)
+    out.write_row(row)
+    statements = read(out.take_text()) catch _ { continue }
+    expect read(statements.to_csv()) == statements
+  }
+}
+
+test "a name that's written with a ' and a space is saved as it will be read" {
+  statements =
+    read("source,quality,stance\nkeyword,A,includes,keyword,{each("' 1", "'\t'", "' '")}")
+  expect read(statements.to_csv()) == statements
 }

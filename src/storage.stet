@@ -28,7 +28,7 @@ pub fn Files.load(self) -> (Deck, Statements) {
 const time_to_wait_for_lock = 2s
 
 // Changes one statement in the file as it is now, so that those made by hand or in another window
-// are kept.
+// are kept, and count toward a circle.
 pub fn Files.save(self, change: Change) {
   claim never uses files except [io.update]
   claim before io.update(path, _, _, _) { path == @qualities }
@@ -37,11 +37,13 @@ pub fn Files.save(self, change: Change) {
   io.update(@qualities, wait: time_to_wait_for_lock, saved => {
     text = (saved else []).utf8() else fail io.error(@qualities, :not_utf8)
     var stated = statements.read(text)
+    if stated.objection_to(change) is some(message) { fail Trouble { message } }
     stated.apply(change)
     stated.to_csv().into_bytes()
   }) catch e {
     fail match e {
       io.Error(failure) => Trouble { message: failure.unquoted() }
+      Trouble(trouble) => trouble
       Mistake(mistake) => mistake_in(@qualities, mistake)
     }
   }

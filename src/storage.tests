@@ -72,3 +72,35 @@ test "a stance that was reported as saved outlasts a power cut" {
 
   expect saved_stance("Flying") == :bad or (not is_saved and saved_stance("Flying") == :good)
 }
+
+fn including(whole: Str, part: Str) -> Change {
+  :inclusion(statements.Inclusion { whole: keyword(whole), part: keyword(part) }, true)
+}
+
+const circle: List<(Text, Text)> = [("Triple", "Double"), ("Double", "First"), ("First", "Triple")]
+
+fn save_circle_at_once() -> List<Bool> {
+  tasks.map(circle, ((whole, part)) => {
+    files().save(including(whole, part)) catch _ { return false }
+    true
+  })
+}
+
+test "of the windows that would make a circle together, just one is refused" {
+  io.save("cards.csv", "name")
+  saved = save_circle_at_once()
+  expect saved.count(is_saved => is_saved) == 2
+  stated = files().load().1
+  expect circle.map(((whole, part)) => stated.includes(keyword(whole), keyword(part))) == saved
+}
+
+test "whatever fails meanwhile, windows that save at once leave no circle, and lose nothing" {
+  io.save("cards.csv", "name")
+  var saved = List<Bool>()
+  simulate(() => { saved = save_circle_at_once() })
+
+  stated = files().load().1
+  for at, (whole, part) in circle {
+    expect not saved[at] or stated.includes(keyword(whole), keyword(part))
+  }
+}
