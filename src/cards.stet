@@ -32,7 +32,11 @@ pub type QualityKey = (Source, Text)
 pub fn Quality.key(self) -> QualityKey { (@source, unicode.name_key(@name)) }
 
 // Why a card has the value that it has.
-pub type Origin = written | blank_as_zero
+pub type Origin =
+  | written
+  | blank_as_zero
+  // The card has the quality at this position, which includes this one.
+  | included_in(Size)
 
 // `text` is what the card has written, which is empty for a blank or a missing keyword.
 pub data Entry { value: Value, text: Text, origin: Origin = :written }
@@ -42,6 +46,11 @@ pub data Card { name: Text, type_name: Text, cost: Cost, cost_text: Text, entrie
 // A card's entries are in the order of `qualities`.
 pub data Deck { qualities: List<Quality>, cards: List<Card> }
   where every card in cards { card.entries.size == qualities.size }
+
+pub fn Deck.position_of(self, quality: Quality) -> Size? {
+  key = quality.key()
+  @qualities.find_where(other => other.key() == key)
+}
 
 // Whether this is a keyword, or a column of yes and no.
 pub fn Deck.is_like_keyword(self, at: Size) -> Bool {

@@ -2,12 +2,14 @@
 // that they imply is written out.
 import unicode
 import ./cards { Card, Deck, Entry, Quality }
+import ./inclusions
 import ./statements { Statements }
 
 // How the cells of one quality are counted. `order` has each word's `unicode.name_key`.
 data Counting { order: List<Text>, blank_is_zero: Bool }
 
-pub fn written_out(deck: Deck, statements: Statements) -> Deck {
+pub fn written_out(written: Deck, statements: Statements) -> Deck {
+  deck = inclusions.written_out(written, statements)
   countings = deck.qualities.map(quality => counting_of(quality, statements))
   Deck { qualities: deck.qualities, cards: deck.cards.map(card => counted_card(card, countings)) }
 }

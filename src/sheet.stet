@@ -240,3 +240,10 @@ fn read_keyword(written: Str) -> Keyword {
 
   Keyword { name: text, amount: none }
 }
+
+// Whether a card could have this keyword written by itself. Armor 2 would be Armor with an amount.
+pub fn is_keyword_name(name: Str) -> Bool {
+  not name.is_empty()
+    and name.bytes.find_in(keyword_separators) is none
+    and read_keyword(name).amount is none
+}

@@ -1,6 +1,7 @@
 // What the screen of qualities says has been stated about one, besides its stance.
 import extra/tui { Run }
-import /src/cards { Deck }
+import /src/cards { Deck, Quality }
+import /src/inclusions
 import /src/statements { Statements }
 import ./look
 
@@ -28,7 +29,22 @@ pub fn on(deck: Deck, at: Size, statements: Statements) -> List<Run> {
     lines.push(statement("blanks count as 0{but}", fits: not deck.is_like_keyword(at)))
   }
 
+  for part in statements.parts_of(quality.key()) {
+    fits = deck.is_like_keyword(at) and inclusions.fits(deck, part)
+    lines.push(statement("includes {title_of(part)}", fits))
+  }
+
+  included = deck.cards.count(card => card.entries[at].origin is :included_in(_))
+  if included > 0 {
+    lines.push(Run { text: "included on {included.with_noun("card", "cards")}", style: look.muted })
+  }
+
   lines
+}
+
+// A keyword and a column may have the same name.
+pub fn title_of(quality: Quality) -> Text {
+  if quality.source is :column { "{quality.name} (column)" } else { quality.name }
 }
 
 fn unordered_count(deck: Deck, at: Size) -> Size {

@@ -1,0 +1,94 @@
+// Gives each card what its keywords, and its columns of yes and no, include.
+import graph
+import ./cards { Card, Deck, Entry, Quality, QualityKey, Value }
+import ./sheet
+import ./statements { Statements }
+
+// An inclusion that fits the cards, by the positions of its two qualities.
+data Link { whole: Size, part: Size }
+
+// A keyword that's included somewhere, but written nowhere, is added after the other qualities.
+pub fn written_out(deck: Deck, statements: Statements) -> Deck {
+  wider = with_keywords(deck, unwritten_keywords(deck, statements))
+  links = links_in(wider, statements)
+  Deck { qualities: wider.qualities, cards: wider.cards.map(card => with_parts(card, links)) }
+}
+
+// Whether a quality can stand on either side of an inclusion. A keyword needn't be on any card.
+pub fn fits(deck: Deck, quality: Quality) -> Bool {
+  match deck.position_of(quality) {
+    some(at) => deck.is_like_keyword(at)
+    none => quality.source is :keyword and sheet.is_keyword_name(quality.name)
+  }
+}
+
+fn is_present(value: Value) -> Bool { value is :keyword(true) | :number(_) }
+
+fn unwritten_keywords(deck: Deck, statements: Statements) -> List<Quality> {
+  var held = List<QualityKey>()
+  for at, quality in deck.qualities {
+    if deck.is_like_keyword(at) and deck.cards.any(card => is_present(card.entries[at].value)) {
+      held.push(quality.key())
+    }
+  }
+
+  reached =
+    graph.reachable(held, whole => fitting_parts(deck, statements, whole).map(part => part.key()))
+  var unwritten = Map<QualityKey, Quality>()
+  for whole in reached {
+    for part in fitting_parts(deck, statements, whole) {
+      if deck.position_of(part) is none { _ = unwritten.get_or_insert(part.key(), part) }
+    }
+  }
+
+  unwritten.values()
+}
+
+fn fitting_parts(deck: Deck, statements: Statements, whole: QualityKey) -> List<Quality> {
+  statements.parts_of(whole).filter(part => fits(deck, part))
+}
+
+fn with_keywords(deck: Deck, keywords: [Quality]) -> Deck {
+  missing = keywords.map(_ => Entry { value: :keyword(false), text: "" })
+  Deck {
+    qualities: deck.qualities + keywords,
+    cards: deck.cards.map(card => Card { ..card, entries: card.entries + missing }),
+  }
+}
+
+fn links_in(deck: Deck, statements: Statements) -> List<Link> {
+  var links = List<Link>()
+  for whole, quality in deck.qualities {
+    for included in statements.parts_of(quality.key()) {
+      part = deck.position_of(included) else continue
+      if deck.is_like_keyword(whole) and deck.is_like_keyword(part) {
+        links.push(Link { whole, part })
+      }
+    }
+  }
+
+  links
+}
+
+fn with_parts(card: Card, links: [Link]) -> Card {
+  var entries = card.entries
+  while links.any(link => is_unmet(entries, link)) {
+    for link in links {
+      if is_unmet(entries, link) {
+        entries[link.part] = included(entries[link.part], link.whole)
+      }
+    }
+  }
+
+  Card { ..card, entries }
+}
+
+fn is_unmet(entries: [Entry], link: Link) -> Bool {
+  is_present(entries[link.whole].value) and not is_present(entries[link.part].value)
+}
+
+// It counts as if written by itself, which is 1 where other cards give it an amount.
+fn included(lacking: Entry, whole: Size) -> Entry {
+  value: Value = if lacking.value is :no_amount { :number(1) } else { :keyword(true) }
+  Entry { value, text: lacking.text, origin: :included_in(whole) }
+}
