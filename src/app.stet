@@ -16,6 +16,10 @@ pub data Picker { facet: Facet, choices: List<Criterion>, selected: Size }
 // An order that hasn't been saved yet. `on_cards` has the column's words.
 pub data OrderDraft { arrangement: Arrangement, on_cards: List<Text>, selected: Size = 0 }
 
+// What `whole` could include. The choices stay as they are while the menu is open, so one that's
+// taken back by mistake can be chosen again.
+pub data InclusionMenu { whole: Quality, choices: List<Quality>, selected: Size = 0 }
+
 // The state is copied at each key, so the cards and the ranking are shared.
 pub type App {
   // The cards as the file has them. Those in the ranking have what's stated written out.
@@ -34,6 +38,7 @@ pub type App {
   // The selected row, while the screen of qualities is open.
   pub quality_row: Size? = none,
   pub order_draft: OrderDraft? = none,
+  pub inclusion_menu: InclusionMenu? = none,
   pub is_showing_help: Bool = false,
   // This is shown until the next key.
   pub notice: Text = "",
@@ -75,6 +80,13 @@ fn App.selected_card(self) -> Size? { @cards_in(@tab).get(@selected) }
 // If the card isn't listed, the selection stays on its row.
 fn App.select_card(edit self, card: Size?) {
   if card is some(wanted) and @cards_in(@tab).find(wanted) is some(row) { @selected = row }
+}
+
+// An inclusion can bring in a keyword or take one away, so it moves rows just as a reload does.
+fn App.select_quality_again(edit self, earlier: Deck) {
+  if @quality_row is some(row) and earlier.qualities.get(row) is some(selected) {
+    @quality_row = @ranking.deck.position_of(selected) else row
+  }
 }
 
 pub fn App.show_tab(edit self, tab: Tab) {
@@ -124,6 +136,7 @@ pub fn App.state(edit self, change: Change) {
   @ranking = rank(@written, @statements)
   @trail = reopened(@trail, earlier.deck, @ranking, @pinned)
   @select_card(selected_card)
+  @select_quality_again(earlier.deck)
 }
 
 pub fn App.open(edit self, card: Size) { @trail.push(Page.new(@ranking, card, @pinned)) }
@@ -159,11 +172,7 @@ pub fn App.reload(edit self, take deck: Deck, take statements: Statements) {
   @pinned = find_again(@pinned, earlier.deck, @ranking.deck)
   @trail = reopened(@trail, earlier.deck, @ranking, @pinned)
   @select_card(find_again(selected_card, earlier.deck, @ranking.deck))
-  if @quality_row is some(row) and earlier.deck.qualities.get(row) is some(selected) {
-    @quality_row =
-      @ranking.deck.qualities.find_where(quality => quality.key() == selected.key()) else row
-  }
-
+  @select_quality_again(earlier.deck)
   @notice = "Reloaded {@ranking.deck.cards.size.with_noun("card", "cards")}."
 }
 

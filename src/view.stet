@@ -5,6 +5,7 @@ import ./app { App }
 import ./screens/browser
 import ./screens/card_page
 import ./screens/help
+import ./screens/inclusion_dialog
 import ./screens/look
 import ./screens/order_dialog
 import ./screens/qualities
@@ -36,6 +37,8 @@ pub fn show(edit app: App, files: Files) {
   // A dialog that can save has this line itself.
   if app.order_draft is not none {
     order_dialog.show(edit app, files)
+  } else if app.inclusion_menu is not none {
+    inclusion_dialog.show(edit app, files)
   } else {
     look.notice_or_keys(app.notice)
   }

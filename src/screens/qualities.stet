@@ -7,6 +7,7 @@ import /src/cards { Deck, Quality }
 import /src/compare { Stance }
 import /src/statements { Change }
 import /src/storage { Files }
+import ./inclusion_dialog
 import ./look
 import ./order_dialog
 import ./remarks
@@ -61,9 +62,13 @@ pub fn show(edit app: App, row: Size, files: Files) {
     "Outclassed: {outclassed} of {app.ranking.standings.size}. What isn't stated counts as different."
   )
 
-  ui.text("o orders a column's words. z counts its blanks as 0.", style: look.muted)
+  ui.text(
+    "o orders words, z counts blanks as 0, and n chooses what a keyword includes.",
+    style: look.muted,
+  )
   if count > 0 and ui.is_pressed(:char('o')) { order_dialog.open(edit app, selected) }
   if count > 0 and ui.is_pressed(:char('z')) { toggle_zero(edit app, selected, files) }
+  if count > 0 and ui.is_pressed(:char('n')) { inclusion_dialog.open(edit app, selected) }
   for stance in Stance.all {
     if count > 0 and ui.is_pressed(:char(key_for(stance)), help: stance.name) {
       change = Change.stance(app.ranking.deck.qualities[selected], stance)
