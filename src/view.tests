@@ -1,6 +1,6 @@
 import io
 import system { FakeDisk }
-import ./driver { Driver, down, escape, right, sample_cards, sample_qualities, screen_after }
+import ./driver { Driver, down, escape, right, sample_cards, sample_qualities, screen_after, shows }
 
 with Fs, Disk = FakeDisk.new()
 
@@ -80,6 +80,14 @@ test "a reload that brings the cost 2G1W keeps the cards, and shows all of the a
 test "? explains the marks and the keys" {
   expect screen_after("?").any(line => line.contains("= is identical to this card"))
   expect screen_after("?{escape}") == screen_after("")
+}
+
+test "the help explains o, z and n, and all of it fits on the screen" {
+  screen = screen_after(each("?", "s?"))
+  expect shows(screen, "o orders a column's words from least to most, so they're ranked")
+  expect shows(screen, "z counts a column's blanks as 0, except as a price")
+  expect shows(screen, "n chooses what a keyword, or a column of yes and no, includes:")
+  expect shows(screen, "▲ outclasses this card") and shows(screen, "close")
 }
 
 type Side = Int where 0 <= it <= 100

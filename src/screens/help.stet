@@ -22,6 +22,14 @@ const keys = """
   Tab    scroll a comparison    q      quit
   """
 
+const statement_keys = """
+  Among the qualities, these state more, or take it back:
+  o  orders a column's words from least to most, so they're ranked
+  z  counts a column's blanks as 0, except as a price
+  n  chooses what a keyword, or a column of yes and no, includes:
+     a card that has it has those too, and all that they include
+  """
+
 pub fn show(edit app: App) {
   ui.dialog("help", "Help", width: :fixed(70), () => {
     for relation in Relation.all {
@@ -30,6 +38,8 @@ pub fn show(edit app: App) {
 
     ui.separator()
     for line in keys.lines() { ui.label(line) }
+    ui.separator()
+    for line in statement_keys.lines() { ui.label(line) }
     ui.separator()
     if ui.is_pressed(:escape, help: "close") or ui.is_pressed(:char('?')) {
       app.is_showing_help = false
