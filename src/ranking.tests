@@ -1,8 +1,10 @@
+import ./meaning
 import ./sheet
+import ./statements
 
 // With so few values, generated cards often outclass each other.
 type Small = Int where 0 <= it <= 2
-type Cell = number(Small) | blank | word
+type Cell = number(Small) | blank | word | ordered(Small)
 type Cycling = missing | bare | amount(Small)
 
 data Sample {
@@ -18,12 +20,16 @@ data Sample {
 const quality_names: List<Text> = ["attack", "health", "Flying", "Cycling"]
 type Stances = [Stance; 4]
 
+// These words of health have an order, from least to most.
+const order: List<Text> = ["frail", "sturdy", "huge"]
+
 fn Sample.cells(self) -> Text {
   cost = "{@generic}{if @is_red { "R" } else { "" }}"
   health = match @health {
     :number(number) => "{number}"
     :blank => ""
     :word => "X"
+    :ordered(place) => order[place].upper_ascii()
   }
 
   cycling = match @cycling {
@@ -38,7 +44,8 @@ fn Sample.cells(self) -> Text {
 fn rank(samples: [Sample], stances: Stances) -> Ranking {
   var text = "name,cost,attack,health,keywords\n"
   for at, sample in samples { text.add("Card {at},{sample.cells()}\n") }
-  deck = sheet.read(text)
+  stated = statements.read("source,quality,stance\ncolumn,health,order,{order.join(",")}")
+  deck = meaning.written_out(sheet.read(text), stated)
   Ranking.new(deck, deck.qualities.map(quality => {
     stances[quality_names.find(quality.name) else panic("no sample has {quality.name}")]
   }))
@@ -74,7 +81,9 @@ fn Sample.is_no_worse(self, theirs: Sample, stances: Stances) -> Bool {
     (:good, :number(our), :number(their)) => our >= their
     (:bad, :number(our), :number(their)) => our <= their
     (:price, :number(our), :number(their)) => our <= their
-    (:price, :number(_), :blank) => true
+    (:price, :number(_) | :ordered(_), :blank) => true
+    (:good, :ordered(our), :ordered(their)) => our >= their
+    (:bad | :price, :ordered(our), :ordered(their)) => our <= their
     (_, our, their) => our == their
   })
 }
@@ -138,7 +147,7 @@ test "every kind of cell and of keyword is ranked as the model says, under every
   set_time_limit(120s)
   var samples = List<Sample>()
   for generic in 0..2 {
-    for health in [Cell.number(0), :number(1), :blank, :word] {
+    for health in [Cell.number(0), :number(1), :blank, :word, :ordered(0), :ordered(2)] {
       for cycling in [Cycling.missing, :bare, :amount(0), :amount(1), :amount(2)] {
         samples.push(Sample { generic, health, cycling })
       }
