@@ -82,6 +82,7 @@ pub fn Statements.includes(self, whole: Quality, part: Quality) -> Bool {
 }
 
 fn Statements.include(edit self, inclusion: Inclusion) {
+  if @leads_to(inclusion.part, inclusion.whole) { panic("a circle is refused before it's stated") }
   if @includes(inclusion.whole, inclusion.part) { return }
   @inclusions.get_or_insert(inclusion.whole.key(), []).push(inclusion)
 }
@@ -111,9 +112,8 @@ pub fn Statements.objection_to(self, change: Change) -> Text? {
   "this makes a circle: {reason}"
 }
 
+// The caller has to ask `objection_to` first.
 pub fn Statements.apply(edit self, change: Change) {
-  require @objection_to(change) is none
-
   match change {
     :stance(quality, stance) => @state(quality, stance)
     :order(arranged) => @arrange(arranged)
