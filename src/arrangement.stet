@@ -46,11 +46,20 @@ pub fn Arrangement.emptied(self) -> Arrangement {
   Arrangement { column: @column, words: [], left_out: @words + @left_out }
 }
 
+spec fn is_among(word: Text, words: [Text]) -> Bool {
+  any other in words { unicode.name_key(other) == unicode.name_key(word) }
+}
+
 // Returns the order that replaces `earlier`. That may have been saved by hand or in another window,
 // with words that the designer wasn't shown. Each of those stays after the ones that it followed.
 pub fn Arrangement.replacing(self, earlier: [Text]) -> List<Text> {
+  claim every word in @words { result.has(word) }
+  claim every word in earlier { is_among(word, result) or is_among(word, @left_out) }
+
   var order = @words, next: Size = 0
-  for word in earlier {
+  for place, word in earlier {
+    invariant every done in earlier[..place] { is_among(done, order) or is_among(done, @left_out) }
+
     if find_word(order, word) is some(at) {
       next = max(next, at + 1)
     } else if not has_word(@left_out, word) {

@@ -70,10 +70,41 @@ fn links_in(deck: Deck, statements: Statements) -> List<Link> {
   links
 }
 
+spec fn has_quality(entries: [Entry], at: Int) -> Bool {
+  entries.get(at) is some(entry) and entry.value is :keyword(true) | :number(_)
+}
+
+// Each entry is as it was, unless the card lacked that quality, and has one that includes it.
+spec fn has_only_gained_parts(before: [Entry], after: [Entry], links: [Link]) -> Bool {
+  after.size == before.size and every at, entry in after {
+    entry == before[at]
+      or (not has_quality(before, at)
+        and entry.value
+          == (if before[at].value is :no_amount { Value.number(1) } else { Value.keyword(true) })
+        and entry.text == before[at].text
+        and entry.origin is :included_in(whole)
+        and has_quality(after, whole)
+        and any link in links { link.whole == whole and link.part == at })
+  }
+}
+
 fn with_parts(card: Card, links: [Link]) -> Card {
+  require every link in links { link.part < card.entries.size }
+
+  // The card has all that's included in what it has, however long the chain.
+  claim every link in links {
+    if has_quality(result.entries, link.whole) { has_quality(result.entries, link.part) }
+  }
+
+  claim has_only_gained_parts(card.entries, result.entries, links)
+
   var entries = card.entries
   while links.any(link => is_unmet(entries, link)) {
+    invariant has_only_gained_parts(card.entries, entries, links)
+
     for link in links {
+      invariant has_only_gained_parts(card.entries, entries, links)
+
       if is_unmet(entries, link) {
         entries[link.part] = included(entries[link.part], link.whole)
       }

@@ -78,7 +78,8 @@ pub fn Statements.parts_of(self, whole: QualityKey) -> List<Quality> {
 }
 
 pub fn Statements.includes(self, whole: Quality, part: Quality) -> Bool {
-  @parts_of(whole.key()).any(stated => stated.key() == part.key())
+  inclusions = @inclusions.get(whole.key()) else return false
+  inclusions.any(stated => stated.part.key() == part.key())
 }
 
 fn Statements.include(edit self, inclusion: Inclusion) {
@@ -114,6 +115,32 @@ pub fn Statements.objection_to(self, change: Change) -> Text? {
 
 // The caller has to ask `objection_to` first.
 pub fn Statements.apply(edit self, change: Change) {
+  // A change loses no other statement. `App.state` claims the same of the stances.
+  claim every key: QualityKey {
+    (change is :order(arranged) and arranged.column.key() == key)
+      or @orders.get(key) == (old @orders).get(key)
+  }
+
+  claim every other: Quality {
+    @counts_blanks_as_zero(other)
+      == if change is :blanks(column, are_zero) and other.is_same_as(column) {
+        are_zero
+      } else {
+        (old self).counts_blanks_as_zero(other)
+      }
+  }
+
+  claim every other: Inclusion {
+    @includes(other.whole, other.part)
+      == if change is :inclusion(inclusion, holds)
+          and other.whole.is_same_as(inclusion.whole)
+          and other.part.is_same_as(inclusion.part) {
+            holds
+          } else {
+            (old self).includes(other.whole, other.part)
+          }
+  }
+
   match change {
     :stance(quality, stance) => @state(quality, stance)
     :order(arranged) => @arrange(arranged)
