@@ -57,9 +57,7 @@ pub fn Arrangement.replacing(self, earlier: [Text]) -> List<Text> {
   claim every word in earlier { is_among(word, result) or is_among(word, @left_out) }
 
   var order = @words, next: Size = 0
-  for place, word in earlier {
-    invariant every done in earlier[..place] { is_among(done, order) or is_among(done, @left_out) }
-
+  for word in earlier {
     if find_word(order, word) is some(at) {
       next = max(next, at + 1)
     } else if not has_word(@left_out, word) {

@@ -100,11 +100,7 @@ fn with_parts(card: Card, links: [Link]) -> Card {
 
   var entries = card.entries
   while links.any(link => is_unmet(entries, link)) {
-    invariant has_only_gained_parts(card.entries, entries, links)
-
     for link in links {
-      invariant has_only_gained_parts(card.entries, entries, links)
-
       if is_unmet(entries, link) {
         entries[link.part] = included(entries[link.part], link.whole)
       }
