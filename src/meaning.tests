@@ -1,4 +1,3 @@
-import arrays
 import random
 import ./compare { Stance }
 import ./driver { Driver }
@@ -50,7 +49,7 @@ type Amount = Int where -1 <= it <= 2
 type Cell = yes | no | blank | word | number(Amount)
 type Keyword = missing | bare | amount(Amount)
 
-data Sample { is_dear: Bool, cells: [Cell; 2], keywords: [Keyword; 4] }
+data Sample { is_dear: Bool, cells: List<Cell>, keywords: List<Keyword> }
 
 data Game {
   cards: List<Sample>,
@@ -135,8 +134,8 @@ fn random_game(seed: u64) -> Game {
   cells: List<Cell> = [:blank, :yes, :no, :number(0), :number(1), :blank, :number(-1), :word]
   keywords: List<Keyword> = [:missing, :bare, :missing, :amount(0), :amount(2), :amount(-1)]
   stances: List<Stance> = [:good, :good, :good, :ignored, :ignored, :price, :bad, :different]
-  cell_kinds = arrays.map([0; 2], _ => if rng.below(2) == 0 { 3 } else { cells.size })
-  keyword_kinds = arrays.map([0; 4], _ => 1 + rng.below(keywords.size))
+  cell_kinds = List.filled_by(2, _ => if rng.below(2) == 0 { 3 } else { cells.size })
+  keyword_kinds = List.filled_by(4, _ => 1 + rng.below(keywords.size))
 
   // An inclusion always goes forward in this list, so there's no circle.
   var sequence: List<Name> = [0, 1, 2, 3, 4, 5, 6], inclusions = List<(Name, Name)>()
@@ -151,8 +150,8 @@ fn random_game(seed: u64) -> Game {
   Game {
     cards: List.filled_by(1 + rng.below(8), _ => Sample {
       is_dear: rng.below(3) == 0,
-      cells: arrays.map(cell_kinds, kinds => cells[rng.below(kinds)]),
-      keywords: arrays.map(keyword_kinds, kinds => keywords[rng.below(kinds)]),
+      cells: cell_kinds.map(kinds => cells[rng.below(kinds)]),
+      keywords: keyword_kinds.map(kinds => keywords[rng.below(kinds)]),
     }),
     stances: names.map(_ => stances[rng.below(stances.size)]),
     zeros: sequence.filter(name => name < first_keyword and rng.below(3) > 0),
