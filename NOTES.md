@@ -2,8 +2,8 @@
 
 ## Open questions about the spec
 
-- Should the list of cards show a column that has an order, but is ignored? For now it doesn't, just as
-  it leaves out an ignored column of numbers.
+- Should the list of cards show a column that has an order, but is ignored? For now it does, since the
+  owner named no exception, though it leaves out an ignored column of numbers.
 - Should a handwritten `keyword,…,order,…` or `keyword,…,blank,0` be kept, and do nothing? It could
   never fit any cards, so for now it's refused as a row of no known form.
 

@@ -47,11 +47,10 @@ test "blanks that count as 0 are listed as blanks, and don't bring in their colu
   expect driver.press("/Spark\r")[2] == "Name Type Cost Standing attack Keywords"
 }
 
-test "the list shows a column that has an order, unless it's ignored or of yes and no" {
+test "the list shows a column that has an order, under any stance, unless it's of yes and no" {
   cards = "name,type,speed,flying\nDash,Spell,Fast,yes"
   orders = "column,speed,order,slow,fast\ncolumn,type,order,Spell\ncolumn,flying,order,no,yes"
-  (stance, title, cell) =
-    each(("good", "speed ", " Fast"), ("different", "speed ", " Fast"), ("ignored", "", ""))
+  stance = each("good", "different", "ignored")
   var driver = Driver.new(cards, "source,quality,stance\ncolumn,speed,{stance}\n{orders}")
-  expect driver.press("")[2..4] == ["Name Type Cost Standing {title}Keywords", "Dash Spell{cell}"]
+  expect driver.press("")[2..4] == ["Name Type Cost Standing speed Keywords", "Dash Spell Fast"]
 }

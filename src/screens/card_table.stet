@@ -19,17 +19,18 @@ pub fn show(ranking: Ranking, statements: Statements, shown: [Size], selected: S
   })
 }
 
-// A column that isn't ignored is shown if one of these cards has a number in it, or it has an
-// order.
+// A column is shown if it has an order, or if it isn't ignored and one of these cards has a number
+// in it.
 fn columns_for(ranking: Ranking, statements: Statements, shown: [Size]) -> List<Column> {
   var columns: List<Column> = [:name, :type_name, :cost, :standing]
   for at, quality in ranking.deck.qualities {
-    if quality.source is not :column or ranking.stances[at] is :ignored { continue }
+    if quality.source is not :column { continue }
 
     // The type has a column already.
     is_type = unicode.name_key(quality.name) == "type"
     has_order = not statements.order_of(quality).is_empty() and not ranking.deck.is_like_keyword(at)
-    if shown.any(card => is_written_number(ranking.deck.cards[card].entries[at])) {
+    if ranking.stances[at] is not :ignored
+        and shown.any(card => is_written_number(ranking.deck.cards[card].entries[at])) {
       columns.push(:number(at))
     } else if has_order and not is_type {
       columns.push(:ordered(at))
