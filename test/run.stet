@@ -1,6 +1,6 @@
 // Types into the built program, PROGRAM, on a terminal of its own, and checks what it draws.
-// The deck is ten times the size that the brief speaks of, and is one long chain, which gives each
-// card the most relations that it can have.
+// The decks are ten times the size that the brief speaks of. The first is one long chain, which
+// gives each card the most relations that it can have.
 import exec
 import io
 import net
@@ -22,7 +22,8 @@ fn chain_of_cards(count: Size) -> Text {
   text
 }
 
-fn main() {
+// Starts the program on these cards, lets `play` type into it, and then quits it.
+fn run_on<E>(cards: Str, play: fn(net.Conn, edit tui.Pane) fails E) {
   program = settings.program("PROGRAM") else panic("PROGRAM isn't set")
   options = exec.Start {
     input: :terminal,
@@ -32,25 +33,66 @@ fn main() {
     input_permit: exec.any_input(),
   }
 
-  cards = chain_of_cards(3000)
   io.save("cards.csv", cards)
   :started(child) =
     exec.start("{program} cards.csv qualities.csv", options) else panic("it didn't start")
   terminal = Exec.stream(child, :input) else panic("it has no terminal")
   var screen = tui.Pane.new(80, 24, 0)
-  wait_for(terminal, edit screen, "not stated")
-  terminal.add("g\r".bytes)
-  wait_for(terminal, edit screen, "Outclasses 2999 cards")
-  terminal.add("\r".bytes)
-  wait_for(terminal, edit screen, "Card 3000 outclasses Card 2999.")
+  play(terminal, edit screen)
   if io.read_text("cards.csv") != cards { panic("the cards were changed") }
-  if io.read_text("qualities.csv") != "source,quality,stance\ncolumn,attack,good\n" {
-    panic("the stance wasn't saved")
-  }
 
   terminal.add("q".bytes)
 
   // Read to the end, since it can't end while the terminal's buffer is full.
   while tasks.limit_waits(60s, () => terminal.next()) is not none {}
   if not exec.wait_for_end(child) is :exited(0) { panic("it didn't end cleanly") }
+}
+
+// There are eight kinds of card, and as many of each.
+fn cards_of_eight_kinds(count: Size) -> Text {
+  var text = "name,speed,draw,keywords\n"
+  for at in 0..count {
+    speed = if at % 2 == 0 { "slow" } else { "fast" }
+    draw = if at % 4 < 2 { "" } else { "1" }
+    keyword = if at % 8 < 4 { "Double strike" } else { "First strike" }
+    text.add("Card {at},{speed},{draw},{keyword}\n")
+  }
+
+  text
+}
+
+const all_statements = """
+  source,quality,stance
+  column,attack,good
+  column,speed,good
+  column,draw,good
+  keyword,Double strike,good
+  column,speed,order,slow,fast
+  column,draw,blank,0
+  keyword,Double strike,includes,keyword,First strike
+
+  """
+
+fn main() {
+  run_on(chain_of_cards(3000), (terminal, edit screen) => {
+    wait_for(terminal, edit screen, "not stated")
+    terminal.add("g\r".bytes)
+    wait_for(terminal, edit screen, "Outclasses 2999 cards")
+    terminal.add("\r".bytes)
+    wait_for(terminal, edit screen, "Card 3000 outclasses Card 2999.")
+    if io.read_text("qualities.csv") != "source,quality,stance\ncolumn,attack,good\n" {
+      panic("the stance wasn't saved")
+    }
+  })
+
+  // Each statement halves the number of cards that are unbeaten.
+  run_on(cards_of_eight_kinds(3000), (terminal, edit screen) => {
+    wait_for(terminal, edit screen, "Outclassed: 0 of 3000")
+    for (keys, outclassed) in [("o \x1b[B \rg", 1500), ("zg", 2250), ("n \rg", 2625)] {
+      terminal.add(keys.bytes)
+      wait_for(terminal, edit screen, "Outclassed: {outclassed} of 3000")
+    }
+
+    if io.read_text("qualities.csv") != all_statements { panic("a statement wasn't saved") }
+  })
 }
