@@ -16,7 +16,7 @@ If it's missing, the program begins by asking, and makes it.
 |-|-|
 | The list | ← → choose a tab: unbeaten, outclassed, twins, near misses or all. `t` filters by type, `c` by cost and `/` by name, and Esc clears the filter. Enter opens a card. |
 | A card | ↑ ↓ choose one of the cards just above or below it, a twin or a near miss, and compare the two side by side. Enter opens that one, Esc goes back and `l` returns to the list. Tab moves to the comparison, to scroll it. |
-| Qualities (`s` in the list) | `g`, `b`, `d`, `i` and `p` state that a quality is good, bad, simply different, ignored or a price. Each is saved at once. |
+| Qualities (`s` in the list) | `g`, `b`, `d`, `i` and `p` state that a quality is good, bad, simply different, ignored or a price. `o` orders a column's words, `z` counts its blanks as 0, and `n` chooses what a keyword includes. Each is saved at once. |
 | Any of those | `r` reloads the files, `?` explains the marks, and `q` quits. Close a menu, a search or the help with Esc first. |
 
 To compare any two cards, pin one with `p` and open the other.
@@ -41,20 +41,61 @@ They're in a UTF-8 CSV file, as a spreadsheet exports it. Only `name` is require
   quality is simply different, so cards that differ in it never outclass each other. State that
   columns such as ids, art and notes are ignored.
 - A column in which every cell is TRUE, FALSE, yes, no or blank, in any case, ranks like a keyword
-  that the cards with TRUE or yes have. Any other cell in it makes them all words, which aren't ranked.
+  that the cards with TRUE or yes have. Any other cell in it makes them all words, which aren't ranked
+  unless you order them.
 
 State that a keyword or a column is a **price** if it's good to have, but its amount is what you pay,
 as in `Cycling 2`. A smaller amount is then better, and a missing keyword or a blank cell is worse than
 any amount, even 0.
 
+## Orders, blanks and inclusions
+
+Each of these is shown on its quality's row, and stays when the stance changes.
+
+- **`o` orders a column's words,** some or all, from least to most. Space adds the selected word to the
+  end of the order or takes it out, and ← → move it. Enter saves, Esc abandons, and `x` takes the
+  order back.
+
+  If the column is good, a later word is better. If it's bad or a price, an earlier one is, and as a
+  price a blank is worse than any ordered word. Otherwise an ordered word is simply different from
+  blanks, numbers and the words left out, and it makes no near miss. The list of cards shows the
+  column, and the screen of qualities says how many words of a ranked column still have no order.
+- **`z` counts a column's blanks as 0,** for twins and near misses too, and `z` again takes that back.
+  As a price, a blank is still worse than any amount. Neither `o` nor `z` affects a keyword or a column
+  of yes and no.
+- **`n` chooses what a keyword includes,** as Double strike includes First strike. Space includes the
+  selected one or takes that back, and is saved at once. A column of yes and no may stand on either
+  side. A circle is refused.
+
+  A card that has the keyword, in any amount and under any stance, has the others too, and whatever
+  they include in turn. An included keyword counts as if written by itself, unless the card gives it an
+  amount. An included column counts as yes, whatever the cell says.
+
+The comparison shows cells as they're written, but marks a blank that counts as 0, and says where an
+included keyword or column comes from.
+
+Each statement is a row in the file of qualities, and you may write it by hand:
+
+    source,quality,stance
+    column,speed,good
+    column,speed,order,slow,fast,instant
+    column,draw,blank,0
+    keyword,Double strike,includes,keyword,First strike
+
+Case doesn't matter, and empty cells at the end of a row are ignored. The file is refused, with the
+line, for a circle, a second order for a column, a number, blank or repeated word in an order, or a row
+of no known form. A statement that doesn't fit today's cards is kept, and does nothing until it fits
+again. An order keeps the words that no card has.
+
 ## What's proved
 
-These hold for the cards and stances once they've been read:
+These hold for the cards and statements once they've been read, and once each card's ordered words,
+zeros and included keywords have been filled in:
 
 - A cost is no worse than another exactly when every handful that pays for the other pays for it.
 - A card is ranked as outclassed exactly when another is no worse in every respect and better in one.
-  A rival never outclasses a card that has a better number than it, or that can be paid for when the
-  rival can't. Going upward never leads in a circle.
+  A rival never outclasses a card that has a better number or ordered word than it, or that can be paid
+  for when the rival can't. Going upward never leads in a circle.
 - Two cards are twins exactly when the same handfuls pay for them, and they're equal in every quality
   that isn't ignored. A keyword's missing amount counts as the number 0, except as a price.
 - Where a quality is a price, a card that has it is never outclassed by, or the twin of, one that lacks
@@ -74,15 +115,24 @@ These hold for the cards and stances once they've been read:
   isn't there already. All that stays true of every open page after a reload or a change of pin.
 - The ranking always uses the stated stances, and "simply different" where there's none. At the start
   and after a reload, those are the ones that were read. Stating a stance changes that quality's and
-  no other, and takes effect exactly when saving it has succeeded. A reload that's refused changes
-  neither the cards nor the stances.
-- Saving a stance is the only time that the program writes a file.
+  no other. A reload that's refused changes neither the cards nor the statements.
+- The cards are always filled in from the statements as they are now. A statement is applied exactly
+  when saving it has succeeded, and applying it changes no other stance, order, zero or inclusion.
+- An order that replaces another has every word that you arranged, and every earlier word that you
+  didn't leave out.
+- Given the inclusions that fit, a card gets all that they lead to from what it has, however long the
+  chain. It gains a quality only if it has one that includes it, and an amount that it has written
+  stands.
+- Saving a statement is the only time that the program writes a file.
 
 The proofs stop at the files and at the screen. These are only tested:
 
 - Reading the files and the costs' notation, and so that a column of yes and no gives each card the
   standing that a keyword would.
-- What a save puts in the file, also with crashes, power cuts and several saves at once.
+- Filling in the zeros and each word's place in its order, and finding which inclusions fit. So it's
+  only tested that a card has the standing that it would have with all of that written in its row.
+- What a save puts in the file, also with crashes, power cuts and several saves at once, and that the
+  file still opens afterward. That includes finding and refusing a circle.
 - What each key does, and drawing the lists, counts and comparisons.
 - The order of the menus, and that they repeat nothing.
 - Finding the open and pinned cards again after a reload, and keeping what's selected.
@@ -91,7 +141,7 @@ Costs, rankings, sheets and whole sessions are also tested against plain models.
 without regard to case relies on Stet's `unicode.name_key`. It isn't proved that the program never
 panics. That the file of cards can't be written is enforced at run time, by package.stet's limits.
 
-Ranking compares every pair, at the start and after each change of stance. That takes about 10 ms for
+Ranking compares every pair, at the start and after each statement. That takes about 10 ms for
 300 cards, and a second for 3,000. A cost is multiplied out into its ways to pay, so it's slower if
 costs have many different choices. With eight pairs such as `(R/G)` on each of 300 cards it takes
 about half a second, with up to eight of `(W/U/B/R/G)` six seconds, and with up to seven choices of
@@ -103,5 +153,6 @@ seven letters over half a minute. A number, which means resources of any kind, t
 |-|-|
 | costs, compare, ranking | The rules, and their proofs |
 | cards, notation, sheet, statements, storage | The data, and the two files |
-| app, filters, pages | The state of the interface |
+| meaning, inclusions | Filling in what the statements imply, before the cards are ranked |
+| app, arrangement, filters, pages | The state of the interface |
 | main, view, screens/ | The terminal, the screens and the keys |
