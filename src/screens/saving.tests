@@ -1,6 +1,7 @@
 import io
 import system { FakeDisk }
 import /src/driver { Driver, down, escape, right }
+import /src/sheet
 import /src/statements
 
 with Fs, Disk = FakeDisk.new()
@@ -55,8 +56,9 @@ data Step { window: Window, reloads_first: Bool, quality: Row, act: Act }
 
 type Steps = List<Step> where it.size <= 16
 
+// A row may be saved with its cells in quotes, which these leave out.
 fn saved_lines() -> Set<Text> {
-  Set.of(io.read_text("qualities.csv").lines().map(line => copy line))
+  Set.of(sheet.read_rows(io.read_text("qualities.csv"), "source").map(row => row.cells.join(",")))
 }
 
 test "whatever two windows state, each save changes one row, and leaves a file that opens" (
