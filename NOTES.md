@@ -2,10 +2,12 @@
 
 ## Open questions about the spec
 
-- Should the list of cards show a column that has an order, but is ignored? For now it does, since the
-  owner named no exception, though it leaves out an ignored column of numbers.
-- Should a handwritten `keyword,…,order,…` or `keyword,…,blank,0` be kept, and do nothing? It could
-  never fit any cards, so for now it's refused as a row of no known form.
+- Should an undo give way if that same statement has been changed since, by hand or in another window?
+  For now it puts back what was there before, and so replaces the later change, as stating it again
+  would. Refusing would put every earlier statement out of reach too.
+- What was "there before" if the file had been changed elsewhere, and the window hadn't reloaded it?
+  For now the window and the file each get back their own, so that a wrong key and its undo lose
+  nothing (rule 7). A quality can then be "not stated" on the screen while the file has its stance.
 
 ## Rules that must always hold
 
@@ -29,6 +31,10 @@
     outside prices, were written out in its row.
 13. No save leaves a file of qualities that the program would refuse.
 14. A file of qualities that has only stances opens, and ranks every deck, as it always has.
+15. The ranked cards are the ones that were read, in the same order, with their names, types, costs
+    and written numbers unchanged.
+16. After a statement and its undo, with nothing in between, every card stands as it did before.
+17. An undo takes effect exactly when saving it succeeds.
 
 ## Other rules
 
@@ -74,7 +80,7 @@
 - Saving an order replaces the file's, but keeps any word there that the window didn't show. Such a
   word stays after the words that came before it.
 - An order may have a single word, but a row with none is refused. A repeated row for blanks or for an
-  inclusion counts once.
+  inclusion counts once. A keyword's row for an order or for blanks is refused.
 - Circles are judged by all the inclusions, even those that don't fit today's cards, and both by what
   the window shows and by what the file has now.
 - An inclusion fits if each side is a keyword or a column of yes and no. Nothing is passed on through
@@ -84,3 +90,14 @@
   quality is gone, the statement is only in the file.
 - The list of cards shows cells and keywords as they're written. In a chain of inclusions, the
   comparison names the step just before.
+- The list of cards shows an ignored column if it has an order, and leaves out an ignored one of
+  numbers.
+- An undo changes only the row of the file that its statement did. Undoing an order keeps any word that
+  has been added to it elsewhere since.
+- A statement counts for `u` if it changed the window or the file. If the file had it already, its undo
+  has nothing to save, and the message says that the file keeps it.
+- After a reload, an undo gives the window what the file had before the statement.
+- An undo that would make a circle is refused. One that's refused, for any reason, is still the next
+  to be undone.
+- Undoing an inclusion names and selects the quality that includes the other. `u` does nothing while a
+  dialog is open.
