@@ -124,7 +124,7 @@ pub fn App.state(edit self, change: Change) {
   claim every other: Quality {
     @statements.stated(other)
       == if change is :stance(quality, stance) and other.is_same_as(quality) {
-        some(stance)
+        stance
       } else {
         (old @statements).stated(other)
       }

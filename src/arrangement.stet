@@ -13,8 +13,8 @@ fn find_word(words: [Text], word: Str) -> Size? {
 }
 
 // Starts from the order that the column has, including the words that no card has any longer.
-pub fn Arrangement.new(column: Quality, order: [Text], on_cards: [Text]) -> Arrangement {
-  Arrangement { column, words: order, left_out: on_cards.filter(word => not has_word(order, word)) }
+pub fn Arrangement.new(column: Quality, order: [Text], offered: [Text]) -> Arrangement {
+  Arrangement { column, words: order, left_out: offered.filter(word => not has_word(order, word)) }
 }
 
 pub fn Arrangement.row_count(self) -> Size { @words.size + @left_out.size }

@@ -19,7 +19,7 @@ pub data Inclusion { whole: Quality, part: Quality }
 
 // Something that the designer states, changes or takes back.
 pub type Change =
-  | stance(Quality, Stance)
+  | stance(Quality, Stance?)
   | order(Arrangement)
   | blanks(Quality, are_zero: Bool)
   | inclusion(Inclusion, holds: Bool)
@@ -142,12 +142,36 @@ pub fn Statements.apply(edit self, change: Change) {
   }
 
   match change {
-    :stance(quality, stance) => @state(quality, stance)
+    :stance(quality, some(stance)) => @state(quality, stance)
+    :stance(quality, none) => @stances.retain((key, _) => key != quality.key())
     :order(arranged) => @arrange(arranged)
     :blanks(column, true) => @zeros[column.key()] = column
     :blanks(column, false) => @zeros.retain((key, _) => key != column.key())
     :inclusion(inclusion, true) => @include(inclusion)
     :inclusion(inclusion, false) => @take_back(inclusion)
+  }
+}
+
+// Returns the change that would put these back after `change`, or none if that changes nothing.
+pub fn Statements.reversal_of(self, change: Change) -> Change? {
+  match change {
+    :stance(quality, stance) => {
+      earlier = @stated(quality)
+      if stance == earlier { none } else { :stance(quality, earlier) }
+    }
+    :order(arranged) => {
+      earlier = @order_of(arranged.column)
+      later = arranged.replacing(earlier)
+      if later == earlier { none } else { :order(Arrangement.new(arranged.column, earlier, later)) }
+    }
+    :blanks(column, are_zero) => {
+      were_zero = @counts_blanks_as_zero(column)
+      if are_zero == were_zero { none } else { :blanks(column, were_zero) }
+    }
+    :inclusion(inclusion, holds) => {
+      held = @includes(inclusion.whole, inclusion.part)
+      if holds == held { none } else { :inclusion(inclusion, held) }
+    }
   }
 }
 

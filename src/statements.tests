@@ -119,7 +119,7 @@ test "a name that's made of CSV's own marks reads back" (names: List<List<u8>>) 
 type Few = Int where 0 <= it <= 3
 
 type Drawn =
-  | stance(Source, Few, Stance)
+  | stance(Source, Few, Stance?)
   | order(Few, picks: List<Few>)
   | blanks(Few, Bool)
   | inclusion(Source, Few, Source, Few, Bool)
@@ -195,4 +195,32 @@ test "a name that's written with a ' and a space is saved as it will be read" {
   statements =
     read("source,quality,stance\nkeyword,A,includes,keyword,{each("' 1", "'\t'", "' '")}")
   expect read(statements.to_csv()) == statements
+}
+
+// Returns the rows of the file, whatever their order.
+fn Statements.rows(self) -> Set<Text> { Set.of(@to_csv().lines().map(line => copy line)) }
+
+test "a change has a reversal if it changes a row, and that puts every row back" (
+  changes: List<Drawn>,
+) {
+  names: List<Text> = ["a", "b", "c", "d"]
+  var statements = Statements.new()
+  for drawn in changes {
+    change = drawn.change(names)
+    if statements.objection_to(change) is not none { continue }
+    (before, reversal) = (statements.rows(), statements.reversal_of(change))
+    statements.apply(change)
+    expect (reversal is none) == (statements.rows() == before)
+
+    back = reversal else continue
+    expect statements.objection_to(back) is none
+    var undone = copy statements
+    undone.apply(back)
+    expect undone.rows() == before
+  }
+}
+
+test "a stance that only spells the name in another case changes nothing" {
+  statements = read("source,quality,stance\ncolumn,ATTACK,good")
+  expect statements.reversal_of(:stance(Quality { source: :column, name: "attack" }, :good)) is none
 }
