@@ -20,12 +20,24 @@ pub data OrderDraft { arrangement: Arrangement, on_cards: List<Text>, selected: 
 // taken back by mistake can be chosen again.
 pub data InclusionMenu { whole: Quality, choices: List<Quality>, selected: Size = 0 }
 
+// A statement, and what was there before it. The file and the window are each put back to their
+// own, since the file may have had statements that the window hadn't loaded.
+pub data Undo {
+  change: Change,
+  // What to save. This is none if the statement left the file as it was.
+  reversal: Change?,
+  // What the window had. A reload puts that out of date, and the window then follows the file.
+  shown: Frozen<Statements>?,
+}
+
 // The state is copied at each key, so the cards and the ranking are shared.
 pub type App {
   // The cards as the file has them. Those in the ranking have what's stated written out.
   pub readonly written: Frozen<Deck>,
   pub readonly ranking: Frozen<Ranking>,
   pub readonly statements: Statements,
+  // The statements that can be undone, with the latest last.
+  pub readonly history: List<Undo> = [],
   pub tab: Tab = :unbeaten,
   pub filter: Filter = Filter {},
   // A row of the list of cards.
@@ -119,7 +131,8 @@ pub fn App.unstated_count(self) -> Size {
   @ranking.deck.qualities.count(quality => @statements.stated(quality) is none)
 }
 
-pub fn App.state(edit self, change: Change) {
+// `reversal` is what saving the change returned.
+pub fn App.state(edit self, change: Change, reversal: Change?) {
   claim @written == old @written
   claim every other: Quality {
     @statements.stated(other)
@@ -130,10 +143,37 @@ pub fn App.state(edit self, change: Change) {
       }
   }
 
+  if reversal is not none or @statements.reversal_of(change) is not none {
+    @history.push(Undo { change, reversal, shown: Frozen.of(@statements) })
+  }
+
+  @apply(change)
+}
+
+// Undoes the latest statement, whose reversal has been saved.
+pub fn App.undo(edit self) {
+  require not @history.is_empty()
+
+  latest = @history.remove(@history.size - 1)
+  if latest.shown is some(shown) {
+    @rank_by(shown.value)
+  } else if latest.reversal is some(reversal) {
+    @apply(reversal)
+  }
+
+  if @ranking.deck.position_of(latest.change.quality()) is some(row) { @quality_row = row }
+}
+
+fn App.apply(edit self, change: Change) {
+  var statements = @statements
+  statements.apply(change)
+  @rank_by(statements)
+}
+
+fn App.rank_by(edit self, take statements: Statements) {
   earlier = @ranking
   selected_card = @selected_card()
-  @statements.apply(change)
-  @ranking = rank(@written, @statements)
+  (@ranking, @statements) = (rank(@written, statements), statements)
   @trail = reopened(@trail, earlier.deck, @ranking, @pinned)
   @select_card(selected_card)
   @select_quality_again(earlier.deck)
@@ -168,6 +208,7 @@ pub fn App.reload(edit self, take deck: Deck, take statements: Statements) {
   selected_card = @selected_card()
   (@ranking, @statements) = (rank(deck, statements), statements)
   @written = Frozen.of(deck)
+  for edit undo in @history { undo.shown = none }
 
   @pinned = find_again(@pinned, earlier.deck, @ranking.deck)
   @trail = reopened(@trail, earlier.deck, @ranking, @pinned)

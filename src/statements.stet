@@ -24,6 +24,15 @@ pub type Change =
   | blanks(Quality, are_zero: Bool)
   | inclusion(Inclusion, holds: Bool)
 
+// Returns the quality on whose row the statement is made and shown.
+pub fn Change.quality(self) -> Quality {
+  match self {
+    :stance(quality, _) | :blanks(quality, _) => quality
+    :order(arranged) => arranged.column
+    :inclusion(inclusion, _) => inclusion.whole
+  }
+}
+
 // These may cover qualities that no card has any longer.
 pub type Statements {
   stances: Map<QualityKey, Statement> = Map(),

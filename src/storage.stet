@@ -28,16 +28,19 @@ pub fn Files.load(self) -> (Deck, Statements) {
 const time_to_wait_for_lock = 2s
 
 // Changes one statement in the file as it is now, so that those made by hand or in another window
-// are kept, and count toward a circle.
-pub fn Files.save(self, change: Change) {
+// are kept, and count toward a circle. Returns the change that would put the file back, or none if
+// it already said this.
+pub fn Files.save(self, change: Change) -> ignorable Change? {
   claim never uses files except [io.update]
   claim before io.update(path, _, _, _) { path == @qualities }
   claim succeeds == io.update returned _
 
+  var reversal: Change? = none
   io.update(@qualities, wait: time_to_wait_for_lock, saved => {
     text = (saved else []).utf8() else fail io.error(@qualities, :not_utf8)
     var stated = statements.read(text)
     if stated.objection_to(change) is some(message) { fail Trouble { message } }
+    reversal = stated.reversal_of(change)
     stated.apply(change)
     stated.to_csv().into_bytes()
   }) catch e {
@@ -47,4 +50,6 @@ pub fn Files.save(self, change: Change) {
       Mistake(mistake) => mistake_in(@qualities, mistake)
     }
   }
+
+  reversal
 }

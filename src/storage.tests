@@ -30,7 +30,7 @@ test "a crash or a failing disk never loses an earlier stance" {
   io.save("cards.csv", "name")
   files().save(:stance(keyword("Flying"), :good))
   simulate(() => sim.with_crashes(() => {
-    files().save(:stance(keyword("Fragile"), :bad)) catch _ {}
+    _ = files().save(:stance(keyword("Fragile"), :bad)) catch _ {}
   }))
 
   Disk.restart(Sim.below(9))

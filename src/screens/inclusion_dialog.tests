@@ -146,7 +146,8 @@ test "the selected quality stays selected when an inclusion moves its row" {
         part: Quality { source: :keyword, name: "C" },
       },
       true,
-    )
+    ),
+    reversal: none,
   )
   _ = driver.press("g")
   expect saved().contains("keyword,C,good")

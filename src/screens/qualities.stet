@@ -76,6 +76,7 @@ pub fn show(edit app: App, row: Size, files: Files) {
     }
   }
 
+  if ui.is_pressed(:char('u')) { saving.undo(edit app, files) }
   if ui.is_pressed(:enter, help: "done") or ui.is_pressed(:escape) { app.quality_row = none }
 }
 

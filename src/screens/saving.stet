@@ -1,22 +1,50 @@
-// The one way in which a screen changes what has been stated.
+// The only ways in which a screen changes what has been stated. Each takes effect only once it's
+// saved, so nothing that's on the screen can be lost.
 import /src/app { App }
-import /src/statements { Change }
-import /src/storage { Files }
+import /src/statements { Change, Statements }
+import /src/storage { Files, Trouble }
 
-// A change takes effect only once it's saved, so nothing that's on the screen can be lost. Returns
-// whether it did.
+// Returns whether the change took effect.
 pub fn state(edit app: App, change: Change, files: Files) -> Bool {
-  // The file is checked as it's saved, but may no longer have all that this window shows.
-  if app.statements.objection_to(change) is some(reason) {
-    app.notice = "Can't save that: {reason}"
-    return false
-  }
-
-  files.save(change) catch e {
+  reversal = save(change, app.statements, files) catch e {
     app.notice = "Can't save that: {e.message}"
     return false
   }
 
-  app.state(change)
+  app.state(change, reversal)
   true
+}
+
+pub fn undo(edit app: App, files: Files) {
+  latest = app.history.last() else {
+    app.notice = "Nothing to undo."
+    return
+  }
+
+  subject = "the change to the {kind_of(latest.change)} of {latest.change.quality().name}"
+  if latest.reversal is some(reversal) {
+    _ = save(reversal, app.statements, files) catch e {
+      app.notice = "Can't undo {subject}: {e.message}"
+      return
+    }
+
+    app.notice = "Undid {subject}."
+  } else {
+    app.notice = "Undid {subject}, but the file already had it, and keeps it."
+  }
+
+  app.undo()
+}
+
+// The file is checked as it's saved, but may no longer have all that this window shows.
+fn save(change: Change, shown: Statements, files: Files) -> Change? {
+  if shown.objection_to(change) is some(message) { fail Trouble { message } }
+  files.save(change)
+}
+
+table kind_of(change: Change) -> Str {
+  :stance(_, _)    => "stance"
+  :order(_)        => "order"
+  :blanks(_, _)    => "blanks"
+  :inclusion(_, _) => "inclusions"
 }
