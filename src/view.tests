@@ -82,12 +82,14 @@ test "? explains the marks and the keys" {
   expect screen_after("?{escape}") == screen_after("")
 }
 
-test "the help explains o, z and n, and all of it fits on the screen" {
+test "the help explains o, z, n and u, and all of it fits on the screen" {
   screen = screen_after(each("?", "s?"))
   expect shows(screen, "o orders a column's words from least to most, so they're ranked")
   expect shows(screen, "z counts a column's blanks as 0, except as a price")
   expect shows(screen, "n chooses what a keyword, or a column of yes and no, includes:")
+  expect shows(screen, "u undoes your last statement, and then each one before it")
   expect shows(screen, "▲ outclasses this card") and shows(screen, "close")
+  expect screen[0].contains("Help") and screen[22].contains("close") and screen[23].contains("───")
 }
 
 type Side = Int where 0 <= it <= 100

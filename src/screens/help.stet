@@ -28,6 +28,7 @@ const statement_keys = """
   z  counts a column's blanks as 0, except as a price
   n  chooses what a keyword, or a column of yes and no, includes:
      a card that has it has those too, and all that they include
+  u  undoes your last statement, and then each one before it
   """
 
 pub fn show(edit app: App) {

@@ -63,7 +63,7 @@ pub fn show(edit app: App, row: Size, files: Files) {
   )
 
   ui.text(
-    "o orders words, z counts blanks as 0, and n chooses what a keyword includes.",
+    "o orders words, z counts blanks as 0, n sets what a keyword includes, u undoes.",
     style: look.muted,
   )
   if count > 0 and ui.is_pressed(:char('o')) { order_dialog.open(edit app, selected) }

@@ -176,3 +176,8 @@ test "a column that's good, bad or a price says how many of its words have no or
   driver = Driver.new(cards, "source,quality,stance\ncolumn,speed,order,slow,fast,ritual")
   expect not shows(driver.press(key), "no order")
 }
+
+test "the screen mentions o, z, n and u, on one line" {
+  expect screen_after("s")
+    .has("o orders words, z counts blanks as 0, n sets what a keyword includes, u undoes.")
+}
