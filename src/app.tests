@@ -20,10 +20,14 @@ data Game { cards: List<Stats>, stances: [Stance; 2], columns: [Stat; 2] }
 type Step =
   | state(Stat, Stance)
   | state_by_hand(Stat, Stance)
+  | undo
   | add_card(Stats)
   | swap_columns
   | reload
   | restart
+
+// The stances that a statement replaced, in the file and on the screen.
+data Replaced { stat: Stat, saved: Stance?, shown: Stance? }
 
 type Steps = List<Step> where it.size <= 12
 
@@ -107,17 +111,34 @@ test "the screen and the files agree with a model throughout a session" (steps: 
 
   io.save("cards.csv", saved.cards_text())
   io.save("qualities.csv", saved.qualities_text())
-  var shown = copy saved, driver = start_on_all_cards()
+  var shown = copy saved, driver = start_on_all_cards(), past = List<Replaced>()
   for step in steps {
     match step {
       :state(stat, stance) => {
         _ = driver.press("s{if stat == shown.columns[0] { "" } else { down }}{stance.name[..1]}\r")
+        (was_saved, was_shown) = (saved.stances[Int(stat)], shown.stances[Int(stat)])
+        if was_saved != stance or was_shown != stance {
+          past.push(Replaced {
+            stat,
+            saved: if was_saved == stance { none } else { was_saved },
+            shown: was_shown,
+          })
+        }
+
         saved.stances[Int(stat)] = stance
         shown.stances[Int(stat)] = stance
       }
       :state_by_hand(stat, stance) => {
         saved.stances[Int(stat)] = stance
         io.save("qualities.csv", saved.qualities_text())
+      }
+      :undo => {
+        expect driver.press("su").has("Nothing to undo.") == past.is_empty()
+        _ = driver.press("\r")
+        if past.pop() is some(replaced) {
+          if replaced.saved is some(stance) { saved.stances[Int(replaced.stat)] = stance }
+          if replaced.shown is some(stance) { shown.stances[Int(replaced.stat)] = stance }
+        }
       }
       :add_card(card) => {
         saved.cards.insert(0, card)
@@ -130,8 +151,9 @@ test "the screen and the files agree with a model throughout a session" (steps: 
       :reload => {
         _ = driver.press("r")
         shown = copy saved
+        for edit replaced in past { replaced.shown = replaced.saved }
       }
-      :restart => (shown, driver) = (copy saved, start_on_all_cards())
+      :restart => (shown, driver, past) = (copy saved, start_on_all_cards(), [])
     }
 
     screen = driver.press("")

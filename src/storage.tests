@@ -104,3 +104,21 @@ test "whatever fails meanwhile, windows that save at once leave no circle, and l
     expect not saved[at] or stated.includes(keyword(whole), keyword(part))
   }
 }
+
+test "whatever fails meanwhile, windows that state and undo at once lose nothing" {
+  io.save("cards.csv", "name")
+  names: List<Text> = ["Flying", "Haste"]
+  for name in names { files().save(:stance(keyword(name), :good)) }
+  var undone = List<Bool>()
+  simulate(() => {
+    undone = tasks.map(names, name => {
+      reversal = files().save(:stance(keyword(name), :bad)) catch _ { return false }
+      files().save(reversal else panic("it was good before")) catch _ { return false }
+      true
+    })
+  })
+
+  for at, name in names {
+    expect saved_stance(name) == :good or (not undone[at] and saved_stance(name) == :bad)
+  }
+}

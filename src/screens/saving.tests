@@ -27,7 +27,16 @@ const titles: List<Text> = ["column,speed", "column,flying", "keyword,Plated", "
 
 type Window = Int where 0 <= it <= 1
 type Row = Int where 0 <= it <= 3
-type Act = good | price | zero | toggle_word(Row) | move_word(Row) | drop_order | include(Row)
+
+type Act =
+  | good
+  | price
+  | zero
+  | toggle_word(Row)
+  | move_word(Row)
+  | drop_order
+  | include(Row)
+  | undo
 
 fn Act.keys(self) -> Text {
   match self {
@@ -38,6 +47,7 @@ fn Act.keys(self) -> Text {
     :move_word(row) => "o{down.repeat(row)}{right}\r"
     :drop_order => "ox"
     :include(row) => "n{down.repeat(row)} "
+    :undo => "u"
   }
 }
 
@@ -49,6 +59,7 @@ fn Act.is_about(self, title: Str, line: Str) -> Bool {
     :zero => rest == "blank,0"
     :toggle_word(_) | :move_word(_) | :drop_order => rest.starts_with("order,")
     :include(_) => rest.starts_with("includes,")
+    :undo => false
   }
 }
 
@@ -66,19 +77,78 @@ test "whatever two windows state, each save changes one row, and leaves a file t
 ) {
   set_time_limit(120s)
   var windows = List.filled_by(2, _ => Driver.on_files(cards, about_other_cards))
-  for step in steps {
+  for at, step in steps {
     edit driver = windows[step.window]
     before = saved_lines()
     _ = driver.press("{escape}{escape}{if step.reloads_first { "r" } else { "" }}s")
     _ = driver.press("{down.repeat(step.quality)}{step.act.keys()}")
 
+    // An undo is about one of the same window's earlier steps.
+    meant: List<Step> = if step.act is :undo {
+      steps[..at].filter(earlier => earlier.window == step.window)
+    } else {
+      [step]
+    }
+
     after = saved_lines()
     for changed in [before.difference(after), after.difference(before)] {
       expect changed.size <= 1
-      expect changed.all(line => step.act.is_about(titles[step.quality], line))
+      expect changed.all(line => meant.any(one => one.act.is_about(titles[one.quality], line)))
     }
 
     stated = statements.read(io.read_text("qualities.csv"))
     if step.reloads_first { expect driver.app.statements == stated }
+  }
+}
+
+// What an undo has to put back.
+data Situation { rows: Set<Text>, rivals: List<Text> }
+
+fn situation_of(driver: Driver) -> Situation {
+  Situation { rows: saved_lines(), rivals: driver.rivals() }
+}
+
+// Starts from any screen.
+fn Act.play(self, edit driver: Driver, quality: Row = 0) {
+  _ = driver.press("{escape}{escape}s{down.repeat(quality)}{@keys()}")
+}
+
+test "one window's undos retrace its statements to the start, whatever it reloads" (steps: Steps) {
+  set_time_limit(120s)
+  var driver = Driver.on_files(cards, about_other_cards), past = List<Situation>()
+  for step in steps {
+    if step.reloads_first { _ = driver.press("{escape}{escape}r") }
+    before = situation_of(driver)
+    step.act.play(edit driver, step.quality)
+    if step.act is :undo {
+      expected = past.pop() else before
+      expect situation_of(driver) == expected
+    } else if situation_of(driver) != before {
+      past.push(before)
+    }
+  }
+
+  for expected in reverse past {
+    Act.undo.play(edit driver)
+    expect situation_of(driver) == expected
+  }
+
+  expect driver.press("{escape}{escape}su").last() == "Nothing to undo."
+}
+
+test "a statement and its undo lose nothing, whatever another window saved before" (steps: Steps) {
+  set_time_limit(120s)
+  var windows = List.filled_by(2, _ => Driver.on_files(cards, about_other_cards))
+  for step in steps {
+    edit driver = windows[step.window]
+    if step.reloads_first { _ = driver.press("{escape}{escape}r") }
+    (before, count) = (situation_of(driver), driver.app.history.size)
+    step.act.play(edit driver, step.quality)
+    if step.act is :undo { continue }
+    if driver.app.history.size > count { Act.undo.play(edit driver) }
+    expect situation_of(driver) == before
+
+    // State it again, for the later steps to meet.
+    step.act.play(edit driver, step.quality)
   }
 }

@@ -126,3 +126,71 @@ test "u does nothing on the other screens, or in a dialog" {
   (screen, file) = (driver.press("sb{each("\r", "\r\r", "n", "?")}"), saved())
   expect driver.press("u") == screen and saved() == file
 }
+
+test "an undo keeps the rows that were saved elsewhere since, which wait for a reload" {
+  var driver = Driver.on_files(fighters, both_good)
+  _ = driver.press("sb")
+  others = "column,health,bad\ncolumn,draw,blank,0\n"
+  io.save("qualities.csv", "{header}column,attack,{each("bad", "ignored")}\n{others}")
+  expect shows(driver.press("u"), "health column good")
+  expect saved() == "{header}column,attack,good\n{others}"
+}
+
+test "an undo gives the file back a stance that the window hadn't loaded" {
+  var driver = Driver.on_files(birds, header)
+  by_hand = "{header}keyword,Flying,bad\n"
+  io.save("qualities.csv", by_hand)
+  (keys, stance) = each(("gu", "not stated"), ("gru", "bad"))
+  expect shows(driver.press(keys), "Flying keyword {stance}") and saved() == by_hand
+}
+
+test "a statement that changed only the file is counted" {
+  var driver = Driver.on_files(fighters, both_good)
+  by_hand = both_good.replace("attack,good", "attack,bad")
+  io.save("qualities.csv", by_hand)
+  expect shows(driver.press("sgu"), "attack column good") and saved() == by_hand
+}
+
+test "a statement that the file already had is undone only in the window" {
+  var driver = Driver.on_files(birds, header)
+  by_hand = "{header}keyword,Flying,good\n"
+  io.save("qualities.csv", by_hand)
+  screen = driver.press("gu")
+  expect shows(screen, "Flying keyword not stated") and saved() == by_hand
+  expect screen.join(" ").ends_with("of Flying, but the file already had it, and keeps it.")
+}
+
+test "undoing x leaves a word that the window hadn't loaded in its place" {
+  var driver = Driver.on_files(speeds, ordered)
+  by_hand = ordered.replace("slow,", "slow,brisk,")
+  io.save("qualities.csv", by_hand)
+  (keys, order) = each(("soxu", "slow < fast"), ("soxru", "slow < brisk < fast"))
+  expect driver.press(keys).has("order: {order} < instant") and saved() == by_hand
+}
+
+test "undoing an order keeps a word that was added to it elsewhere since" {
+  var driver = Driver.on_files(speeds, ordered)
+  _ = driver.press("so{right}\r")
+  io.save("qualities.csv", saved().replace("instant", "instant,warp"))
+  _ = driver.press(each("u", "ru"))
+  expect saved() == ordered.replace("instant", "instant,warp")
+}
+
+test "an undo that would make a circle, in the file or the window, is refused until it wouldn't" {
+  var driver = Driver.on_files(berserkers, berserk_is_reckless)
+  _ = driver.press("sn \r")
+  io.save("qualities.csv", "{tempers}keyword,Reckless,includes,keyword,Berserk\n")
+  if each(false, true) {
+    _ = driver.press("r")
+    if each(false, true) { io.save("qualities.csv", tempers) }
+  }
+
+  (file, rivals) = (saved(), driver.rivals())
+  expect driver.press("u")
+    .join(" ")
+    .contains("this makes a circle: Berserk includes Reckless, which includes Berserk")
+  expect saved() == file and driver.rivals() == rivals
+
+  io.save("qualities.csv", tempers)
+  expect shows(driver.press("ru"), "Reckless keyword bad") and saved() == berserk_is_reckless
+}
