@@ -56,6 +56,7 @@ pub type App {
   pub notice: Text = "",
 }
   // The ranking is never out of step with what the designer has stated.
+  claim @ranking == rank(@written, @statements)
   claim @ranking.deck == meaning.written_out(@written, @statements)
   claim every at, quality in @ranking.deck.qualities {
     @ranking.stances[at] == (@statements.stated(quality) else :different)
@@ -150,14 +151,18 @@ pub fn App.state(edit self, change: Change, reversal: Change?) {
   @apply(change)
 }
 
-// Undoes the latest statement, whose reversal has been saved.
-pub fn App.undo(edit self) {
-  require not @history.is_empty()
+// Undoes the latest statement. The caller names what it saved, so that claims can tie the two
+// together.
+pub fn App.undo(edit self, saved: Change?) {
+  proved require @history.last() is some(next) and next.reversal == saved
+  claim if (old @history).last() is some(next) and next.shown is none and saved is some(change) {
+    App.apply(_, change) called
+  }
 
   latest = @history.remove(@history.size - 1)
   if latest.shown is some(shown) {
     @rank_by(shown.value)
-  } else if latest.reversal is some(reversal) {
+  } else if saved is some(reversal) {
     @apply(reversal)
   }
 
@@ -171,12 +176,27 @@ fn App.apply(edit self, change: Change) {
 }
 
 fn App.rank_by(edit self, take statements: Statements) {
+  claim identical(@statements, old statements)
+  claim @written == old @written and identical(@history, old @history)
+
   earlier = @ranking
   selected_card = @selected_card()
   (@ranking, @statements) = (rank(@written, statements), statements)
   @trail = reopened(@trail, earlier.deck, @ranking, @pinned)
   @select_card(selected_card)
   @select_quality_again(earlier.deck)
+}
+
+// After a statement and its undo, every card stands as it did before. This is only here to be
+// proved.
+pub fn undo_restores_standings(take app: App, change: Change, reversal: Change?) -> Bool {
+  claim result
+
+  (earlier, count) = (app.ranking, app.history.size)
+  app.state(change, reversal)
+  if app.history.size == count { return true }
+  app.undo(reversal)
+  app.ranking == earlier
 }
 
 pub fn App.open(edit self, card: Size) { @trail.push(Page.new(@ranking, card, @pinned)) }

@@ -12,10 +12,18 @@ import ./screens/qualities
 import ./storage { Files }
 
 pub fn show(edit app: App, files: Files) {
-  // A statement takes effect exactly when it has been saved.
-  claim before App.state(_, change) { last Files.save(_, change) returned _ }
+  // A statement or an undo takes effect exactly when it has been saved.
+  claim before App.state(_, change, reversal) {
+    last Files.save(_, change) returned found and found == reversal
+  }
 
-  claim after Files.save(_, change) returned _ { App.state(_, change) called }
+  claim before App.undo(_, reversal) {
+    if reversal is some(change) { last Files.save(_, change) returned _ }
+  }
+
+  claim after Files.save(_, change) returned _ {
+    App.state(_, change) called or App.undo(_, some(change)) called
+  }
 
   ui.intercept_keys(_ => {
     app.notice.clear()

@@ -16,6 +16,17 @@ pub fn state(edit app: App, change: Change, files: Files) -> Bool {
 }
 
 pub fn undo(edit app: App, files: Files) {
+  // It's done exactly when its save succeeds, unless there's nothing to save.
+  claim if (old app.history).last() is some(next)
+      and (next.reversal is none or Files.save returned _) {
+    identical(app.history + [next], old app.history)
+      and if next.shown is some(shown) { identical(app.statements, shown.value) }
+  } else {
+    identical(app.history, old app.history)
+      and identical(app.statements, old app.statements)
+      and app.ranking == old app.ranking
+  }
+
   latest = app.history.last() else {
     app.notice = "Nothing to undo."
     return
@@ -33,7 +44,7 @@ pub fn undo(edit app: App, files: Files) {
     app.notice = "Undid {subject}, but the file already had it, and keeps it."
   }
 
-  app.undo()
+  app.undo(latest.reversal)
 }
 
 // The file is checked as it's saved, but may no longer have all that this window shows.
