@@ -62,7 +62,10 @@ pub type App {
     @ranking.stances[at] == (@statements.stated(quality) else :different)
   }
 
-  // Nor is any open page out of step with the ranking or the pin.
+  // Filling the cards in leaves them the ones that were read.
+  claim @ranking.deck.is_faithful_to(@written)
+
+  // No open page is out of step with the ranking or the pin.
   claim every page in @trail { is_true_of(page, @ranking, @pinned) }
 
 // If nothing has been stated yet, that's where the designer starts.
@@ -155,6 +158,7 @@ pub fn App.state(edit self, change: Change, reversal: Change?) {
 // together.
 pub fn App.undo(edit self, saved: Change?) {
   proved require @history.last() is some(next) and next.reversal == saved
+  claim @written == old @written
   claim if (old @history).last() is some(next) and next.shown is none and saved is some(change) {
     App.apply(_, change) called
   }

@@ -47,6 +47,27 @@ pub data Card { name: Text, type_name: Text, cost: Cost, cost_text: Text, entrie
 pub data Deck { qualities: List<Quality>, cards: List<Card> }
   where every card in cards { card.entries.size == qualities.size }
 
+// The card has its written name, type, cost, cells and numbers. It may have more entries after
+// those.
+pub spec fn Card.is_faithful_to(self, written: Card) -> Bool {
+  @name == written.name
+    and @type_name == written.type_name
+    and @cost == written.cost
+    and @cost_text == written.cost_text
+    and @entries.size >= written.entries.size
+    and every at, entry in written.entries {
+      @entries[at].text == entry.text and if entry.value is :number(_) { @entries[at] == entry }
+    }
+}
+
+// The deck has the written cards in the same order, and each of their qualities in the same place.
+pub spec fn Deck.is_faithful_to(self, written: Deck) -> Bool {
+  @qualities.size >= written.qualities.size
+    and (every at, quality in written.qualities { @qualities[at] == quality })
+    and @cards.size == written.cards.size
+    and every at, card in written.cards { @cards[at].is_faithful_to(card) }
+}
+
 pub fn Deck.position_of(self, quality: Quality) -> Size? {
   key = quality.key()
   @qualities.find_where(other => other.key() == key)

@@ -9,6 +9,8 @@ data Link { whole: Size, part: Size }
 
 // A keyword that's included somewhere, but written nowhere, is added after the other qualities.
 pub fn written_out(deck: Deck, statements: Statements) -> Deck {
+  claim result.is_faithful_to(deck)
+
   wider = with_keywords(deck, unwritten_keywords(deck, statements))
   links = links_in(wider, statements)
   Deck { qualities: wider.qualities, cards: wider.cards.map(card => with_parts(card, links)) }
@@ -49,6 +51,8 @@ fn fitting_parts(deck: Deck, statements: Statements, whole: QualityKey) -> List<
 }
 
 fn with_keywords(deck: Deck, keywords: [Quality]) -> Deck {
+  claim result.is_faithful_to(deck)
+
   missing = keywords.map(_ => Entry { value: :keyword(false), text: "" })
   Deck {
     qualities: deck.qualities + keywords,
@@ -97,6 +101,7 @@ fn with_parts(card: Card, links: [Link]) -> Card {
   }
 
   claim has_only_gained_parts(card.entries, result.entries, links)
+  claim result.is_faithful_to(card)
 
   var entries = card.entries
   while links.any(link => is_unmet(entries, link)) {

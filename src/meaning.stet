@@ -9,6 +9,8 @@ import ./statements { Statements }
 data Counting { order: List<Text>, blank_is_zero: Bool }
 
 pub fn written_out(written: Deck, statements: Statements) -> Deck {
+  claim result.is_faithful_to(written)
+
   deck = inclusions.written_out(written, statements)
   countings = deck.qualities.map(quality => counting_of(quality, statements))
   Deck { qualities: deck.qualities, cards: deck.cards.map(card => counted_card(card, countings)) }
