@@ -61,6 +61,8 @@ fn cards_of_eight_kinds(count: Size) -> Text {
   text
 }
 
+const first_statement = "source,quality,stance\ncolumn,attack,good\n"
+
 const all_statements = """
   source,quality,stance
   column,attack,good
@@ -80,9 +82,7 @@ fn main() {
     wait_for(terminal, edit screen, "Outclasses 2999 cards")
     terminal.add("\r".bytes)
     wait_for(terminal, edit screen, "Card 3000 outclasses Card 2999.")
-    if io.read_text("qualities.csv") != "source,quality,stance\ncolumn,attack,good\n" {
-      panic("the stance wasn't saved")
-    }
+    if io.read_text("qualities.csv") != first_statement { panic("the stance wasn't saved") }
   })
 
   // Each statement halves the number of cards that are unbeaten.
@@ -94,5 +94,15 @@ fn main() {
     }
 
     if io.read_text("qualities.csv") != all_statements { panic("a statement wasn't saved") }
+
+    for outclassed in [2250, 1500, 0] {
+      terminal.add("uu".bytes)
+      wait_for(terminal, edit screen, "Outclassed: {outclassed} of 3000")
+    }
+
+    // The first run's stance is out of this one's reach.
+    terminal.add("u".bytes)
+    wait_for(terminal, edit screen, "Nothing to undo.")
+    if io.read_text("qualities.csv") != first_statement { panic("an undo wasn't saved") }
   })
 }
