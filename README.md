@@ -16,7 +16,7 @@ If it's missing, the program begins by asking, and makes it.
 |-|-|
 | The list | ← → choose a tab: unbeaten, outclassed, twins, near misses or all. `t` filters by type, `c` by cost and `/` by name, and Esc clears the filter. Enter opens a card. |
 | A card | ↑ ↓ choose one of the cards just above or below it, a twin or a near miss, and compare the two side by side. Enter opens that one, Esc goes back and `l` returns to the list. Tab moves to the comparison, to scroll it. |
-| Qualities (`s` in the list) | `g`, `b`, `d`, `i` and `p` state that a quality is good, bad, simply different, ignored or a price. `o` orders a column's words, `z` counts its blanks as 0, and `n` chooses what a keyword includes. Each is saved at once. |
+| Qualities (`s` in the list) | `g`, `b`, `d`, `i` and `p` state that a quality is good, bad, simply different, ignored or a price. `o` orders a column's words, `z` counts its blanks as 0, and `n` chooses what a keyword includes. `u` undoes your last statement. Each is saved at once. |
 | Any of those | `r` reloads the files, `?` explains the marks, and `q` quits. Close a menu, a search or the help with Esc first. |
 
 To compare any two cards, pin one with `p` and open the other.
@@ -87,7 +87,22 @@ line, for a circle, a second order for a column, a number, blank or repeated wor
 of no known form. A statement that doesn't fit today's cards is kept, and does nothing until it fits
 again. An order keeps the words that no card has.
 
+## Undoing a statement
+
+On the screen of qualities, `u` undoes your last statement in this window: a stance, an order, a `z` or
+an inclusion, whether you made it, changed it or took it back. It puts back what was there before, even
+"not stated", and selects the quality if it's listed. Each further `u` goes one statement further back,
+past any reload, as far as the program's start. A statement that was refused or abandoned, or that
+changed nothing, isn't counted. There's no redo.
+
+An undo is saved at once, and leaves the file's other statements alone. If it can't be saved, or would
+make a circle, a message says why and nothing changes, so you can try it again.
+
 ## What's proved
+
+Filling in the ordered words, zeros and included keywords leaves the ranked cards the ones that were
+read, in the same order, with their names, types, costs, written numbers and the text of their cells
+unchanged. That stays true through every statement, undo and reload.
 
 These hold for the cards and statements once they've been read, and once each card's ordered words,
 zeros and included keywords have been filled in:
@@ -118,12 +133,16 @@ zeros and included keywords have been filled in:
   no other. A reload that's refused changes neither the cards nor the statements.
 - The cards are always filled in from the statements as they are now. A statement is applied exactly
   when saving it has succeeded, and applying it changes no other stance, order, zero or inclusion.
+- After a statement and its undo, with nothing in between, every card stands as it did before.
+- An undo takes effect exactly when saving it has succeeded, unless its statement left the file as it
+  was, so that there's nothing to save. It then uses up just the latest statement. One that fails
+  changes neither the window's statements, nor the ranking, nor what's left to undo.
 - An order that replaces another has every word that you arranged, and every earlier word that you
   didn't leave out.
 - Given the inclusions that fit, a card gets all that they lead to from what it has, however long the
   chain. It gains a quality only if it has one that includes it, and an amount that it has written
   stands.
-- Saving a statement is the only time that the program writes a file.
+- Saving a statement or an undo is the only time that the program writes a file.
 
 The proofs stop at the files and at the screen. These are only tested:
 
@@ -133,6 +152,8 @@ The proofs stop at the files and at the screen. These are only tested:
   only tested that a card has the standing that it would have with all of that written in its row.
 - What a save puts in the file, also with crashes, power cuts and several saves at once, and that the
   file still opens afterward. That includes finding and refusing a circle.
+- Which statements count for `u`, and that an undo puts the right thing back in the file, and in the
+  window after a reload.
 - What each key does, and drawing the lists, counts and comparisons.
 - The order of the menus, and that they repeat nothing.
 - Finding the open and pinned cards again after a reload, and keeping what's selected.
@@ -141,7 +162,7 @@ Costs, rankings, sheets and whole sessions are also tested against plain models.
 without regard to case relies on Stet's `unicode.name_key`. It isn't proved that the program never
 panics. That the file of cards can't be written is enforced at run time, by package.stet's limits.
 
-Ranking compares every pair, at the start and after each statement. That takes about 10 ms for
+Ranking compares every pair, at the start and after each statement or undo. That takes about 10 ms for
 300 cards, and a second for 3,000. A cost is multiplied out into its ways to pay, so it's slower if
 costs have many different choices. With eight pairs such as `(R/G)` on each of 300 cards it takes
 about half a second, with up to eight of `(W/U/B/R/G)` six seconds, and with up to seven choices of
