@@ -100,21 +100,21 @@ make a circle, a message says why and nothing changes, so you can try it again.
 
 ## What's proved
 
-Filling in the ordered words, zeros and included keywords leaves the ranked cards the ones that were
-read, in the same order, with their names, types, costs, written numbers and the text of their cells
-unchanged. That stays true through every statement, undo and reload.
+Before it ranks the cards, the program *fills in* what your orders, zeros and inclusions imply. It's
+proved that this leaves them the cards that were read, in the same order, with their names, types, costs,
+written numbers and cells' text unchanged, through every statement, undo and reload.
 
-These hold for the cards and statements once they've been read, and once each card's ordered words,
-zeros and included keywords have been filled in:
+These are proved of the cards once they're filled in:
 
 - A cost is no worse than another exactly when every handful that pays for the other pays for it.
 - A card is ranked as outclassed exactly when another is no worse in every respect and better in one.
   A rival never outclasses a card that has a better number or ordered word than it, or that can be paid
   for when the rival can't. Going upward never leads in a circle.
 - Two cards are twins exactly when the same handfuls pay for them, and they're equal in every quality
-  that isn't ignored. A keyword's missing amount counts as the number 0, except as a price.
+  that isn't ignored. Where a keyword has amounts, lacking it counts as 0, except as a price.
 - Where a quality is a price, a card that has it is never outclassed by, or the twin of, one that lacks
-  it or charges more for it.
+  it or charges more for it. But a plain `Cycling`, written or included, charges 1, and so is better
+  than `Cycling 2`.
 - A card has a near miss exactly when nothing beats it, and a rival would if one of its numbers were
   the same as the rival's.
 - A filter by type accepts exactly the cards of that type, in any case. One by total accepts those
@@ -123,39 +123,44 @@ zeros and included keywords have been filled in:
   cost.
 - Each tab has exactly the cards with that standing that the filter accepts, judged against the whole
   deck, each once and in the order of the file.
-- The counts behind "Unbeaten 18" and ▲2 are the numbers of cards that there are of each kind.
+- The counts behind "Unbeaten 18" and ▲2 are right.
 - A card's page lists exactly its twins, its near misses above and below, and those above and below it
-  with nothing in between. Each of those groups has a card once, in the order of the file, and a card
-  is in two groups only if each is the other's near miss. Another card that's pinned is added if it
-  isn't there already. All that stays true of every open page after a reload or a change of pin.
+  with nothing in between. Each group is in the order of the file, and a card is listed twice only if
+  each is the other's near miss. Another card that's pinned is added if it isn't there already. All that
+  stays true of every open page after a reload or a change of pin.
+
+These are proved of stating, reloading and undoing. They're about what this window holds, which may
+differ from the file if that has been changed elsewhere since the last reload.
+
 - The ranking always uses the stated stances, and "simply different" where there's none. At the start
   and after a reload, those are the ones that were read. Stating a stance changes that quality's and
-  no other. A reload that's refused changes neither the cards nor the statements.
-- The cards are always filled in from the statements as they are now. A statement is applied exactly
-  when saving it has succeeded, and applying it changes no other stance, order, zero or inclusion.
+  no other's.
+- The cards are filled in and ranked afresh whenever the statements change. A reload that's refused
+  changes neither the cards nor the statements.
+- A stance takes effect exactly when saving it has succeeded.
 - After a statement and its undo, with nothing in between, every card stands as it did before.
-- An undo takes effect exactly when saving it has succeeded, unless its statement left the file as it
-  was, so that there's nothing to save. It then uses up just the latest statement. One that fails
-  changes neither the window's statements, nor the ranking, nor what's left to undo.
-- An order that replaces another has every word that you arranged, and every earlier word that you
-  didn't leave out.
-- Given the inclusions that fit, a card gets all that they lead to from what it has, however long the
-  chain. It gains a quality only if it has one that includes it, and an amount that it has written
-  stands.
+- An undo takes effect exactly when saving it has succeeded, or there's nothing to save because the file
+  already had the statement. Each undo goes back by just one statement. One that fails changes neither
+  the statements, nor the ranking, nor what's left to undo.
 - Saving a statement or an undo is the only time that the program writes a file.
 
-The proofs stop at the files and at the screen. These are only tested:
+These are only tested:
 
-- Reading the files and the costs' notation, and so that a column of yes and no gives each card the
-  standing that a keyword would.
-- Filling in the zeros and each word's place in its order, and finding which inclusions fit. So it's
-  only tested that a card has the standing that it would have with all of that written in its row.
+- Reading the files and the costs' notation, including that a column of yes and no ranks like a keyword.
+- That an order, a `z` or an inclusion takes effect once it's saved, so that each card stands as it
+  would with all of that written in its row. Three steps are proved by themselves, but not that the
+  program puts them together rightly:
+  - Recording a statement changes no other order, zero or inclusion.
+  - Merging a new order with the old one keeps every word of both, except those that the dialog listed
+    as left out. The words' places are only tested.
+  - Given the inclusions that fit, a card gets all that they lead to from what it has, however long the
+    chain. It gains a quality only if it has one that includes it.
 - What a save puts in the file, also with crashes, power cuts and several saves at once, and that the
   file still opens afterward. That includes finding and refusing a circle.
 - Which statements count for `u`, and that an undo puts the right thing back in the file, and in the
   window after a reload.
-- What each key does, and drawing the lists, counts and comparisons.
-- The order of the menus, and that they repeat nothing.
+- What each key does, including that a statement or an undo isn't refused without cause.
+- Drawing the lists, counts and comparisons, the order of the menus, and that they repeat nothing.
 - Finding the open and pinned cards again after a reload, and keeping what's selected.
 
 Costs, rankings, sheets and whole sessions are also tested against plain models. Matching names
@@ -163,10 +168,12 @@ without regard to case relies on Stet's `unicode.name_key`. It isn't proved that
 panics. That the file of cards can't be written is enforced at run time, by package.stet's limits.
 
 Ranking compares every pair, at the start and after each statement or undo. That takes about 10 ms for
-300 cards, and a second for 3,000. A cost is multiplied out into its ways to pay, so it's slower if
-costs have many different choices. With eight pairs such as `(R/G)` on each of 300 cards it takes
-about half a second, with up to eight of `(W/U/B/R/G)` six seconds, and with up to seven choices of
-seven letters over half a minute. A number, which means resources of any kind, takes no extra time.
+300 cards, and a second for 3,000, or 10 to 15 times as long with 300 different keywords.
+
+A cost is multiplied out into its ways to pay, so ranking is slower if costs have many different
+choices. With eight pairs such as `(R/G)` on each of 300 cards it takes about half a second, with up to
+eight of `(W/U/B/R/G)` six seconds, and with up to seven choices of seven letters over half a minute.
+A number, which means resources of any kind, takes no extra time.
 
 ## The code
 
