@@ -8,7 +8,7 @@ pub type Number = Decimal(6)
 pub type Value =
   | number(Number)
   // It lacks a keyword that other cards give a number to.
-  | no_amount
+  | missing
   // Whether it has a keyword that no card gives a number to, or a yes in a column of yes and no.
   | keyword(Bool)
   // An empty cell.

@@ -13,7 +13,7 @@ pub type Verdict = better | same | worse | different
 
 // A missing amount counts as 0, except as a price.
 spec fn counted(stance: Stance, value: Value) -> Value {
-  if value is :no_amount and stance is not :price { :number(0) } else { value }
+  if value is :missing and stance is not :price { :number(0) } else { value }
 }
 
 pub spec fn is_no_worse(stance: Stance, ours: Value, theirs: Value) -> Bool {
@@ -21,10 +21,10 @@ pub spec fn is_no_worse(stance: Stance, ours: Value, theirs: Value) -> Bool {
     (:ignored, _, _) => true
     (:good, :number(our), :number(their)) => our >= their
     (:bad | :price, :number(our), :number(their)) => our <= their
-    (:price, :number(_), :no_amount | :blank) => true
+    (:price, :number(_), :missing | :blank) => true
     (:good, :ordered(our), :ordered(their)) => our >= their
     (:bad | :price, :ordered(our), :ordered(their)) => our <= their
-    (:price, :ordered(_), :no_amount | :blank) => true
+    (:price, :ordered(_), :missing | :blank) => true
     (:good | :price, :keyword(true), :keyword(false)) => true
     (:bad, :keyword(false), :keyword(true)) => true
     (_, our, their) => our == their
@@ -81,7 +81,7 @@ pub fn Verdict.is_no_better(self) -> Bool { self is :worse | :same }
 fn number_in(stance: Stance, value: Value) -> Number? {
   match value {
     :number(number) => number
-    :no_amount if stance is not :price => 0
+    :missing if stance is not :price => 0
     else => none
   }
 }
@@ -102,8 +102,8 @@ pub fn judge_value(stance: Stance, ours: Value, theirs: Value) -> Verdict {
     (:bad, :keyword(has_it), :keyword(_)) => if has_it { :worse } else { :better }
     (:good, :ordered(our), :ordered(their)) => if our > their { :better } else { :worse }
     (:bad | :price, :ordered(our), :ordered(their)) => if our < their { :better } else { :worse }
-    (:price, :number(_) | :ordered(_), :no_amount | :blank) => :better
-    (:price, :no_amount | :blank, :number(_) | :ordered(_)) => :worse
+    (:price, :number(_) | :ordered(_), :missing | :blank) => :better
+    (:price, :missing | :blank, :number(_) | :ordered(_)) => :worse
     else => :different
   }
 }
@@ -238,8 +238,8 @@ pub proof fn a_better_price_saves_a_card(stances: [Stance], card: Card, rival: C
   spec has_better_offer = match (card.entries[at].value, rival.entries[at].value) {
     (:number(ours), :number(theirs)) => ours < theirs
     (:ordered(ours), :ordered(theirs)) => ours < theirs
-    (:ordered(_), :no_amount | :keyword(false) | :blank) => true
-    (:number(_) | :keyword(true) | :words(_), :no_amount | :keyword(false) | :blank) => true
+    (:ordered(_), :missing | :keyword(false) | :blank) => true
+    (:number(_) | :keyword(true) | :words(_), :missing | :keyword(false) | :blank) => true
     else => false
   }
 

@@ -84,7 +84,7 @@ spec fn has_only_gained_parts(before: [Entry], after: [Entry], links: [Link]) ->
     entry == before[at]
       or (not has_quality(before, at)
         and entry.value
-          == (if before[at].value is :no_amount { Value.number(1) } else { Value.keyword(true) })
+          == (if before[at].value is :missing { Value.number(1) } else { Value.keyword(true) })
         and entry.text == before[at].text
         and entry.origin is :included_in(whole)
         and has_quality(after, whole)
@@ -121,6 +121,6 @@ fn is_unmet(entries: [Entry], link: Link) -> Bool {
 
 // It counts as if written by itself, which is 1 where other cards give it an amount.
 fn included(lacking: Entry, whole: Size) -> Entry {
-  value: Value = if lacking.value is :no_amount { :number(1) } else { :keyword(true) }
+  value: Value = if lacking.value is :missing { :number(1) } else { :keyword(true) }
   Entry { value, text: lacking.text, origin: :included_in(whole) }
 }

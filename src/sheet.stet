@@ -174,7 +174,7 @@ fn column_entry(text: Str, is_yes_or_no: Bool = false) -> Entry {
 // Where a keyword has amounts, it counts as 1 by itself.
 fn keyword_entry(keyword: Keyword?, has_amounts: Bool) -> Entry {
   found = keyword
-    else return Entry { value: if has_amounts { :no_amount } else { :keyword(false) }, text: "" }
+    else return Entry { value: if has_amounts { :missing } else { :keyword(false) }, text: "" }
   if not has_amounts { return Entry { value: :keyword(true), text: "yes" } }
   amount = found.amount else 1
   Entry { value: :number(amount), text: amount.text().without_trailing_zeros() }

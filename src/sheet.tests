@@ -58,7 +58,7 @@ test "the type and every other column are qualities, and so is each keyword" {
   expect values(deck.cards[1])
     == [:words("unit"), :words("*"), :blank, :keyword(false), :number(1), :keyword(true)]
   expect values(deck.cards[2])
-    == [:words("spell"), :blank, :blank, :keyword(false), :no_amount, :keyword(false)]
+    == [:words("spell"), :blank, :blank, :keyword(false), :missing, :keyword(false)]
   expect deck.cards.map(card => card.cost.total()) == [3, 0, 1]
 }
 
@@ -134,7 +134,7 @@ test "cards are read as they were meant, with any separator and order of columns
       == match (row.armor, rows.any(other => other.armor is :amount(_))) {
         (:amount(amount), _) => :number(Number(amount))
         (:bare, true) => :number(1)
-        (:missing, true) => :no_amount
+        (:missing, true) => :missing
         (armor, false) => :keyword(armor is :bare)
       }
   }
