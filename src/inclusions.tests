@@ -87,3 +87,23 @@ test "the screen of qualities says what each includes, and how many cards have o
     "included on 1 card",
   ]
 }
+
+const cyclers = """
+  name,cost,keywords
+  Land,1R,Landcycling 5
+  Swift,1R,Landcycling 3
+  Dear,1R,Cycling 2
+  Plain,1R,
+  """
+
+const cycling_prices = """
+  source,quality,stance
+  keyword,Cycling,price
+  keyword,Landcycling,price
+  keyword,Landcycling,includes,keyword,Cycling
+  """
+
+test "an included price is different from an amount, and better than lacking it" {
+  expect Driver.new(cyclers, cycling_prices).rivals()
+    == ["Land ▲Swift ▼Plain", "Swift ▼Land", "Dear ▼Plain", "Plain ▲Land ▲Dear"]
+}

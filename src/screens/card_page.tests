@@ -149,3 +149,22 @@ test "the comparison marks a blank that counts as 0, and not one that's a price"
   )
   expect shows(driver.press("\r"), line)
 }
+
+const drafts = """
+  name,cost,keywords
+  Draft,1R,Cycling
+  Sketch,1R,Cycling
+  Cheap,1R,Cycling 1
+  Dear,1R,Cycling 2
+  """
+
+test "a keyword with no amount is different from any amount as a price, and is otherwise 1" {
+  expect Driver.new(drafts, prices).rivals()
+    == ["Draft =Sketch", "Sketch =Draft", "Cheap ▼Dear", "Dear ▲Cheap"]
+  expect Driver.new(drafts, prices.replace("price", "good")).rivals() == [
+    "Draft ▲Dear =Sketch =Cheap",
+    "Sketch ▲Dear =Draft =Cheap",
+    "Cheap ▲Dear =Draft =Sketch",
+    "Dear ▼Draft ▼Sketch ▼Cheap",
+  ]
+}
