@@ -80,7 +80,7 @@ fn Sample.row(self) -> Text {
   "{if @is_dear { "2R" } else { "1R" }},{cells.join(",")},{keywords.join(";")}"
 }
 
-fn Game.rivals(self) -> List<Text> {
+fn Game.opened(self) -> Driver {
   var cards = "name,cost,flying,reach,keywords\n", rows = ""
   for at, card in @cards { cards.add("C{at},{card.row()}\n") }
   for name, stance in @stances { rows.add("{title(name)},{stance}\n") }
@@ -89,8 +89,10 @@ fn Game.rivals(self) -> List<Text> {
     rows.add("{title(whole).upper_ascii()},includes,{title(part).lower_ascii()}\n")
   }
 
-  with_statements(cards, rows).rivals()
+  with_statements(cards, rows)
 }
+
+fn Game.rivals(self) -> List<Text> { @opened().rivals() }
 
 fn Game.can_include(self, name: Name) -> Bool {
   name >= first_keyword or @cards.all(card => card.cells.get(name) is some(:yes | :no | :blank))
@@ -167,5 +169,32 @@ test "a card stands as if its included keywords, and its zeros outside prices, w
     game = random_game(seed)
     cards = game.cards.map(card => game.in_full(card))
     expect game.rivals() == Game { ..game, cards, zeros: [], inclusions: [] }.rivals()
+  }
+}
+
+// Returns each keyword's stance, and what two cards have of it, for every two cards that are twins
+// or of which one outclasses the other.
+fn Game.keywords_of_related_cards(self) -> List<(Stance, Keyword, Keyword)> {
+  (driver, cards) = (@opened(), @cards.map(card => @in_full(card)))
+  var found = List<(Stance, Keyword, Keyword)>()
+  for card, standing in driver.app.ranking.standings {
+    for other in standing.above + standing.twins + standing.below {
+      for at, stance in @stances[first_keyword..] {
+        found.push((stance, cards[card].keywords[at], cards[other].keywords[at]))
+      }
+    }
+  }
+
+  found
+}
+
+test "a price with no amount, written or included, is never ranked against an amount" (
+  seeds: [u64; 8],
+) {
+  set_time_limit(120s)
+  for seed in seeds {
+    for found in random_game(seed).keywords_of_related_cards() {
+      expect found is not (:price, :bare, :amount(_))
+    }
   }
 }

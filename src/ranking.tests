@@ -56,7 +56,7 @@ fn Sample.is_paid_by(self, red: Int, other: Int) -> Bool {
   if @is_red { red >= 1 and red - 1 + other >= @generic } else { red + other >= @generic }
 }
 
-// A missing keyword is 0, except as a price.
+// A missing keyword is 0, and one with no amount is 1, except as a price.
 fn Sample.amount(self, at: Size, stances: Stances) -> Cell {
   missing: Cell = if stances[at] is :price { :blank } else { :number(0) }
   match (at, @cycling) {
@@ -64,6 +64,8 @@ fn Sample.amount(self, at: Size, stances: Stances) -> Cell {
     (1, _) => @health
     (2, _) => if @flies { :number(1) } else { missing }
     (_, :missing) => missing
+    // Like an order's only word, it beats a blank, equals itself and differs from every number.
+    (_, :bare) if stances[at] is :price => :ordered(0)
     (_, :bare) => :number(1)
     (_, :amount(amount)) => :number(amount)
   }
