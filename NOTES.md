@@ -30,11 +30,13 @@
 12. Every card has exactly the standing that it would have if its included keywords, and its zeros
     outside prices, were written out in its row.
 13. No save leaves a file of qualities that the program would refuse.
-14. A file of qualities that has only stances opens, and ranks every deck, as it always has.
+14. A file of qualities that has only stances opens, and ranks every deck by the same rules as any other.
 15. The ranked cards are the ones that were read, in the same order, with their names, types, costs
     and written numbers unchanged.
 16. After a statement and its undo, with nothing in between, every card stands as it did before.
 17. An undo takes effect exactly when saving it succeeds.
+18. Where a keyword is a price, a card that has it with no amount and one that gives an amount are never
+    twins, and neither outclasses the other.
 
 ## Other rules
 
@@ -60,7 +62,7 @@
 - As a price, a smaller amount is better. A missing keyword or a blank cell is worse than any amount,
   even 0, and two cards that lack it are equal in it. A keyword that never has an amount ranks as if
   it were good. A word that has no order is simply different from numbers, blanks and other words.
-- Two amounts of a price can make a near miss, but an amount against none can't.
+- Two amounts of a price can make a near miss. Lacking it, or having it with no amount, can't.
 - A column whose every cell is TRUE, FALSE, yes, no or blank, in any case, ranks under every stance
   like a keyword that has no amounts, which TRUE and yes have. With any other cell in the column,
   those are words.

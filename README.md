@@ -46,7 +46,9 @@ They're in a UTF-8 CSV file, as a spreadsheet exports it. Only `name` is require
 
 State that a keyword or a column is a **price** if it's good to have, but its amount is what you pay,
 as in `Cycling 2`. A smaller amount is then better, and a missing keyword or a blank cell is worse than
-any amount, even 0.
+any amount, even 0. A price with no amount, such as a plain or included `Cycling`, is simply different
+from every amount, equal to another that has none, and better than lacking it. Under the other stances it
+counts as 1.
 
 ## Orders, blanks and inclusions
 
@@ -113,8 +115,8 @@ These are proved of the cards once they're filled in:
 - Two cards are twins exactly when the same handfuls pay for them, and they're equal in every quality
   that isn't ignored. Where a keyword has amounts, lacking it counts as 0, except as a price.
 - Where a quality is a price, a card that has it is never outclassed by, or the twin of, one that lacks
-  it or charges more for it. But a plain `Cycling`, written or included, charges 1, and so is better
-  than `Cycling 2`.
+  it or charges more for it. A card that has it with no amount and one that gives an amount are never
+  twins, and neither outclasses the other.
 - A card has a near miss exactly when nothing beats it, and a rival would if one of its numbers were
   the same as the rival's.
 - A filter by type accepts exactly the cards of that type, in any case. One by total accepts those

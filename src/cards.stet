@@ -9,6 +9,8 @@ pub type Value =
   | number(Number)
   // It lacks a keyword that other cards give a number to.
   | missing
+  // It has such a keyword, written or included, but with no amount.
+  | bare
   // Whether it has a keyword that no card gives a number to, or a yes in a column of yes and no.
   | keyword(Bool)
   // An empty cell.

@@ -11,9 +11,13 @@ pub type Verdict = better | same | worse | different
 
 // The brief's rules, which the code below is proved to follow.
 
-// A missing amount counts as 0, except as a price.
+// A missing keyword counts as 0, and one with no amount as 1, except as a price.
 spec fn counted(stance: Stance, value: Value) -> Value {
-  if value is :missing and stance is not :price { :number(0) } else { value }
+  match (value, stance) {
+    (:missing, :good | :bad | :different | :ignored) => :number(0)
+    (:bare, :good | :bad | :different | :ignored) => :number(1)
+    else => value
+  }
 }
 
 pub spec fn is_no_worse(stance: Stance, ours: Value, theirs: Value) -> Bool {
@@ -21,7 +25,7 @@ pub spec fn is_no_worse(stance: Stance, ours: Value, theirs: Value) -> Bool {
     (:ignored, _, _) => true
     (:good, :number(our), :number(their)) => our >= their
     (:bad | :price, :number(our), :number(their)) => our <= their
-    (:price, :number(_), :missing | :blank) => true
+    (:price, :number(_) | :bare, :missing | :blank) => true
     (:good, :ordered(our), :ordered(their)) => our >= their
     (:bad | :price, :ordered(our), :ordered(their)) => our <= their
     (:price, :ordered(_), :missing | :blank) => true
@@ -78,10 +82,12 @@ pub fn Verdict.is_no_worse(self) -> Bool { self is :better | :same }
 
 pub fn Verdict.is_no_better(self) -> Bool { self is :worse | :same }
 
-fn number_in(stance: Stance, value: Value) -> Number? {
+// Returns the number that a value counts as, if any.
+pub fn number_in(stance: Stance, value: Value) -> Number? {
   match value {
     :number(number) => number
     :missing if stance is not :price => 0
+    :bare if stance is not :price => 1
     else => none
   }
 }
@@ -102,8 +108,8 @@ pub fn judge_value(stance: Stance, ours: Value, theirs: Value) -> Verdict {
     (:bad, :keyword(has_it), :keyword(_)) => if has_it { :worse } else { :better }
     (:good, :ordered(our), :ordered(their)) => if our > their { :better } else { :worse }
     (:bad | :price, :ordered(our), :ordered(their)) => if our < their { :better } else { :worse }
-    (:price, :number(_) | :ordered(_), :missing | :blank) => :better
-    (:price, :missing | :blank, :number(_) | :ordered(_)) => :worse
+    (:price, :number(_) | :bare | :ordered(_), :missing | :blank) => :better
+    (:price, :missing | :blank, :number(_) | :bare | :ordered(_)) => :worse
     else => :different
   }
 }
@@ -239,11 +245,33 @@ pub proof fn a_better_price_saves_a_card(stances: [Stance], card: Card, rival: C
     (:number(ours), :number(theirs)) => ours < theirs
     (:ordered(ours), :ordered(theirs)) => ours < theirs
     (:ordered(_), :missing | :keyword(false) | :blank) => true
-    (:number(_) | :keyword(true) | :words(_), :missing | :keyword(false) | :blank) => true
+    (:number(_) | :bare | :keyword(true) | :words(_), :missing | :keyword(false) | :blank) => true
     else => false
   }
 
   claim if stances[at] is :price and has_better_offer {
     not beats(stances, rival, card) and not are_identical(stances, card, rival)
+  }
+}
+
+spec fn are_unrelated(stances: [Stance], card: Card, rival: Card) -> Bool {
+  not beats(stances, card, rival)
+    and not beats(stances, rival, card)
+    and not are_identical(stances, card, rival)
+}
+
+// No card is ranked by a price that nobody wrote.
+pub proof fn an_unknown_price_keeps_cards_apart(
+  stances: [Stance],
+  card: Card,
+  rival: Card,
+  at: Size,
+) {
+  require at < stances.size, at < card.entries.size, at < rival.entries.size
+
+  claim if stances[at] is :price
+      and card.entries[at].value is :bare
+      and rival.entries[at].value is :number(_) {
+    are_unrelated(stances, card, rival)
   }
 }

@@ -24,7 +24,7 @@ pub fn fits(deck: Deck, quality: Quality) -> Bool {
   }
 }
 
-fn is_present(value: Value) -> Bool { value is :keyword(true) | :number(_) }
+fn is_present(value: Value) -> Bool { value is :keyword(true) | :bare | :number(_) }
 
 fn unwritten_keywords(deck: Deck, statements: Statements) -> List<Quality> {
   var held = List<QualityKey>()
@@ -75,7 +75,7 @@ fn links_in(deck: Deck, statements: Statements) -> List<Link> {
 }
 
 spec fn has_quality(entries: [Entry], at: Int) -> Bool {
-  entries.get(at) is some(entry) and entry.value is :keyword(true) | :number(_)
+  entries.get(at) is some(entry) and entry.value is :keyword(true) | :bare | :number(_)
 }
 
 // Each entry is as it was, unless the card lacked that quality, and has one that includes it.
@@ -84,7 +84,7 @@ spec fn has_only_gained_parts(before: [Entry], after: [Entry], links: [Link]) ->
     entry == before[at]
       or (not has_quality(before, at)
         and entry.value
-          == (if before[at].value is :missing { Value.number(1) } else { Value.keyword(true) })
+          == (if before[at].value is :missing { Value.bare } else { Value.keyword(true) })
         and entry.text == before[at].text
         and entry.origin is :included_in(whole)
         and has_quality(after, whole)
@@ -119,8 +119,8 @@ fn is_unmet(entries: [Entry], link: Link) -> Bool {
   is_present(entries[link.whole].value) and not is_present(entries[link.part].value)
 }
 
-// It counts as if written by itself, which is 1 where other cards give it an amount.
+// It counts as if written by itself.
 fn included(lacking: Entry, whole: Size) -> Entry {
-  value: Value = if lacking.value is :missing { :number(1) } else { :keyword(true) }
+  value: Value = if lacking.value is :missing { :bare } else { :keyword(true) }
   Entry { value, text: lacking.text, origin: :included_in(whole) }
 }

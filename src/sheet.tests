@@ -56,7 +56,7 @@ test "the type and every other column are qualities, and so is each keyword" {
   expect values(deck.cards[0])
     == [:words("unit"), :number(3), :number(-1.5), :keyword(true), :number(2), :keyword(false)]
   expect values(deck.cards[1])
-    == [:words("unit"), :words("*"), :blank, :keyword(false), :number(1), :keyword(true)]
+    == [:words("unit"), :words("*"), :blank, :keyword(false), :bare, :keyword(true)]
   expect values(deck.cards[2])
     == [:words("spell"), :blank, :blank, :keyword(false), :missing, :keyword(false)]
   expect deck.cards.map(card => card.cost.total()) == [3, 0, 1]
@@ -133,7 +133,7 @@ test "cards are read as they were meant, with any separator and order of columns
     expect (value_of(deck, at, :keyword, "armor") else :keyword(false))
       == match (row.armor, rows.any(other => other.armor is :amount(_))) {
         (:amount(amount), _) => :number(Number(amount))
-        (:bare, true) => :number(1)
+        (:bare, true) => :bare
         (:missing, true) => :missing
         (armor, false) => :keyword(armor is :bare)
       }

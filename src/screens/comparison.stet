@@ -58,7 +58,7 @@ fn describe(entry: Entry, qualities: [Quality]) -> Text {
     :blank_as_zero => "blank, as 0"
     :included_in(whole) => {
       cell = if entry.text.is_empty() { "" } else { "{entry.text}, but " }
-      amount = if entry.value is :number(_) { "1" } else { "yes" }
+      amount = if entry.value is :bare { "1" } else { "yes" }
       "{cell}{amount}, from {qualities[whole].name}"
     }
   }

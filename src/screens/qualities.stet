@@ -4,7 +4,7 @@ import extra/term_ui as ui
 import extra/tui { Run, Style }
 import /src/app { App }
 import /src/cards { Deck, Quality }
-import /src/compare { Stance }
+import /src/compare { Stance, number_in }
 import /src/statements { Change }
 import /src/storage { Files }
 import ./inclusion_dialog
@@ -99,18 +99,17 @@ fn cell(app: App, at: Size, column: Size) -> Run {
     (1, _) => Run { text: quality.source.name, style: look.muted }
     (2, some(stance)) => Run { text: stance.name, style: style_of(stance) }
     (2, none) => Run { text: "not stated", style: look.attention }
-    else => Run { text: usage(app.ranking.deck, at) }
+    else => Run { text: usage(app.ranking.deck, at, app.ranking.stances[at]) }
   }
 }
 
 // Describes the values that a quality has. It points out a word among numbers, which may be a typo.
-fn usage(deck: Deck, at: Size) -> Text {
+fn usage(deck: Deck, at: Size, stance: Stance) -> Text {
   having = deck.cards.filter_map(card => {
     if card.entries[at].text.is_empty() { none } else { (card.name, card.entries[at]) }
   })
 
-  numbers =
-    having.filter_map(((_, entry)) => if entry.value is :number(number) { number } else { none })
+  numbers = having.filter_map(((_, entry)) => number_in(stance, entry.value))
   is_column = deck.qualities[at].source is :column
   words = having.filter(((_, entry)) => is_column and entry.value is not :number(_))
 

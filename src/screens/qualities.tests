@@ -82,6 +82,12 @@ test "p states a price, which is saved, and puts any amount above none" {
   expect restarted.rivals()[..2] == ["Plain =Free ▼Cheap", "Free =Plain ▼Cheap"]
 }
 
+test "a keyword with no amount is in the range of amounts only where it counts as 1" {
+  var driver = Driver.new("name,keywords\nDraft,Cycling\nDear,Cycling 2\nDearer,Cycling 3", "")
+  expect driver.press("p")[2] == "Cycling keyword price 3 cards, 2 to 3"
+  expect driver.press("g")[2] == "Cycling keyword good 3 cards, 1 to 3"
+}
+
 test "the screen says what a price is, and which key states it" {
   screen = screen_after("s")
   expect screen.has("As a price, less is better, but lacking it is worse than any amount, even 0.")
