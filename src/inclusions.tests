@@ -107,3 +107,9 @@ test "an included price is different from an amount, and better than lacking it"
   expect Driver.new(cyclers, cycling_prices).rivals()
     == ["Land ▲Swift ▼Plain", "Swift ▼Land", "Dear ▼Plain", "Plain ▲Land ▲Dear"]
 }
+
+test "an included price is compared with no number, and says where it comes from" {
+  var driver = Driver.new(cyclers, cycling_prices)
+  screen = driver.press("{right}\r{down}")
+  expect screen.join("/").contains("Cycling + no amount, - none/from/Landcycling")
+}

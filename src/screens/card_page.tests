@@ -168,3 +168,13 @@ test "a keyword with no amount is different from any amount as a price, and is o
     "Dear ▼Draft ▼Sketch ▼Cheap",
   ]
 }
+
+test "a keyword with no amount is listed as written, and compared as having none" {
+  var driver = Driver.new(drafts, prices)
+  expect driver.press("")[3] == "Draft 1R =1 Cycling"
+  expect driver.press("\r").has("Cycling no amount no amount")
+
+  driver = Driver.new(drafts, prices.replace("price", "good"))
+  expect driver.press(right)[3] == "Draft 1R ▲1 =2 Cycling"
+  expect driver.press("\r").join("/").contains("Cycling - no amount, + 2/as 1")
+}
