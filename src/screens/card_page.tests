@@ -1,3 +1,5 @@
+import extra/term_ui as ui
+import /src/compare { Stance }
 import /src/driver { Driver, down, escape, left, right, screen_after, shows, up }
 
 const open_squire = "{right}\r"
@@ -177,4 +179,26 @@ test "a keyword with no amount is listed as written, and compared as having none
   driver = Driver.new(drafts, prices.replace("price", "good"))
   expect driver.press(right)[3] == "Draft 1R ▲1 =2 Cycling"
   expect driver.press("\r").join("/").contains("Cycling - no amount, + 2/as 1")
+}
+
+test "a keyword is shown with only the amount that's written, whatever the stance and the rival" {
+  stance = each(Stance.all)
+  rival = each("", "Cycling", "Cycling 1", "Cycling 2")
+  (plain, included) = match (rival, stance) {
+    ("" | "Cycling", _) => ("yes", "yes, from Land")
+    (_, :price) => ("no amount", "no amount, from Land")
+    else => ("no amount, as 1", "1, from Land")
+  }
+
+  (written, compared) =
+    each(("Cycling", plain), ("Land", included), ("Cycling 0", "0"), ("Cycling 1", "1"))
+
+  // Their costs keep the two apart, so the page shows just the one.
+  var driver = Driver.new(
+    "name,cost,keywords\nOurs,R,{written}\nRival,G,{rival}",
+    "source,quality,stance\nkeyword,Cycling,{stance}\nkeyword,Land,includes,keyword,Cycling",
+  )
+  driver.session = ui.Session.new((120, 24))
+  expect driver.press("")[3] == "Ours R {written}"
+  expect driver.press("\r").has("Cycling {compared}")
 }
