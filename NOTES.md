@@ -92,6 +92,8 @@
   quality is gone, the statement is only in the file.
 - The list of cards shows cells and keywords as they're written. In a chain of inclusions, the
   comparison names the step just before.
+- The comparison shows a keyword that never has an amount as "yes". If other cards give it one, an
+  included keyword is "1", or as a price "no amount".
 - The list of cards shows an ignored column if it has an order, and leaves out an ignored one of
   numbers.
 - An undo changes only the row of the file that its statement did. Undoing an order keeps any word that

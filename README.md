@@ -74,7 +74,8 @@ Each of these is shown on its quality's row, and stays when the stance changes.
   amount. An included column counts as yes, whatever the cell says.
 
 The comparison shows cells as they're written, but marks a blank that counts as 0, and says where an
-included keyword or column comes from.
+included keyword or column comes from. Where other cards give a keyword an amount, a plain one is shown
+as "no amount" if it's a price, and otherwise as "no amount, as 1".
 
 Each statement is a row in the file of qualities, and you may write it by hand:
 

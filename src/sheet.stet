@@ -174,8 +174,8 @@ fn column_entry(text: Str, is_yes_or_no: Bool = false) -> Entry {
 fn keyword_entry(keyword: Keyword?, has_amounts: Bool) -> Entry {
   found = keyword
     else return Entry { value: if has_amounts { :missing } else { :keyword(false) }, text: "" }
-  if not has_amounts { return Entry { value: :keyword(true), text: "yes" } }
-  amount = found.amount else return Entry { value: :bare, text: "1" }
+  amount = found.amount
+    else return Entry { value: if has_amounts { :bare } else { :keyword(true) }, text: "yes" }
   Entry { value: :number(amount), text: amount.text().without_trailing_zeros() }
 }
 

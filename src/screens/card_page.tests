@@ -178,7 +178,7 @@ test "a keyword with no amount is listed as written, and compared as having none
 
   driver = Driver.new(drafts, prices.replace("price", "good"))
   expect driver.press(right)[3] == "Draft 1R ▲1 =2 Cycling"
-  expect driver.press("\r").join("/").contains("Cycling - no amount, + 2/as 1")
+  expect driver.press("\r").join("/").contains("Cycling - no amount, as + 2/1")
 }
 
 test "a keyword is shown with only the amount that's written, whatever the stance and the rival" {

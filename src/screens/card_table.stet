@@ -87,7 +87,7 @@ fn keywords_of(ranking: Ranking, card: Card) -> Text {
     entry = card.entries[at]
     if quality.source is not :keyword or entry.text.is_empty() { continue }
     keywords.push(
-      if entry.value is :number(_) | :bare { "{quality.name} {entry.text}" } else { quality.name }
+      if entry.value is :number(_) { "{quality.name} {entry.text}" } else { quality.name }
     )
   }
 

@@ -2,7 +2,7 @@
 import extra/term_ui as ui
 import extra/tui { Style }
 import /src/cards { Card, Entry, Quality }
-import /src/compare { Verdict, judge_card, judge_cost, judge_value, saving_number }
+import /src/compare { Stance, Verdict, judge_card, judge_cost, judge_value, saving_number }
 import /src/pages { Relation, Rival }
 import /src/ranking { Ranking }
 import ./look
@@ -43,7 +43,7 @@ pub fn show(ranking: Ranking, card: Size, rival: Rival?) {
     if cards.all(shown => is_absent(shown.entries[at])) { continue }
     stance = ranking.stances[at]
     line(quality.name, Style { dim: stance is :ignored }, sides(cards, (ours, theirs) => Side {
-      text: describe(ours.entries[at], ranking.deck.qualities),
+      text: describe(ours.entries[at], stance, ranking.deck.qualities),
       verdict: judge_value(stance, ours.entries[at].value, theirs.entries[at].value),
     }))
   }
@@ -52,13 +52,23 @@ pub fn show(ranking: Ranking, card: Size, rival: Rival?) {
 fn is_absent(entry: Entry) -> Bool { entry.text.is_empty() and entry.origin is :written }
 
 // The cell as it's written, and what it counts as if that's something else.
-fn describe(entry: Entry, qualities: [Quality]) -> Text {
+fn describe(entry: Entry, stance: Stance, qualities: [Quality]) -> Text {
   match entry.origin {
+    :written if entry.value is :bare => if stance is :price {
+      "no amount"
+    } else {
+      "no amount, as 1"
+    }
     :written => if entry.text.is_empty() { "none" } else { entry.text }
     :blank_as_zero => "blank, as 0"
     :included_in(whole) => {
       cell = if entry.text.is_empty() { "" } else { "{entry.text}, but " }
-      amount = if entry.value is :bare { "1" } else { "yes" }
+      amount = match (entry.value, stance) {
+        (:bare, :price) => "no amount"
+        (:bare, _) => "1"
+        else => "yes"
+      }
+
       "{cell}{amount}, from {qualities[whole].name}"
     }
   }
