@@ -187,3 +187,26 @@ test "the screen mentions o, z, n and u, on one line" {
   expect screen_after("s")
     .has("o orders words, z counts blanks as 0, n sets what a keyword includes, u undoes.")
 }
+
+const gear = """
+  name,cost,attack,keywords
+  Boots,1R,1,Equip 0
+  Helm,1R,1,Equip 2
+  Pebble,1R,1,
+  Rock,1R,2,
+  """
+
+test "lacking a keyword counts as 0 only where it's good or bad" {
+  var driver = Driver.on_files(gear, "source,quality,stance\ncolumn,attack,good")
+  apart: List<Text> = ["Boots", "Helm", "Pebble ▲Rock", "Rock ▼Pebble"]
+  expect driver.rivals() == apart
+  expect shows(driver.press("s{down}d"), "Equip keyword different") and driver.rivals() == apart
+
+  _ = driver.press("b")
+  expect driver.rivals() == [
+    "Boots ▲Rock =Pebble ▼Helm",
+    "Helm ▲Boots ▲Pebble",
+    "Pebble ▲Rock =Boots ▼Helm",
+    "Rock ▼Boots ▼Pebble",
+  ]
+}
