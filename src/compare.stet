@@ -275,3 +275,19 @@ pub proof fn an_unknown_price_keeps_cards_apart(
     are_unrelated(stances, card, rival)
   }
 }
+
+// Having a keyword that's simply different, in any amount, is never weighed against lacking it.
+pub proof fn a_different_keyword_keeps_cards_apart(
+  stances: [Stance],
+  card: Card,
+  rival: Card,
+  at: Size,
+) {
+  require at < stances.size, at < card.entries.size, at < rival.entries.size
+
+  claim if stances[at] is :different
+      and card.entries[at].value is :number(_) | :bare | :keyword(true)
+      and rival.entries[at].value is :missing | :keyword(false) {
+    are_unrelated(stances, card, rival)
+  }
+}

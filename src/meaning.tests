@@ -198,3 +198,12 @@ test "a price with no amount, written or included, is never ranked against an am
     }
   }
 }
+
+test "a keyword that's simply different is never ranked against lacking it" (seeds: [u64; 8]) {
+  set_time_limit(120s)
+  for seed in seeds {
+    for found in random_game(seed).keywords_of_related_cards() {
+      expect found is not (:different, :missing, :bare | :amount(_))
+    }
+  }
+}

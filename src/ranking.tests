@@ -56,9 +56,9 @@ fn Sample.is_paid_by(self, red: Int, other: Int) -> Bool {
   if @is_red { red >= 1 and red - 1 + other >= @generic } else { red + other >= @generic }
 }
 
-// A missing keyword is 0, and one with no amount is 1, except as a price.
+// A missing keyword is 0 where it's good or bad. One with no amount is 1, except as a price.
 fn Sample.amount(self, at: Size, stances: Stances) -> Cell {
-  missing: Cell = if stances[at] is :price { :blank } else { :number(0) }
+  missing: Cell = if stances[at] is :good | :bad { :number(0) } else { :blank }
   match (at, @cycling) {
     (0, _) => :number(@attack)
     (1, _) => @health
