@@ -37,6 +37,7 @@
 17. An undo takes effect exactly when saving it succeeds.
 18. Where a keyword is a price, a card that has it with no amount and one that gives an amount are never
     twins, and neither outclasses the other.
+19. The same goes for two cards of which only one has a keyword that's simply different or not stated.
 
 ## Other rules
 
@@ -57,8 +58,9 @@
   different unless both are in the column's order. The screen of qualities points out a word among
   numbers.
 - A blank number is simply different from every number, except as a price or where blanks count as 0.
-- If any card gives a keyword an amount, that keyword is a number: 1 by itself, and 0 where it's
-  missing, except as a price. A keyword that never has an amount can't make a near miss.
+- If any card gives a keyword an amount, that keyword is a number. By itself it's 1, except as a price.
+  Lacking it is 0 only where it's good or bad, and otherwise makes no near miss. A keyword that never
+  has an amount can't make a near miss.
 - As a price, a smaller amount is better. A missing keyword or a blank cell is worse than any amount,
   even 0, and two cards that lack it are equal in it. A keyword that never has an amount ranks as if
   it were good. A word that has no order is simply different from numbers, blanks and other words.

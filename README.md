@@ -37,6 +37,8 @@ They're in a UTF-8 CSV file, as a spreadsheet exports it. Only `name` is require
   **A number never counts the letter beside it.** `2G` is two of anything and one G. Two G and a W is
   written `GGW`, and a cost with a digit straight after a letter, such as `2G1W` or `R1`, is refused.
 - **keywords** are separated by commas or semicolons, and may end in an amount, as in `Armor 1.5`.
+  Lacking one counts as 0 if it's good or bad. If it's simply different or not stated, lacking it differs
+  from every amount, even 0.
 - **type** and every other column are qualities, as each keyword is. Until you say otherwise, a
   quality is simply different, so cards that differ in it never outclass each other. State that
   columns such as ids, art and notes are ignored.
@@ -114,10 +116,12 @@ These are proved of the cards once they're filled in:
   A rival never outclasses a card that has a better number or ordered word than it, or that can be paid
   for when the rival can't. Going upward never leads in a circle.
 - Two cards are twins exactly when the same handfuls pay for them, and they're equal in every quality
-  that isn't ignored. Where a keyword has amounts, lacking it counts as 0, except as a price.
+  that isn't ignored. Where a keyword has amounts, lacking it counts as 0 only if it's good or bad.
 - Where a quality is a price, a card that has it is never outclassed by, or the twin of, one that lacks
   it or charges more for it. A card that has it with no amount and one that gives an amount are never
   twins, and neither outclasses the other.
+- Two cards of which only one has a keyword that's simply different or not stated are never twins, and
+  neither outclasses the other.
 - A card has a near miss exactly when nothing beats it, and a rival would if one of its numbers were
   the same as the rival's.
 - A filter by type accepts exactly the cards of that type, in any case. One by total accepts those

@@ -11,10 +11,10 @@ pub type Verdict = better | same | worse | different
 
 // The brief's rules, which the code below is proved to follow.
 
-// A missing keyword counts as 0, and one with no amount as 1, except as a price.
+// A missing keyword is 0 where it's good or bad. One with no amount is 1, except as a price.
 spec fn counted(stance: Stance, value: Value) -> Value {
   match (value, stance) {
-    (:missing, :good | :bad | :different | :ignored) => :number(0)
+    (:missing, :good | :bad) => :number(0)
     (:bare, :good | :bad | :different | :ignored) => :number(1)
     else => value
   }
@@ -86,7 +86,7 @@ pub fn Verdict.is_no_better(self) -> Bool { self is :worse | :same }
 pub fn number_in(stance: Stance, value: Value) -> Number? {
   match value {
     :number(number) => number
-    :missing if stance is not :price => 0
+    :missing if stance is :good | :bad => 0
     :bare if stance is not :price => 1
     else => none
   }
