@@ -86,17 +86,67 @@ test "an order that can't be saved has no effect, and can be saved again" {
   expect driver.unbeaten().size == 3 and saved() == ordered
 }
 
-test "saving an order loses no word that was added to the file meanwhile" {
+const stale = "Not saved: the order of speed was changed elsewhere. Press r to reload."
+const two_speeds = "name,cost,speed\nCrawl,1R,slow\nDash,1R,fast\n"
+
+test "Enter and x leave an order that another window has changed, until a reload" {
+  cards = "{two_speeds}Blink,1R,instant"
+  var driver = Driver.on_files(cards, "{good}column,speed,order,slow,fast\n")
+  var second = Driver.new(cards, saved())
+  _ = second.press("so{down}{down} \r")
+
+  expect driver.press("so\r").last() == stale and driver.press("ox").last() == stale
+  expect driver.press("u").last() == "Nothing to undo." and driver.unbeaten() == ["Dash", "Blink"]
+  expect saved() == "{good}column,speed,order,slow,fast,instant\n"
+
+  _ = driver.press("r")
+  expect driver.rivals() == ["Crawl ▲Dash", "Dash ▲Blink ▼Crawl", "Blink ▼Dash"]
+  _ = driver.press("ox")
+  expect saved() == good
+}
+
+test "an order isn't merged with one of words that the window doesn't show" {
+  var driver = Driver.on_files(two_speeds, good)
+  var second = Driver.on_files("{two_speeds}Blink,1R,instant\nSnap,1R,interrupt", good)
+  _ = second.press("so {down} \r")
+
+  expect driver.press("so {down} \r").last() == stale and driver.unbeaten() == ["Crawl", "Dash"]
+  expect saved() == "{good}column,speed,order,instant,interrupt\n"
+  _ = driver.press("r")
+  expect driver.rivals() == ["Crawl", "Dash", "Blink ▲Snap", "Snap ▼Blink"]
+}
+
+test "an order that has gained words, been rearranged or gone meanwhile is left as it is" {
   var driver = Driver.on_files(speeds, ordered)
-  io.save("qualities.csv", ordered.replace("slow,", "still,slow,brisk,"))
-  _ = driver.press("so{down}{right}\r")
-  expect saved() == "{good}column,speed,order,still,slow,brisk,instant,Fast\n"
+  by_hand = each(
+    ordered.replace("slow,", "still,slow,brisk,"),
+    ordered.replace("Fast,instant", "instant,Fast"),
+    good,
+  )
+  io.save("qualities.csv", by_hand)
+  screen = driver.press("so{each("{down}{right}\r", "x")}")
+  expect screen.last() == stale and screen.has("order: slow < Fast < instant")
+  expect saved() == by_hand
+}
+
+test "an order that's only written in another case hasn't been changed" {
+  var driver = Driver.on_files(speeds, ordered)
+  io.save("qualities.csv", ordered.replace("slow", "SLOW"))
+  _ = driver.press("so{right}\r")
+  expect saved() == "{good}column,speed,order,Fast,slow,instant\n"
 }
 
 test "arranging nothing leaves an order that another window has saved" {
   var driver = Driver.on_files(speeds, good)
   io.save("qualities.csv", ordered)
-  expect not shows(driver.press("sox\r"), "from least to most") and saved() == ordered
+  screen = driver.press("so{each("x", "\r")}")
+  expect screen.last() == stale and not shows(screen, "from least to most") and saved() == ordered
+}
+
+test "with no order anywhere, x does nothing, and Enter on no words only closes the dialog" {
+  var driver = Driver.new(speeds, "")
+  expect shows(driver.press("ox"), "from least to most")
+  expect not shows(driver.press("\r"), "from least to most") and Fs.files.is_empty()
 }
 
 test "keywords, numbers and columns of yes and no have no words to order" {
