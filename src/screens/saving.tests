@@ -1,5 +1,6 @@
 import io
 import system { FakeDisk }
+import /src/cards as card_types { Quality }
 import /src/driver { Driver, down, escape, right }
 import /src/sheet
 import /src/statements
@@ -150,5 +151,34 @@ test "a statement and its undo lose nothing, whatever another window saved befor
 
     // State it again, for the later steps to meet.
     step.act.play(edit driver, step.quality)
+  }
+}
+
+const speed = Quality { source: :column, name: "speed" }
+
+fn saved_order() -> List<Text> {
+  statements.read(io.read_text("qualities.csv")).order_of(speed)
+}
+
+test "an order is saved just as it's shown, and only over the one that the window showed" (
+  steps: Steps,
+) {
+  set_time_limit(120s)
+  var windows = List.filled_by(2, _ => Driver.on_files(cards, about_other_cards))
+  for step in steps {
+    edit driver = windows[step.window]
+    if step.reloads_first { _ = driver.press("{escape}{escape}r") }
+    (file, before) = (io.read_text("qualities.csv"), driver.app)
+    is_stale = before.statements.order_of(speed) != saved_order()
+    step.act.play(edit driver)
+    if step.act is not :toggle_word(_) | :move_word(_) | :drop_order { continue }
+
+    expect driver.app.notice.contains("changed elsewhere") == is_stale
+    if is_stale {
+      expect io.read_text("qualities.csv") == file and driver.app.statements == before.statements
+      expect driver.app.history.size == before.history.size
+    } else {
+      expect saved_order() == driver.app.statements.order_of(speed)
+    }
   }
 }
