@@ -81,8 +81,9 @@
 - A statement that can't be saved doesn't take effect. Saving keeps the file's other statements, even
   those about qualities that no card has any longer. One that's made by hand or in another window
   takes effect at the next reload.
-- Saving an order replaces the file's, but keeps any word there that the window didn't show. Such a
-  word stays after the words that came before it.
+- An order that's refused as changed elsewhere closes its dialog, so that `r` works. That goes for Enter
+  with no words ordered, and for `x`, if only the file has an order. Orders that differ only in case are
+  the same.
 - An order may have a single word, but a row with none is refused. A repeated row for blanks or for an
   inclusion counts once. A keyword's row for an order or for blanks is refused.
 - Circles are judged by all the inclusions, even those that don't fit today's cards, and both by what
@@ -98,8 +99,7 @@
   included keyword is "1", or as a price "no amount".
 - The list of cards shows an ignored column if it has an order, and leaves out an ignored one of
   numbers.
-- An undo changes only the row of the file that its statement did. Undoing an order keeps any word that
-  has been added to it elsewhere since.
+- An undo changes only the row of the file that its statement did.
 - A statement counts for `u` if it changed the window or the file. If the file had it already, its undo
   has nothing to save, and the message says that the file keeps it.
 - After a reload, an undo gives the window what the file had before the statement.

@@ -58,7 +58,8 @@ Each of these is shown on its quality's row, and stays when the stance changes.
 
 - **`o` orders a column's words,** some or all, from least to most. Space adds the selected word to the
   end of the order or takes it out, and ← → move it. Enter saves, Esc abandons, and `x` takes the
-  order back.
+  order back. If the file's order isn't the one that this window shows, Enter and `x` save nothing, and
+  tell you to reload. Two orders are never merged.
 
   If the column is good, a later word is better. If it's bad or a price, an earlier one is, and as a
   price a blank is worse than any ordered word. Otherwise an ordered word is simply different from
@@ -155,11 +156,9 @@ These are only tested:
 
 - Reading the files and the costs' notation, including that a column of yes and no ranks like a keyword.
 - That an order, a `z` or an inclusion takes effect once it's saved, so that each card stands as it
-  would with all of that written in its row. Three steps are proved by themselves, but not that the
+  would with all of that written in its row. Two steps are proved by themselves, but not that the
   program puts them together rightly:
   - Recording a statement changes no other order, zero or inclusion.
-  - Merging a new order with the old one keeps every word of both, except those that the dialog listed
-    as left out. The words' places are only tested.
   - Given the inclusions that fit, a card gets all that they lead to from what it has, however long the
     chain. It gains a quality only if it has one that includes it.
 - What a save puts in the file, also with crashes, power cuts and several saves at once, and that the

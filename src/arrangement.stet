@@ -5,11 +5,9 @@ import ./cards { Quality }
 // `words` go from least to most. They're listed first, and then those that are left out.
 pub data Arrangement { column: Quality, words: List<Text>, left_out: List<Text> = [] }
 
-pub fn has_word(words: [Text], word: Str) -> Bool { find_word(words, word) is not none }
-
-fn find_word(words: [Text], word: Str) -> Size? {
+pub fn has_word(words: [Text], word: Str) -> Bool {
   key = unicode.name_key(word)
-  words.find_where(other => unicode.name_key(other) == key)
+  words.any(other => unicode.name_key(other) == key)
 }
 
 // Starts from the order that the column has, including the words that no card has any longer.
@@ -40,31 +38,4 @@ pub fn Arrangement.move(edit self, row: Size, step: Int) -> Size {
   if row >= @words.size or not (0 <= to < @words.size) { return row }
   @words.swap(row, to)
   to
-}
-
-pub fn Arrangement.emptied(self) -> Arrangement {
-  Arrangement { column: @column, words: [], left_out: @words + @left_out }
-}
-
-spec fn is_among(word: Text, words: [Text]) -> Bool {
-  any other in words { unicode.name_key(other) == unicode.name_key(word) }
-}
-
-// Returns the order that replaces `earlier`. That may have been saved by hand or in another window,
-// with words that the designer wasn't shown. Each of those stays after the ones that it followed.
-pub fn Arrangement.replacing(self, earlier: [Text]) -> List<Text> {
-  claim every word in @words { result.has(word) }
-  claim every word in earlier { is_among(word, result) or is_among(word, @left_out) }
-
-  var order = @words, next: Size = 0
-  for word in earlier {
-    if find_word(order, word) is some(at) {
-      next = max(next, at + 1)
-    } else if not has_word(@left_out, word) {
-      order.insert(next, word)
-      next += 1
-    }
-  }
-
-  order
 }

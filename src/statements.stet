@@ -2,7 +2,6 @@
 import csv
 import graph
 import unicode
-import ./arrangement { Arrangement }
 import ./cards { Number, Quality, QualityKey, Source }
 import ./compare { Stance }
 import ./sheet { Mistake, Row }
@@ -20,15 +19,15 @@ pub data Inclusion { whole: Quality, part: Quality }
 // Something that the designer states, changes or takes back.
 pub type Change =
   | stance(Quality, Stance?)
-  | order(Arrangement)
+  // With no words, the column has no order.
+  | order(Quality, words: List<Text>)
   | blanks(Quality, are_zero: Bool)
   | inclusion(Inclusion, holds: Bool)
 
 // Returns the quality on whose row the statement is made and shown.
 pub fn Change.quality(self) -> Quality {
   match self {
-    :stance(quality, _) | :blanks(quality, _) => quality
-    :order(arranged) => arranged.column
+    :stance(quality, _) | :order(quality, _) | :blanks(quality, _) => quality
     :inclusion(inclusion, _) => inclusion.whole
   }
 }
@@ -68,9 +67,7 @@ pub fn Statements.order_of(self, column: Quality) -> List<Text> {
   @orders.get(column.key())?.words else []
 }
 
-fn Statements.arrange(edit self, arranged: Arrangement) {
-  column = arranged.column
-  words = arranged.replacing(@order_of(column))
+fn Statements.arrange(edit self, column: Quality, words: [Text]) {
   if words.is_empty() {
     @orders.retain((key, _) => key != column.key())
   } else {
@@ -126,7 +123,7 @@ pub fn Statements.objection_to(self, change: Change) -> Text? {
 pub fn Statements.apply(edit self, change: Change) {
   // A change loses no other statement. `App.state` claims the same of the stances.
   claim every key: QualityKey {
-    (change is :order(arranged) and arranged.column.key() == key)
+    (change is :order(column, _) and column.key() == key)
       or @orders.get(key) == (old @orders).get(key)
   }
 
@@ -153,7 +150,7 @@ pub fn Statements.apply(edit self, change: Change) {
   match change {
     :stance(quality, some(stance)) => @state(quality, stance)
     :stance(quality, none) => @stances.retain((key, _) => key != quality.key())
-    :order(arranged) => @arrange(arranged)
+    :order(column, words) => @arrange(column, words)
     :blanks(column, true) => @zeros[column.key()] = column
     :blanks(column, false) => @zeros.retain((key, _) => key != column.key())
     :inclusion(inclusion, true) => @include(inclusion)
@@ -161,26 +158,26 @@ pub fn Statements.apply(edit self, change: Change) {
   }
 }
 
+// Whether these already say what a change would state.
+pub fn Statements.agree_with(self, change: Change) -> Bool {
+  match change {
+    :stance(quality, stance) => @stated(quality) == stance
+    :order(column, words) => keys_of(@order_of(column)) == keys_of(words)
+    :blanks(column, are_zero) => @counts_blanks_as_zero(column) == are_zero
+    :inclusion(inclusion, holds) => @includes(inclusion.whole, inclusion.part) == holds
+  }
+}
+
+fn keys_of(words: [Text]) -> List<Text> { words.map(word => unicode.name_key(word)) }
+
 // Returns the change that would put these back after `change`, or none if that changes nothing.
 pub fn Statements.reversal_of(self, change: Change) -> Change? {
+  if @agree_with(change) { return none }
   match change {
-    :stance(quality, stance) => {
-      earlier = @stated(quality)
-      if stance == earlier { none } else { :stance(quality, earlier) }
-    }
-    :order(arranged) => {
-      earlier = @order_of(arranged.column)
-      later = arranged.replacing(earlier)
-      if later == earlier { none } else { :order(Arrangement.new(arranged.column, earlier, later)) }
-    }
-    :blanks(column, are_zero) => {
-      were_zero = @counts_blanks_as_zero(column)
-      if are_zero == were_zero { none } else { :blanks(column, were_zero) }
-    }
-    :inclusion(inclusion, holds) => {
-      held = @includes(inclusion.whole, inclusion.part)
-      if holds == held { none } else { :inclusion(inclusion, held) }
-    }
+    :stance(quality, _) => :stance(quality, @stated(quality))
+    :order(column, _) => :order(column, @order_of(column))
+    :blanks(column, are_zero) => :blanks(column, not are_zero)
+    :inclusion(inclusion, holds) => :inclusion(inclusion, not holds)
   }
 }
 
@@ -233,8 +230,7 @@ pub fn read(text: Str) -> Statements {
 fn repetition(earlier: Statements, change: Change) -> Text? {
   match change {
     :stance(quality, _) if earlier.stated(quality) is not none => "{quality.name} is stated twice"
-    :order(Arrangement { column, .. }) if not earlier.order_of(column).is_empty() =>
-      "{column.name} has two orders"
+    :order(column, _) if not earlier.order_of(column).is_empty() => "{column.name} has two orders"
     else => none
   }
 }
@@ -297,7 +293,7 @@ fn read_order(column: Quality, cells: [Text], line: Size) -> Change {
     }
   }
 
-  :order(Arrangement { column, words })
+  :order(column, words)
 }
 
 fn read_blanks(column: Quality, rest: [Text], line: Size) -> Change {

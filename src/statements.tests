@@ -143,10 +143,10 @@ fn Drawn.change(self, names: [Text]) -> Change {
     :order(at, picks) => {
       // The dialog offers each word once, and no number.
       words = Set.of(picks.map(pick => names[pick])).keys()
-      :order(Arrangement {
-        column: Quality { source: :column, name: names[at] },
-        words: words.filter(word => Number.read(word) is none),
-      })
+      :order(
+        Quality { source: :column, name: names[at] },
+        words.filter(word => Number.read(word) is none),
+      )
     }
     :inclusion(source, at, part_source, part_at, holds) => :inclusion(
       Inclusion {

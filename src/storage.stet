@@ -8,15 +8,20 @@ pub data Files { cards: Path, qualities: Path }
 
 pub data Trouble { message: Text }
 
+// The file no longer has the statement that a change was meant to replace.
+pub data ChangedElsewhere {}
+
 fn mistake_in(path: Path, mistake: Mistake) -> Trouble {
   Trouble { message: "{path.display()}, {mistake.text()}" }
 }
 
 // A missing file of qualities means that none has been stated yet.
+fn Files.qualities_text(self) -> Text {
+  io.read_text(@qualities) catch io.Error { reason: :missing, .. } { "" }
+}
+
 pub fn Files.load(self) -> (Deck, Statements) {
-  (cards_text, qualities_text) = {
-    (io.read_text(@cards), io.read_text(@qualities) catch io.Error { reason: :missing, .. } { "" })
-  } catch e {
+  (cards_text, qualities_text) = (io.read_text(@cards), @qualities_text()) catch e {
     fail Trouble { message: e.unquoted() }
   }
 
@@ -25,12 +30,19 @@ pub fn Files.load(self) -> (Deck, Statements) {
   (deck, stated)
 }
 
+// Whether the file can be read, and says something else than this. It's for choosing a message
+// where nothing will be saved, since only `save` looks under the lock.
+pub fn Files.contradict(self, change: Change) -> Bool {
+  stated = statements.read(@qualities_text()) catch _ { return false }
+  not stated.agree_with(change)
+}
+
 const time_to_wait_for_lock = 2s
 
 // Changes one statement in the file as it is now, so that those made by hand or in another window
 // are kept, and count toward a circle. Returns the change that would put the file back, or none if
-// it already said this.
-pub fn Files.save(self, change: Change) -> ignorable Change? {
+// it already said this. If the file doesn't say what's `expected`, it's left as it is.
+pub fn Files.save(self, change: Change, expected: Change? = none) -> ignorable Change? {
   claim never uses files except [io.update]
   claim before io.update(path, _, _, _) { path == @qualities }
   claim succeeds == io.update returned _
@@ -39,15 +51,17 @@ pub fn Files.save(self, change: Change) -> ignorable Change? {
   io.update(@qualities, wait: time_to_wait_for_lock, saved => {
     text = (saved else []).utf8() else fail io.error(@qualities, :not_utf8)
     var stated = statements.read(text)
+    if expected is some(earlier) and not stated.agree_with(earlier) { fail ChangedElsewhere {} }
     if stated.objection_to(change) is some(message) { fail Trouble { message } }
     reversal = stated.reversal_of(change)
     stated.apply(change)
     stated.to_csv().into_bytes()
   }) catch e {
-    fail match e {
-      io.Error(failure) => Trouble { message: failure.unquoted() }
-      Trouble(trouble) => trouble
-      Mistake(mistake) => mistake_in(@qualities, mistake)
+    match e {
+      io.Error(failure) => fail Trouble { message: failure.unquoted() }
+      Mistake(mistake) => fail mistake_in(@qualities, mistake)
+      Trouble(trouble) => fail trouble
+      ChangedElsewhere(changed) => fail changed
     }
   }
 

@@ -14,14 +14,14 @@ import ./storage { Files }
 pub fn show(edit app: App, files: Files) {
   // A statement or an undo takes effect exactly when it has been saved.
   claim before App.state(_, change, reversal) {
-    last Files.save(_, change) returned found and found == reversal
+    last Files.save(_, change, _) returned found and found == reversal
   }
 
   claim before App.undo(_, reversal) {
-    if reversal is some(change) { last Files.save(_, change) returned _ }
+    if reversal is some(change) { last Files.save(_, change, _) returned _ }
   }
 
-  claim after Files.save(_, change) returned _ {
+  claim after Files.save(_, change, _) returned _ {
     App.state(_, change) called or App.undo(_, some(change)) called
   }
 

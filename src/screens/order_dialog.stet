@@ -3,6 +3,8 @@ import extra/term_ui as ui
 import extra/tui { Run }
 import /src/app { App, OrderDraft }
 import /src/arrangement { Arrangement, has_word }
+import /src/cards { Quality }
+import /src/statements { Change }
 import /src/storage { Files }
 import ./look
 import ./saving
@@ -28,18 +30,18 @@ pub fn show(edit app: App, files: Files) {
     arrange(edit draft)
     app.order_draft = draft
 
-    has_order = not app.statements.order_of(draft.arrangement.column).is_empty()
+    Arrangement { column, words, .. } = draft.arrangement
     if ui.is_pressed(:enter, help: "save") {
-      // With nothing stated and nothing taken back, an order that's saved elsewhere has to stay.
-      if has_order or not draft.arrangement.words.is_empty() {
-        save(edit app, draft.arrangement, files)
+      if not words.is_empty() or has_order_anywhere(app, column, files) {
+        save(edit app, :order(column, words), files)
       } else {
         app.order_draft = none
       }
     }
 
-    if has_order and ui.is_pressed(:char('x'), help: "take the order back") {
-      save(edit app, draft.arrangement.emptied(), files)
+    x_help = if app.statements.order_of(column).is_empty() { "" } else { "take the order back" }
+    if ui.is_pressed(:char('x'), help: x_help) and has_order_anywhere(app, column, files) {
+      save(edit app, :order(column, []), files)
     }
 
     if ui.is_pressed(:escape, help: "abandon") { app.order_draft = none }
@@ -78,7 +80,12 @@ fn line(draft: OrderDraft, row: Size) -> List<Run> {
   runs
 }
 
-// If saving fails, the dialog stays open, so that the work can be saved again.
-fn save(edit app: App, arranged: Arrangement, files: Files) {
-  if saving.state(edit app, :order(arranged), files) { app.order_draft = none }
+fn has_order_anywhere(app: App, column: Quality, files: Files) -> Bool {
+  not app.statements.order_of(column).is_empty() or files.contradict(:order(column, []))
+}
+
+// If saving fails, the dialog stays open, so that the work can be saved again. But it has to close
+// for a reload.
+fn save(edit app: App, change: Change, files: Files) {
+  if saving.state(edit app, change, files) is not :refused { app.order_draft = none }
 }

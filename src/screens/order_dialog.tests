@@ -108,7 +108,7 @@ test "Enter and x leave an order that another window has changed, until a reload
 test "an order isn't merged with one of words that the window doesn't show" {
   var driver = Driver.on_files(two_speeds, good)
   var second = Driver.on_files("{two_speeds}Blink,1R,instant\nSnap,1R,interrupt", good)
-  _ = second.press("so {down} \r")
+  _ = second.press("so{down.repeat(2)} {down.repeat(3)} \r")
 
   expect driver.press("so {down} \r").last() == stale and driver.unbeaten() == ["Crawl", "Dash"]
   expect saved() == "{good}column,speed,order,instant,interrupt\n"

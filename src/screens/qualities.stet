@@ -72,7 +72,9 @@ pub fn show(edit app: App, row: Size, files: Files) {
   for stance in Stance.all {
     if count > 0 and ui.is_pressed(:char(key_for(stance)), help: stance.name) {
       change = Change.stance(app.ranking.deck.qualities[selected], stance)
-      if saving.state(edit app, change, files) { app.quality_row = min(selected + 1, count - 1) }
+      if saving.state(edit app, change, files) is :saved {
+        app.quality_row = min(selected + 1, count - 1)
+      }
     }
   }
 

@@ -2,17 +2,35 @@
 // saved, so nothing that's on the screen can be lost.
 import /src/app { App }
 import /src/statements { Change, Statements }
-import /src/storage { Files, Trouble }
+import /src/storage { ChangedElsewhere, Files, Trouble }
 
-// Returns whether the change took effect.
-pub fn state(edit app: App, change: Change, files: Files) -> Bool {
-  reversal = save(change, app.statements, files) catch e {
-    app.notice = "Can't save that: {e.message}"
-    return false
+pub type Outcome = saved | refused | changed_elsewhere
+
+// An order replaces only the one that the window shows.
+pub fn state(edit app: App, change: Change, files: Files) -> Outcome {
+  quality = change.quality()
+  expected: Change? = if change is :order(_, _) {
+    :order(quality, app.statements.order_of(quality))
+  } else {
+    none
+  }
+
+  reversal = save(change, expected, app.statements, files) catch e {
+    match e {
+      Trouble(trouble) => {
+        app.notice = "Can't save that: {trouble.message}"
+        return :refused
+      }
+      ChangedElsewhere(_) => {
+        app.notice =
+          "Not saved: the order of {quality.name} was changed elsewhere. Press r to reload."
+        return :changed_elsewhere
+      }
+    }
   }
 
   app.state(change, reversal)
-  true
+  :saved
 }
 
 pub fn undo(edit app: App, files: Files) {
@@ -34,8 +52,13 @@ pub fn undo(edit app: App, files: Files) {
 
   subject = "the change to the {kind_of(latest.change)} of {latest.change.quality().name}"
   if latest.reversal is some(reversal) {
-    _ = save(reversal, app.statements, files) catch e {
-      app.notice = "Can't undo {subject}: {e.message}"
+    expected = if reversal is :order(_, _) { some(latest.change) } else { none }
+    _ = save(reversal, expected, app.statements, files) catch e {
+      app.notice = match e {
+        Trouble(trouble) => "Can't undo {subject}: {trouble.message}"
+        ChangedElsewhere(_) => "Can't undo {subject}: it was changed elsewhere."
+      }
+
       return
     }
 
@@ -48,14 +71,14 @@ pub fn undo(edit app: App, files: Files) {
 }
 
 // The file is checked as it's saved, but may no longer have all that this window shows.
-fn save(change: Change, shown: Statements, files: Files) -> Change? {
+fn save(change: Change, expected: Change?, shown: Statements, files: Files) -> Change? {
   if shown.objection_to(change) is some(message) { fail Trouble { message } }
-  files.save(change)
+  files.save(change, expected)
 }
 
 table kind_of(change: Change) -> Str {
   :stance(_, _)    => "stance"
-  :order(_)        => "order"
+  :order(_, _)     => "order"
   :blanks(_, _)    => "blanks"
   :inclusion(_, _) => "inclusions"
 }

@@ -160,20 +160,22 @@ test "a statement that the file already had is undone only in the window" {
   expect screen.join(" ").ends_with("of Flying, but the file already had it, and keeps it.")
 }
 
-test "undoing x leaves a word that the window hadn't loaded in its place" {
+test "x on an order that the window hadn't loaded leaves it in place, with nothing to undo" {
   var driver = Driver.on_files(speeds, ordered)
   by_hand = ordered.replace("slow,", "slow,brisk,")
   io.save("qualities.csv", by_hand)
   (keys, order) = each(("soxu", "slow < fast"), ("soxru", "slow < brisk < fast"))
-  expect driver.press(keys).has("order: {order} < instant") and saved() == by_hand
+  screen = driver.press(keys)
+  expect screen.has("order: {order} < instant") and saved() == by_hand
+  expect screen.last() == "Nothing to undo."
 }
 
-test "undoing an order keeps a word that was added to it elsewhere since" {
+test "an undo isn't merged with an order that was added to elsewhere since" {
   var driver = Driver.on_files(speeds, ordered)
   _ = driver.press("so{right}\r")
-  io.save("qualities.csv", saved().replace("instant", "instant,warp"))
-  _ = driver.press(each("u", "ru"))
-  expect saved() == ordered.replace("instant", "instant,warp")
+  by_hand = saved().replace("instant", "instant,warp")
+  io.save("qualities.csv", by_hand)
+  expect shows(driver.press(each("u", "ru")), "changed elsewhere") and saved() == by_hand
 }
 
 test "an undo that would make a circle, in the file or the window, is refused until it wouldn't" {
