@@ -1,6 +1,6 @@
 import io
 import system { FakeDisk }
-import /src/driver { Driver, down, escape, right, shows }
+import /src/driver { Driver, down, escape, right, shows, up }
 
 with Fs, Disk = FakeDisk.new()
 
@@ -131,7 +131,7 @@ test "an undo keeps the rows that were saved elsewhere since, which wait for a r
   var driver = Driver.on_files(fighters, both_good)
   _ = driver.press("sb")
   others = "column,health,bad\ncolumn,draw,blank,0\n"
-  io.save("qualities.csv", "{header}column,attack,{each("bad", "ignored")}\n{others}")
+  io.save("qualities.csv", "{header}column,attack,bad\n{others}")
   expect shows(driver.press("u"), "health column good")
   expect saved() == "{header}column,attack,good\n{others}"
 }
@@ -195,4 +195,77 @@ test "an undo that would make a circle, in the file or the window, is refused un
 
   io.save("qualities.csv", tempers)
   expect shows(driver.press("ru"), "Reckless keyword bad") and saved() == berserk_is_reckless
+}
+
+const attack_skipped = "attack was changed elsewhere, so u skipped the change to its stance."
+
+test "u skips a stance that another window has changed, and the next u goes further back" {
+  var driver = Driver.on_files(fighters, header), second = Driver.new(fighters, header)
+  _ = driver.press("{down}g{up}b")
+  (key, stance) = each(("p", "price"), ("i", "ignored"))
+  _ = second.press(key)
+  (reload, shown) = each(("", "bad"), ("r", stance))
+  (before, file) = (driver.press(reload), saved())
+
+  screen = driver.press("u")
+  expect screen.last() == attack_skipped and screen[..23] == before[..23] and saved() == file
+
+  undone = driver.press("u")
+  expect shows(undone, "health column not stated") and shows(undone, "attack column {shown}")
+  expect saved() == "{header}column,attack,{stance}\n"
+  expect driver.press("u").last() == "Nothing to undo."
+  expect shows(driver.press("r"), "attack column {stance}")
+}
+
+test "u doesn't bring an order back over one that was written by hand since" {
+  var driver = Driver.on_files(speeds, ordered)
+  _ = driver.press("sox")
+  by_hand = "{saved()}column,speed,order,instant,fast,slow\n"
+  io.save("qualities.csv", by_hand)
+  expect shows(driver.press(each("u", "ru")), "speed was changed elsewhere") and saved() == by_hand
+  expect driver.press("u").last() == "Nothing to undo."
+}
+
+test "u skips a z or an inclusion that was put back elsewhere" {
+  (cards, file, keys) =
+    each((fighters, both_good, "sz"), (berserkers, berserk_is_reckless, "sn \r"))
+  var driver = Driver.on_files(cards, file)
+  _ = driver.press(keys)
+  stated = driver.app.statements
+  io.save("qualities.csv", file)
+  expect shows(driver.press("u"), "changed elsewhere")
+  expect saved() == file and driver.app.statements == stated
+}
+
+test "a statement that the file already had is skipped too, once the file has lost it" {
+  var driver = Driver.on_files(fighters, header)
+  io.save("qualities.csv", both_good)
+  _ = driver.press(each("g", "gr"))
+  io.remove("qualities.csv")
+  screen = driver.press("u")
+  expect screen.last() == attack_skipped and shows(screen, "attack column good")
+  expect Fs.files.get("qualities.csv") is none
+}
+
+test "an inclusion that's back in the file is skipped, though the window would see a circle" {
+  var driver = Driver.on_files(berserkers, berserk_is_reckless)
+  _ = driver.press("sn \r")
+  io.save("qualities.csv", "{tempers}keyword,Reckless,includes,keyword,Berserk\n")
+  _ = driver.press("r")
+  io.save("qualities.csv", berserk_is_reckless)
+  expect shows(driver.press("u"), "Berserk was changed elsewhere")
+  expect driver.press("u").last() == "Nothing to undo." and saved() == berserk_is_reckless
+}
+
+test "an inclusion that was skipped stays in the window, and counts toward a circle there" {
+  var driver = Driver.on_files("{berserkers}Reckless", berserk_is_reckless)
+
+  // In the second case, taking the inclusion back changes only the window.
+  at_first = each(berserk_is_reckless, tempers)
+  io.save("qualities.csv", at_first)
+  _ = driver.press("sn \r{down}n \r")
+  io.save("qualities.csv", tempers)
+  expect shows(driver.press("u"), "Reckless was changed elsewhere")
+  expect shows(driver.press("u"), "this makes a circle") and saved() == tempers
+  expect shows(driver.press("ru"), "Undid the change") and saved() == at_first
 }
