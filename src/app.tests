@@ -2,7 +2,7 @@
 // The proofs cover the middle of that path, and neither end.
 import io
 import system { FakeDisk }
-import ./driver { Driver, down, right }
+import ./driver { Driver, down, right, shows }
 import ./compare { Stance }
 
 with Fs, Disk = FakeDisk.new()
@@ -26,8 +26,8 @@ type Step =
   | reload
   | restart
 
-// The stances that a statement replaced, in the file and on the screen.
-data Replaced { stat: Stat, saved: Stance?, shown: Stance? }
+// A statement, and the stances that it replaced in the file and on the screen.
+data Replaced { stat: Stat, stated: Stance, saved: Stance?, shown: Stance? }
 
 type Steps = List<Step> where it.size <= 12
 
@@ -120,6 +120,7 @@ test "the screen and the files agree with a model throughout a session" (steps: 
         if was_saved != stance or was_shown != stance {
           past.push(Replaced {
             stat,
+            stated: stance,
             saved: if was_saved == stance { none } else { was_saved },
             shown: was_shown,
           })
@@ -133,9 +134,12 @@ test "the screen and the files agree with a model throughout a session" (steps: 
         io.save("qualities.csv", saved.qualities_text())
       }
       :undo => {
-        expect driver.press("su").has("Nothing to undo.") == past.is_empty()
+        is_skipped = past.last() is some(last) and saved.stances[Int(last.stat)] != last.stated
+        answer = driver.press("su")
+        expect answer.has("Nothing to undo.") == past.is_empty()
+        expect shows(answer, "changed elsewhere") == is_skipped
         _ = driver.press("\r")
-        if past.pop() is some(replaced) {
+        if past.pop() is some(replaced) and not is_skipped {
           if replaced.saved is some(stance) { saved.stances[Int(replaced.stat)] = stance }
           if replaced.shown is some(stance) { shown.stances[Int(replaced.stat)] = stance }
         }

@@ -182,3 +182,93 @@ test "an order is saved just as it's shown, and only over the one that the windo
     }
   }
 }
+
+// The rows of a file, by the stance, order, z or inclusion that each is about.
+type Rows = Map<Text, Text>
+
+fn rows_in(text: Str) -> Rows {
+  Map.of(sheet.read_rows(text, "source"), row => {
+    naming_cells = match row.cells[2] {
+      "includes" => 5
+      "order" | "blank" => 3
+      else => 2
+    }
+
+    (row.cells[..naming_cells].join(","), row.cells.join(","))
+  })
+}
+
+data Held { file: Rows, window: Rows }
+
+fn held_by(driver: Driver) -> Held {
+  Held {
+    file: rows_in(io.read_text("qualities.csv")),
+    window: rows_in(driver.app.statements.to_csv()),
+  }
+}
+
+fn changed_subject(before: Rows, after: Rows) -> Text? {
+  (before.keys() + after.keys()).first_where(key => before.get(key) != after.get(key))
+}
+
+fn put_back(edit rows: Rows, subject: Str, earlier: Rows) {
+  if earlier.get(subject) is some(row) {
+    rows[subject] = row
+  } else {
+    _ = rows.swap_remove(subject)
+  }
+}
+
+data Made { subject: Text, before: Held, after: Held, is_reloaded: Bool = false }
+
+fn check_undo(edit driver: Driver, edit past: List<Made>) {
+  var expected = held_by(driver)
+  Act.undo.play(edit driver)
+  if past.pop() is some(made) {
+    Made { subject, before, after, is_reloaded } = made
+    is_as_left = expected.file.get(subject) == after.file.get(subject)
+    expect driver.app.notice.contains("changed elsewhere") == not is_as_left
+    if driver.app.notice.contains("makes a circle") {
+      past.push(made)
+    } else if is_as_left {
+      put_back(edit expected.file, subject, before.file)
+      if not is_reloaded {
+        put_back(edit expected.window, subject, before.window)
+      } else if before.file != after.file {
+        put_back(edit expected.window, subject, before.file)
+      }
+    }
+  }
+
+  expect held_by(driver) == expected
+}
+
+test "whatever two windows do, an undo replaces only what its statement left" (steps: Steps) {
+  set_time_limit(120s)
+  var windows = List.filled_by(2, _ => Driver.on_files(cards, about_other_cards))
+  var pasts = List.filled(2, List<Made>())
+  for step in steps {
+    edit driver = windows[step.window]
+    edit past = pasts[step.window]
+    if step.reloads_first {
+      _ = driver.press("{escape}{escape}r")
+      for edit made in past { made.is_reloaded = true }
+    }
+
+    if step.act is :undo {
+      check_undo(edit driver, edit past)
+      continue
+    }
+
+    before = held_by(driver)
+    step.act.play(edit driver, step.quality)
+    after = held_by(driver)
+    changed =
+      changed_subject(before.file, after.file) else changed_subject(before.window, after.window)
+    if changed is some(subject) { past.push(Made { subject, before, after }) }
+  }
+
+  for window in 0..2 {
+    for _ in 0..pasts[window].size { check_undo(edit windows[window], edit pasts[window]) }
+  }
+}
