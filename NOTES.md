@@ -2,9 +2,6 @@
 
 ## Open questions about the spec
 
-- Should an undo give way if that same statement has been changed since, by hand or in another window?
-  For now it puts back what was there before, and so replaces the later change, as stating it again
-  would. Refusing would put every earlier statement out of reach too.
 - What was "there before" if the file had been changed elsewhere, and the window hadn't reloaded it?
   For now the window and the file each get back their own, so that a wrong key and its undo lose
   nothing (rule 7). A quality can then be "not stated" on the screen while the file has its stance.
@@ -38,6 +35,8 @@
 18. Where a keyword is a price, a card that has it with no amount and one that gives an amount are never
     twins, and neither outclasses the other.
 19. The same goes for two cards of which only one has a keyword that's simply different or not stated.
+20. An undo replaces only what its statement left in the file, and an order only the one that the window
+    showed.
 
 ## Other rules
 
@@ -101,7 +100,12 @@
   numbers.
 - An undo changes only the row of the file that its statement did.
 - A statement counts for `u` if it changed the window or the file. If the file had it already, its undo
-  has nothing to save, and the message says that the file keeps it.
+  leaves the file as it is, and the message says that the file keeps it. It's still skipped if the file
+  has since lost it, and refused if the file can't be checked.
+- A skipped statement is never offered to `u` again, and stays in the window while those about other
+  things are undone. Skipping doesn't move the selection. It comes before refusing a circle.
+- A file of qualities that was deleted says nothing, so `u` skips a statement that left a row there. If
+  its folder is gone, `u` is refused.
 - After a reload, an undo gives the window what the file had before the statement.
 - An undo that would make a circle is refused. One that's refused, for any reason, is still the next
   to be undone.

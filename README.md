@@ -104,6 +104,9 @@ changed nothing, isn't counted. There's no redo.
 An undo is saved at once, and leaves the file's other statements alone. If it can't be saved, or would
 make a circle, a message says why and nothing changes, so you can try it again.
 
+If the file no longer says what your statement left there, `u` skips that statement, and says that it was
+changed elsewhere. The file and the window stay as they are, and the next `u` goes one further back.
+
 ## What's proved
 
 Before it ranks the cards, the program *fills in* what your orders, zeros and inclusions imply. It's

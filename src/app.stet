@@ -20,15 +20,21 @@ pub data OrderDraft { arrangement: Arrangement, on_cards: List<Text>, selected: 
 // taken back by mistake can be chosen again.
 pub data InclusionMenu { whole: Quality, choices: List<Quality>, selected: Size = 0 }
 
+// What an undo puts back in the window: all that it had, or, once a reload or a skipped undo has
+// put that out of date, at most the one statement.
+pub type Restored = all(Frozen<Statements>) | one(Change?)
+
 // A statement, and what was there before it. The file and the window are each put back to their
 // own, since the file may have had statements that the window hadn't loaded.
 pub data Undo {
   change: Change,
-  // What to save. This is none if the statement left the file as it was.
+  // What puts the file back. This is none if the statement left the file as it was.
   reversal: Change?,
-  // What the window had. A reload puts that out of date, and the window then follows the file.
-  shown: Frozen<Statements>?,
+  shown: Restored,
 }
+
+// With nothing to put back, saving the statement over itself finds whether the file still has it.
+pub fn Undo.to_save(self) -> Change { @reversal else @change }
 
 // The state is copied at each key, so the cards and the ranking are shared.
 pub type App {
@@ -148,7 +154,7 @@ pub fn App.state(edit self, change: Change, reversal: Change?) {
   }
 
   if reversal is not none or @statements.reversal_of(change) is not none {
-    @history.push(Undo { change, reversal, shown: Frozen.of(@statements) })
+    @history.push(Undo { change, reversal, shown: :all(Frozen.of(@statements)) })
   }
 
   @apply(change)
@@ -156,21 +162,29 @@ pub fn App.state(edit self, change: Change, reversal: Change?) {
 
 // Undoes the latest statement. The caller names what it saved, so that claims can tie the two
 // together.
-pub fn App.undo(edit self, saved: Change?) {
-  proved require @history.last() is some(next) and next.reversal == saved
+pub fn App.undo(edit self, saved: Change) {
+  proved require @history.last() is some(next) and next.to_save() == saved
   claim @written == old @written
-  claim if (old @history).last() is some(next) and next.shown is none and saved is some(change) {
+  claim if (old @history).last() is some(next) and next.shown is :one(some(change)) {
     App.apply(_, change) called
   }
 
   latest = @history.remove(@history.size - 1)
-  if latest.shown is some(shown) {
-    @rank_by(shown.value)
-  } else if saved is some(reversal) {
-    @apply(reversal)
+  match latest.shown {
+    :all(shown) => @rank_by(shown.value)
+    :one(some(change)) => @apply(change)
+    :one(none) => {}
   }
 
-  if @ranking.deck.position_of(latest.change.quality()) is some(row) { @quality_row = row }
+  if @ranking.deck.position_of(saved.quality()) is some(row) { @quality_row = row }
+}
+
+// Leaves the latest statement in the window, where undoing the earlier ones mustn't take it away.
+pub fn App.skip_undo(edit self) {
+  _ = @history.pop()
+  for edit undo in @history {
+    if undo.shown is :all(shown) { undo.shown = :one(shown.reversal_of(undo.change)) }
+  }
 }
 
 fn App.apply(edit self, change: Change) {
@@ -199,7 +213,7 @@ pub fn undo_restores_standings(take app: App, change: Change, reversal: Change?)
   (earlier, count) = (app.ranking, app.history.size)
   app.state(change, reversal)
   if app.history.size == count { return true }
-  app.undo(reversal)
+  app.undo(reversal else change)
   app.ranking == earlier
 }
 
@@ -232,7 +246,7 @@ pub fn App.reload(edit self, take deck: Deck, take statements: Statements) {
   selected_card = @selected_card()
   (@ranking, @statements) = (rank(deck, statements), statements)
   @written = Frozen.of(deck)
-  for edit undo in @history { undo.shown = none }
+  for edit undo in @history { undo.shown = :one(undo.reversal) }
 
   @pinned = find_again(@pinned, earlier.deck, @ranking.deck)
   @trail = reopened(@trail, earlier.deck, @ranking, @pinned)

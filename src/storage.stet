@@ -30,8 +30,8 @@ pub fn Files.load(self) -> (Deck, Statements) {
   (deck, stated)
 }
 
-// Whether the file can be read, and says something else than this. It's for choosing a message
-// where nothing will be saved, since only `save` looks under the lock.
+// Whether the file can be read, and says something else than this. Use it only where nothing will
+// be saved, since this doesn't take the lock.
 pub fn Files.contradict(self, change: Change) -> Bool {
   stated = statements.read(@qualities_text()) catch _ { return false }
   not stated.agree_with(change)
@@ -41,7 +41,8 @@ const time_to_wait_for_lock = 2s
 
 // Changes one statement in the file as it is now, so that those made by hand or in another window
 // are kept, and count toward a circle. Returns the change that would put the file back, or none if
-// it already said this. If the file doesn't say what's `expected`, it's left as it is.
+// it already said this. If the file doesn't say what's `expected`, or that's the change itself,
+// it's left as it is.
 pub fn Files.save(self, change: Change, expected: Change? = none) -> ignorable Change? {
   claim never uses files except [io.update]
   claim before io.update(path, _, _, _) { path == @qualities }
@@ -52,6 +53,7 @@ pub fn Files.save(self, change: Change, expected: Change? = none) -> ignorable C
     text = (saved else []).utf8() else fail io.error(@qualities, :not_utf8)
     var stated = statements.read(text)
     if expected is some(earlier) and not stated.agree_with(earlier) { fail ChangedElsewhere {} }
+    if expected == change and saved is some(bytes) { return copy bytes }
     if stated.objection_to(change) is some(message) { fail Trouble { message } }
     reversal = stated.reversal_of(change)
     stated.apply(change)

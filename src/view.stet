@@ -17,12 +17,10 @@ pub fn show(edit app: App, files: Files) {
     last Files.save(_, change, _) returned found and found == reversal
   }
 
-  claim before App.undo(_, reversal) {
-    if reversal is some(change) { last Files.save(_, change, _) returned _ }
-  }
+  claim before App.undo(_, change) { last Files.save(_, change, _) returned _ }
 
   claim after Files.save(_, change, _) returned _ {
-    App.state(_, change) called or App.undo(_, some(change)) called
+    App.state(_, change) called or App.undo(_, change) called
   }
 
   ui.intercept_keys(_ => {

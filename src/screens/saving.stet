@@ -1,6 +1,6 @@
 // The only ways in which a screen changes what has been stated. Each takes effect only once it's
 // saved, so nothing that's on the screen can be lost.
-import /src/app { App }
+import /src/app { App, Undo }
 import /src/statements { Change, Statements }
 import /src/storage { ChangedElsewhere, Files, Trouble }
 
@@ -8,22 +8,15 @@ pub type Outcome = saved | refused | changed_elsewhere
 
 // An order replaces only the one that the window shows.
 pub fn state(edit app: App, change: Change, files: Files) -> Outcome {
-  quality = change.quality()
-  expected: Change? = if change is :order(_, _) {
-    :order(quality, app.statements.order_of(quality))
-  } else {
-    none
-  }
-
-  reversal = save(change, expected, app.statements, files) catch e {
+  reversal = save_statement(change, app.statements, files) catch e {
     match e {
       Trouble(trouble) => {
         app.notice = "Can't save that: {trouble.message}"
         return :refused
       }
       ChangedElsewhere(_) => {
-        app.notice =
-          "Not saved: the order of {quality.name} was changed elsewhere. Press r to reload."
+        name = change.quality().name
+        app.notice = "Not saved: the order of {name} was changed elsewhere. Press r to reload."
         return :changed_elsewhere
       }
     }
@@ -33,16 +26,27 @@ pub fn state(edit app: App, change: Change, files: Files) -> Outcome {
   :saved
 }
 
+// The file is checked for a circle as it's saved, but may no longer have all that this window
+// shows.
+fn save_statement(change: Change, shown: Statements, files: Files) -> Change? {
+  if shown.objection_to(change) is some(message) { fail Trouble { message } }
+  :order(column, _) = change else return files.save(change)
+  files.save(change, expected: :order(column, shown.order_of(column)))
+}
+
 pub fn undo(edit app: App, files: Files) {
-  // It's done exactly when its save succeeds, unless there's nothing to save.
-  claim if (old app.history).last() is some(next)
-      and (next.reversal is none or Files.save returned _) {
+  // It's done exactly when its save succeeds. Otherwise it's refused or skipped.
+  claim if (old app.history).last() is some(next) and Files.save returned _ {
     identical(app.history + [next], old app.history)
-      and if next.shown is some(shown) { identical(app.statements, shown.value) }
+      and if next.shown is :all(shown) { identical(app.statements, shown.value) }
   } else {
-    identical(app.history, old app.history)
-      and identical(app.statements, old app.statements)
+    identical(app.statements, old app.statements)
       and app.ranking == old app.ranking
+      and if App.skip_undo called {
+        app.history.size == (old app.history).size - 1
+      } else {
+        identical(app.history, old app.history)
+      }
   }
 
   latest = app.history.last() else {
@@ -50,30 +54,37 @@ pub fn undo(edit app: App, files: Files) {
     return
   }
 
-  subject = "the change to the {kind_of(latest.change)} of {latest.change.quality().name}"
-  if latest.reversal is some(reversal) {
-    expected = if reversal is :order(_, _) { some(latest.change) } else { none }
-    _ = save(reversal, expected, app.statements, files) catch e {
-      app.notice = match e {
-        Trouble(trouble) => "Can't undo {subject}: {trouble.message}"
-        ChangedElsewhere(_) => "Can't undo {subject}: it was changed elsewhere."
+  (kind, name) = (kind_of(latest.change), latest.change.quality().name)
+  subject = "the change to the {kind} of {name}"
+  save_undo(latest, app.statements, files) catch e {
+    match e {
+      Trouble(trouble) => app.notice = "Can't undo {subject}: {trouble.message}"
+      ChangedElsewhere(_) => {
+        app.notice = "{name} was changed elsewhere, so u skipped the change to its {kind}."
+        app.skip_undo()
       }
-
-      return
     }
 
-    app.notice = "Undid {subject}."
-  } else {
-    app.notice = "Undid {subject}, but the file already had it, and keeps it."
+    return
   }
 
-  app.undo(latest.reversal)
+  app.notice = if latest.reversal is none {
+    "Undid {subject}, but the file already had it, and keeps it."
+  } else {
+    "Undid {subject}."
+  }
+
+  app.undo(latest.to_save())
 }
 
-// The file is checked as it's saved, but may no longer have all that this window shows.
-fn save(change: Change, expected: Change?, shown: Statements, files: Files) -> Change? {
-  if shown.objection_to(change) is some(message) { fail Trouble { message } }
-  files.save(change, expected)
+fn save_undo(latest: Undo, shown: Statements, files: Files) {
+  if latest.shown is :one(some(change)) and shown.objection_to(change) is some(message) {
+    // An undo that's skipped makes no circle.
+    if files.contradict(latest.change) { fail ChangedElsewhere {} }
+    fail Trouble { message }
+  }
+
+  files.save(latest.to_save(), expected: latest.change)
 }
 
 table kind_of(change: Change) -> Str {

@@ -160,6 +160,17 @@ test "a statement that the file already had is undone only in the window" {
   expect screen.join(" ").ends_with("of Flying, but the file already had it, and keeps it.")
 }
 
+test "an undo with nothing to put back in the file has to read it, and doesn't rewrite it" {
+  var driver = Driver.on_files(birds, header)
+  by_hand = "{header}Keyword,FLYING,good,,"
+  io.save("qualities.csv", by_hand)
+  _ = driver.press("g")
+  io.save("qualities.csv", "my notes")
+  expect shows(driver.press("u"), "Can't undo")
+  io.save("qualities.csv", by_hand)
+  expect shows(driver.press("u"), "Flying keyword not stated") and saved() == by_hand
+}
+
 test "x on an order that the window hadn't loaded leaves it in place, with nothing to undo" {
   var driver = Driver.on_files(speeds, ordered)
   by_hand = ordered.replace("slow,", "slow,brisk,")
