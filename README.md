@@ -150,9 +150,12 @@ differ from the file if that has been changed elsewhere since the last reload.
   changes neither the cards nor the statements.
 - A stance takes effect exactly when saving it has succeeded.
 - After a statement and its undo, with nothing in between, every card stands as it did before.
-- An undo takes effect exactly when saving it has succeeded, or there's nothing to save because the file
-  already had the statement. Each undo goes back by just one statement. One that fails changes neither
-  the statements, nor the ranking, nor what's left to undo.
+- An undo takes effect exactly when saving it has succeeded, and goes back by just one statement. One
+  that's refused or skipped changes neither the statements nor the ranking. A refusal leaves all that
+  there was to undo, and a skip leaves one statement fewer.
+- An undo asks to replace only what its statement left, and an order only the one that the window shows.
+  Checking that against the file is only tested. A statement that isn't saved changes no standing, and
+  doesn't count for `u`.
 - Saving a statement or an undo is the only time that the program writes a file.
 
 These are only tested:
@@ -161,7 +164,8 @@ These are only tested:
 - That an order, a `z` or an inclusion takes effect once it's saved, so that each card stands as it
   would with all of that written in its row. Two steps are proved by themselves, but not that the
   program puts them together rightly:
-  - Recording a statement changes no other order, zero or inclusion.
+  - Recording a statement changes no other order, zero or inclusion, and an order is recorded just as
+    it's given.
   - Given the inclusions that fit, a card gets all that they lead to from what it has, however long the
     chain. It gains a quality only if it has one that includes it.
 - What a save puts in the file, also with crashes, power cuts and several saves at once, and that the

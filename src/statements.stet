@@ -127,6 +127,9 @@ pub fn Statements.apply(edit self, change: Change) {
       or @orders.get(key) == (old @orders).get(key)
   }
 
+  // An order is kept just as it's given, so no rank is made up.
+  claim if change is :order(column, words) { @order_of(column) == words }
+
   claim every other: Quality {
     @counts_blanks_as_zero(other)
       == if change is :blanks(column, are_zero) and other.is_same_as(column) {

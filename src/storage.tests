@@ -122,3 +122,30 @@ test "whatever fails meanwhile, windows that state and undo at once lose nothing
     expect saved_stance(name) == :good or (not undone[at] and saved_stance(name) == :bad)
   }
 }
+
+const speed = Quality { source: :column, name: "speed" }
+const orders: List<List<Text>> = [["slow", "fast"], ["instant", "interrupt"], ["fast", "slow"]]
+
+fn order_at_once() -> List<Bool> {
+  tasks.map(orders, words => {
+    files().save(:order(speed, words), expected: :order(speed, [])) catch _ { return false }
+    true
+  })
+}
+
+test "of the windows that would replace one statement together, just one does" {
+  io.save("cards.csv", "name")
+  saved = order_at_once()
+  kept = files().load().1.order_of(speed)
+  expect saved.has(true) and orders.map(words => words == kept) == saved
+}
+
+test "whatever fails meanwhile, a saved order isn't replaced by a window that didn't show it" {
+  io.save("cards.csv", "name")
+  var saved = List<Bool>()
+  simulate(() => { saved = order_at_once() })
+
+  kept = files().load().1.order_of(speed)
+  expect kept.is_empty() or orders.has(kept)
+  for at, words in orders { expect not saved[at] or kept == words }
+}

@@ -6,8 +6,18 @@ import /src/storage { ChangedElsewhere, Files, Trouble }
 
 pub type Outcome = saved | refused | changed_elsewhere
 
-// An order replaces only the one that the window shows.
 pub fn state(edit app: App, change: Change, files: Files) -> Outcome {
+  // An order may replace only the one that the window shows.
+  claim before Files.save(_, saved, expected) {
+    if saved is :order(column, _) {
+      expected == Change.order(column, (old app.statements).order_of(column))
+    }
+  }
+
+  claim if not Files.save returned _ {
+    app.ranking == old app.ranking and identical(app.history, old app.history)
+  }
+
   reversal = save_statement(change, app.statements, files) catch e {
     match e {
       Trouble(trouble) => {
@@ -35,6 +45,11 @@ fn save_statement(change: Change, shown: Statements, files: Files) -> Change? {
 }
 
 pub fn undo(edit app: App, files: Files) {
+  // It may replace only what its statement left in the file.
+  claim before Files.save(_, _, expected) {
+    (old app.history).last() is some(next) and expected == next.change
+  }
+
   // It's done exactly when its save succeeds. Otherwise it's refused or skipped.
   claim if (old app.history).last() is some(next) and Files.save returned _ {
     identical(app.history + [next], old app.history)
@@ -42,7 +57,7 @@ pub fn undo(edit app: App, files: Files) {
   } else {
     identical(app.statements, old app.statements)
       and app.ranking == old app.ranking
-      and if App.skip_undo called {
+      and if (save_undo failed ChangedElsewhere) {
         app.history.size == (old app.history).size - 1
       } else {
         identical(app.history, old app.history)
