@@ -8,6 +8,8 @@ import settings
 import tasks
 import extra/tui
 
+const qualities: Path = "stated/qualities.csv"
+
 // Plays the program's output on `screen`, which is a terminal emulator, until that shows `text`.
 fn wait_for(terminal: net.Conn, edit screen: tui.Pane, text: Str) {
   while not screen.frame(0).text().contains(text) {
@@ -35,7 +37,7 @@ fn run_on<E>(cards: Str, play: fn(net.Conn, edit tui.Pane) fails E) {
 
   io.save("cards.csv", cards)
   :started(child) =
-    exec.start("{program} cards.csv qualities.csv", options) else panic("it didn't start")
+    exec.start("{program} cards.csv stated/qualities.csv", options) else panic("it didn't start")
   terminal = Exec.stream(child, :input) else panic("it has no terminal")
   var screen = tui.Pane.new(80, 24, 0)
   play(terminal, edit screen)
@@ -76,13 +78,14 @@ const all_statements = """
   """
 
 fn main() {
+  io.make_folders("stated")
   run_on(chain_of_cards(3000), (terminal, edit screen) => {
     wait_for(terminal, edit screen, "not stated")
     terminal.add("g\r".bytes)
     wait_for(terminal, edit screen, "Outclasses 2999 cards")
     terminal.add("\r".bytes)
     wait_for(terminal, edit screen, "Card 3000 outclasses Card 2999.")
-    if io.read_text("qualities.csv") != first_statement { panic("the stance wasn't saved") }
+    if io.read_text(qualities) != first_statement { panic("the stance wasn't saved") }
   })
 
   // Each statement halves the number of cards that are unbeaten.
@@ -93,7 +96,7 @@ fn main() {
       wait_for(terminal, edit screen, "Outclassed: {outclassed} of 3000")
     }
 
-    if io.read_text("qualities.csv") != all_statements { panic("a statement wasn't saved") }
+    if io.read_text(qualities) != all_statements { panic("a statement wasn't saved") }
 
     for outclassed in [2250, 1500, 0] {
       terminal.add("uu".bytes)
@@ -103,6 +106,37 @@ fn main() {
     // The first run's stance is out of this one's reach.
     terminal.add("u".bytes)
     wait_for(terminal, edit screen, "Nothing to undo.")
-    if io.read_text("qualities.csv") != first_statement { panic("an undo wasn't saved") }
+    if io.read_text(qualities) != first_statement { panic("an undo wasn't saved") }
+  })
+
+  // A folder that's gone is a failure, and not a change made elsewhere.
+  run_on(chain_of_cards(3000), (terminal, edit screen) => {
+    wait_for(terminal, edit screen, "Outclasses 2999 cards")
+    terminal.add("sb\r".bytes)
+    wait_for(terminal, edit screen, "Card 1 ")
+    io.rename("stated", "moved")
+    terminal.add("su".bytes)
+    wait_for(terminal, edit screen, "Can't undo")
+
+    io.rename("moved", "stated")
+    by_hand = "column,health,good\n"
+    io.save(qualities, io.read_text(qualities) + by_hand)
+    terminal.add("u".bytes)
+    wait_for(terminal, edit screen, "Undid the change")
+    if io.read_text(qualities) != first_statement + by_hand { panic("a stance was lost") }
+  })
+
+  run_on(cards_of_eight_kinds(3000), (terminal, edit screen) => {
+    wait_for(terminal, edit screen, "Outclassed: 0 of 3000")
+    terminal.add("o \x1b[B \r".bytes)
+    wait_for(terminal, edit screen, "order: slow < fast")
+    by_hand = "{first_statement}column,speed,order,fast,slow\n"
+    io.save(qualities, by_hand)
+    for (keys, message) in [("ox", "Press r to reload."), ("u", "so u skipped")] {
+      terminal.add(keys.bytes)
+      wait_for(terminal, edit screen, message)
+    }
+
+    if io.read_text(qualities) != by_hand { panic("an order was overwritten") }
   })
 }
