@@ -183,7 +183,9 @@ pub fn App.undo(edit self, saved: Change) {
 pub fn App.skip_undo(edit self) {
   _ = @history.pop()
   for edit undo in @history {
-    if undo.shown is :all(shown) { undo.shown = :one(shown.reversal_of(undo.change)) }
+    if undo.shown is :all(shown) {
+      undo.shown = :one(shown.reversal_of(undo.change) else undo.change)
+    }
   }
 }
 

@@ -280,3 +280,13 @@ test "an inclusion that was skipped stays in the window, and counts toward a cir
   expect shows(driver.press("u"), "this makes a circle") and saved() == tempers
   expect shows(driver.press("ru"), "Undid the change") and saved() == at_first
 }
+
+test "after a skip, an earlier statement of that stance gives the file and the window their own" {
+  var driver = Driver.on_files(fighters, both_good)
+  by_hand = both_good.replace("attack,good", "attack,price")
+  io.save("qualities.csv", by_hand)
+  _ = driver.press("sg{up}b")
+  io.save("qualities.csv", both_good)
+  expect driver.press("u").last() == attack_skipped
+  expect shows(driver.press("u"), "attack column good") and saved() == by_hand
+}
