@@ -102,8 +102,8 @@
 - A statement counts for `u` if it changed the window or the file. If the file had it already, its undo
   leaves the file as it is, and the message says that the file keeps it. It's still skipped if the file
   has since lost it, and refused if the file can't be checked.
-- A skipped statement is never offered to `u` again, and stays in the window while those about other
-  things are undone. Skipping doesn't move the selection. It comes before refusing a circle.
+- A skipped statement is never offered to `u` again, and undoing statements about other things doesn't
+  take it from the window. Skipping doesn't move the selection. It comes before refusing a circle.
 - A file of qualities that was deleted says nothing, so `u` skips a statement that left a row there. If
   its folder is gone, `u` is refused.
 - After a reload, an undo gives the window what the file had before the statement.

@@ -170,8 +170,8 @@ These are only tested:
     chain. It gains a quality only if it has one that includes it.
 - What a save puts in the file, also with crashes, power cuts and several saves at once, and that the
   file still opens afterward. That includes finding and refusing a circle.
-- Which statements count for `u`, and that an undo puts the right thing back in the file, and in the
-  window after a reload.
+- Which statements count for `u`, which it skips, and that an undo puts the right thing back in the file,
+  and in the window after a reload or a skip.
 - What each key does, including that a statement or an undo isn't refused without cause.
 - Drawing the lists, counts and comparisons, the order of the menus, and that they repeat nothing.
 - Finding the open and pinned cards again after a reload, and keeping what's selected.

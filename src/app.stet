@@ -163,7 +163,7 @@ pub fn App.state(edit self, change: Change, reversal: Change?) {
 // Undoes the latest statement. The caller names what it saved, so that claims can tie the two
 // together.
 pub fn App.undo(edit self, saved: Change) {
-  proved require @history.last() is some(next) and next.to_save() == saved
+  proved require @history.last() is some(next) and (next.reversal else next.change) == saved
   claim @written == old @written
   claim if (old @history).last() is some(next) and next.shown is :one(some(change)) {
     App.apply(_, change) called
