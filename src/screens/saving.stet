@@ -57,7 +57,7 @@ pub fn undo(edit app: App, files: Files) {
   } else {
     identical(app.statements, old app.statements)
       and app.ranking == old app.ranking
-      and if (save_undo failed ChangedElsewhere) {
+      and if save_undo failed ChangedElsewhere(_) {
         app.history.size == (old app.history).size - 1
       } else {
         identical(app.history, old app.history)
