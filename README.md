@@ -107,6 +107,22 @@ make a circle, a message says why and nothing changes, so you can try it again.
 If the file no longer says what your statement left there, `u` skips that statement, and says that it was
 changed elsewhere. The file and the window stay as they are, and the next `u` goes one further back.
 
+## Limits
+
+- Every capital in a cost is a resource, so `XR` and `FREE` are dearer than `R`. A cost that's still blank
+  is free.
+- A point is always a decimal point, so `2.500` is less than `300`, in a file with semicolons too.
+- Emptying or deleting the file of qualities drops its statements with no warning.
+- One odd cell in a column of yes and no turns off its inclusions, and only the screen of qualities
+  says so.
+- An undo that would make a circle blocks the earlier ones until the circle is gone.
+- Slips that are still valid CSV, such as an unquoted comma or a repeated header, get no warning. Lines
+  that end in CR alone are refused.
+- Ranking is slow with many different choices in costs, or many keywords on thousands of cards. It
+  compares every pair, at the start and after each statement, undo or reload. That takes about 10 ms for
+  300 cards, and a second for 3,000, or 10 to 15 times as long with 300 different keywords. With up to
+  eight of `(W/U/B/R/G)` on each of 300 cards it takes six to nine seconds, and wider choices take longer.
+
 ## What's proved
 
 Before it ranks the cards, the program *fills in* what your orders, zeros and inclusions imply. It's
@@ -179,14 +195,6 @@ These are only tested:
 Costs, rankings, sheets and whole sessions are also tested against plain models. Matching names
 without regard to case relies on Stet's `unicode.name_key`. It isn't proved that the program never
 panics. That the file of cards can't be written is enforced at run time, by package.stet's limits.
-
-Ranking compares every pair, at the start and after each statement or undo. That takes about 10 ms for
-300 cards, and a second for 3,000, or 10 to 15 times as long with 300 different keywords.
-
-A cost is multiplied out into its ways to pay, so ranking is slower if costs have many different
-choices. With eight pairs such as `(R/G)` on each of 300 cards it takes about half a second, with up to
-eight of `(W/U/B/R/G)` six seconds, and with up to seven choices of seven letters over half a minute.
-A number, which means resources of any kind, takes no extra time.
 
 ## The code
 
