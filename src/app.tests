@@ -2,7 +2,7 @@
 // The proofs cover the middle of that path, and neither end.
 import io
 import system { FakeDisk }
-import ./driver { Driver, down, right, shows }
+import ./driver { Driver, down, header, right, save_by_hand, saved, shows }
 import ./compare { Stance }
 
 with Fs, Disk = FakeDisk.new()
@@ -40,7 +40,7 @@ fn Game.cards_text(self) -> Text {
 fn Game.amounts(self, card: Stats) -> List<Text> { @columns.map(stat => "{card[Int(stat)]}") }
 
 fn Game.qualities_text(self) -> Text {
-  "source,quality,stance\ncolumn,attack,{@stances[0]}\ncolumn,health,{@stances[1]}\n"
+  "{header}column,attack,{@stances[0]}\ncolumn,health,{@stances[1]}\n"
 }
 
 fn Game.is_no_worse(self, ours: Stats, theirs: Stats) -> Bool {
@@ -96,27 +96,27 @@ fn Game.row(self, at: Size) -> Text {
 }
 
 fn start_on_all_cards() -> Driver {
-  var driver = Driver.new(io.read_text("cards.csv"), io.read_text("qualities.csv"))
+  var driver = Driver.new(io.read_text("cards.csv"), saved())
   _ = driver.press(right.repeat(4))
   driver
 }
 
 test "the screen and the files agree with a model throughout a session" (steps: Steps) {
   set_time_limit(120s)
-  var saved = Game {
+  var on_disk = Game {
     cards: [[2, 0], [1, 1], [1, 0]],
     stances: [:good, :good],
     columns: [:attack, :health],
   }
 
-  io.save("cards.csv", saved.cards_text())
-  io.save("qualities.csv", saved.qualities_text())
-  var shown = copy saved, driver = start_on_all_cards(), past = List<Replaced>()
+  io.save("cards.csv", on_disk.cards_text())
+  save_by_hand(on_disk.qualities_text())
+  var shown = copy on_disk, driver = start_on_all_cards(), past = List<Replaced>()
   for step in steps {
     match step {
       :state(stat, stance) => {
         _ = driver.press("s{if stat == shown.columns[0] { "" } else { down }}{stance.name[..1]}\r")
-        (was_saved, was_shown) = (saved.stances[Int(stat)], shown.stances[Int(stat)])
+        (was_saved, was_shown) = (on_disk.stances[Int(stat)], shown.stances[Int(stat)])
         if was_saved != stance or was_shown != stance {
           past.push(Replaced {
             stat,
@@ -126,45 +126,45 @@ test "the screen and the files agree with a model throughout a session" (steps: 
           })
         }
 
-        saved.stances[Int(stat)] = stance
+        on_disk.stances[Int(stat)] = stance
         shown.stances[Int(stat)] = stance
       }
       :state_by_hand(stat, stance) => {
-        saved.stances[Int(stat)] = stance
-        io.save("qualities.csv", saved.qualities_text())
+        on_disk.stances[Int(stat)] = stance
+        save_by_hand(on_disk.qualities_text())
       }
       :undo => {
-        is_skipped = past.last() is some(last) and saved.stances[Int(last.stat)] != last.stated
+        is_skipped = past.last() is some(last) and on_disk.stances[Int(last.stat)] != last.stated
         answer = driver.press("su")
         expect answer.has("Nothing to undo.") == past.is_empty()
         expect shows(answer, "changed elsewhere") == is_skipped
         _ = driver.press("\r")
         if past.pop() is some(replaced) and not is_skipped {
-          if replaced.saved is some(stance) { saved.stances[Int(replaced.stat)] = stance }
+          if replaced.saved is some(stance) { on_disk.stances[Int(replaced.stat)] = stance }
           if replaced.shown is some(stance) { shown.stances[Int(replaced.stat)] = stance }
         }
       }
       :add_card(card) => {
-        saved.cards.insert(0, card)
-        io.save("cards.csv", saved.cards_text())
+        on_disk.cards.insert(0, card)
+        io.save("cards.csv", on_disk.cards_text())
       }
       :swap_columns => {
-        saved.columns.reverse()
-        io.save("cards.csv", saved.cards_text())
+        on_disk.columns.reverse()
+        io.save("cards.csv", on_disk.cards_text())
       }
       :reload => {
         _ = driver.press("r")
-        shown = copy saved
+        shown = copy on_disk
         for edit replaced in past { replaced.shown = replaced.saved }
       }
-      :restart => (shown, driver, past) = (copy saved, start_on_all_cards(), [])
+      :restart => (shown, driver, past) = (copy on_disk, start_on_all_cards(), [])
     }
 
     screen = driver.press("")
     expect screen[0] == shown.tab_titles()
     expect screen[3..4 + shown.cards.size]
       == List.filled_by(shown.cards.size, at => shown.row(at)) + [""]
-    expect io.read_text("qualities.csv") == saved.qualities_text()
-    expect io.read_text("cards.csv") == saved.cards_text()
+    expect saved() == on_disk.qualities_text()
+    expect io.read_text("cards.csv") == on_disk.cards_text()
   }
 }

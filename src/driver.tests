@@ -1,4 +1,4 @@
-// Runs the view with no terminal, for the tests of each screen.
+// What the tests share: sample files, and a Driver, which runs the view with no terminal.
 import io
 import extra/term_ui as ui
 import extra/tui { Frame }
@@ -36,6 +36,15 @@ pub const sample_qualities = """
   keyword,Armor,good
   """
 
+// The first line of a file of qualities.
+pub const header = "source,quality,stance\n"
+
+// Returns what the file of qualities holds now.
+pub fn saved() -> Text { io.read_text("qualities.csv") }
+
+// Replaces the file of qualities, without any window's knowing.
+pub fn save_by_hand(qualities: Str) { io.save("qualities.csv", qualities) }
+
 pub data Driver { app: App, session: ui.Session }
 
 pub fn Driver.new(cards: Str = sample_cards, qualities: Str = sample_qualities) -> Driver {
@@ -48,7 +57,7 @@ pub fn Driver.new(cards: Str = sample_cards, qualities: Str = sample_qualities) 
 // Puts the files on the disk too, for a test that reloads or saves.
 pub fn Driver.on_files(cards: Str, qualities: Str) -> Driver {
   io.save("cards.csv", cards)
-  io.save("qualities.csv", qualities)
+  save_by_hand(qualities)
   Driver.new(cards, qualities)
 }
 

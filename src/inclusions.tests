@@ -1,10 +1,8 @@
 import io
 import system { FakeDisk }
-import ./driver { Driver, down, right, shows }
+import ./driver { Driver, down, header, right, saved, shows }
 
 with Fs, Disk = FakeDisk.new()
-
-const header = "source,quality,stance\n"
 
 test "an included keyword counts as written by itself, unless the card gives it an amount" {
   var driver = Driver.new(
@@ -47,7 +45,7 @@ test "a column includes another while both are of yes and no, and the row is kep
   expect driver.press("s{down}g")
     .join(" ")
     .contains("includes reach (column) (doesn't fit the cards)")
-  expect io.read_text("qualities.csv").ends_with(flying_includes_reach)
+  expect saved().ends_with(flying_includes_reach)
 
   io.save("cards.csv", birds)
   _ = driver.press("r")

@@ -2,11 +2,12 @@
 import sockets { FakeSignals }
 import system { FakeDisk, FakeEnv, FakeLog, FakeStdin, FakeStdout }
 import unix { FakeTerminal }
+import ./driver { header }
 
 fn disk_with_cards() -> FakeDisk {
   var disk = FakeDisk.new()
   disk.files["cards.csv"] = copy "name,type\nOgre,Unit\n".bytes
-  disk.files["qualities.csv"] = copy "source,quality,stance\ncolumn,type,different\n".bytes
+  disk.files["qualities.csv"] = copy "{header}column,type,different\n".bytes
   disk
 }
 

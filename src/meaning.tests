@@ -1,10 +1,8 @@
 import random
 import ./compare { Stance }
-import ./driver { Driver }
+import ./driver { Driver, header }
 
-fn with_statements(cards: Str, rows: Str) -> Driver {
-  Driver.new(cards, "source,quality,stance\n{rows}")
-}
+fn with_statements(cards: Str, rows: Str) -> Driver { Driver.new(cards, "{header}{rows}") }
 
 const speeds = "name,speed\nCrawl,slow\nDash,Fast\nBlink,instant\nOdd,ritual\nBare,\nTwo,2"
 

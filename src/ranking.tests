@@ -1,3 +1,4 @@
+import ./driver { header }
 import ./meaning
 import ./sheet
 import ./statements
@@ -44,7 +45,7 @@ fn Sample.cells(self) -> Text {
 fn rank(samples: [Sample], stances: Stances) -> Ranking {
   var text = "name,cost,attack,health,keywords\n"
   for at, sample in samples { text.add("Card {at},{sample.cells()}\n") }
-  stated = statements.read("source,quality,stance\ncolumn,health,order,{order.join(",")}")
+  stated = statements.read("{header}column,health,order,{order.join(",")}")
   deck = meaning.written_out(sheet.read(text), stated)
   Ranking.new(deck, deck.qualities.map(quality => {
     stances[quality_names.find(quality.name) else panic("no sample has {quality.name}")]

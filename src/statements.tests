@@ -1,5 +1,7 @@
+import ./driver { header }
+
 fn mistake_in(rows: Str) -> Text {
-  _ = read("source,quality,stance\n{rows}") catch e { return e.text() }
+  _ = read("{header}{rows}") catch e { return e.text() }
   "none"
 }
 
@@ -24,16 +26,16 @@ test "a mistake is reported with its line" {
 }
 
 test "empty cells at the end of any row are ignored" {
-  plain = "source,quality,stance\ncolumn,attack,good\n\nkeyword,Fragile,bad\n"
+  plain = "{header}column,attack,good\n\nkeyword,Fragile,bad\n"
   padded = plain.replace("\n", each(",\n", ",,,\r\n", ", ,\"\"\n"))
   expect read(padded.replace(",", each(",", ";", "\t"))) == read(plain)
   expect mistake_in("column,attack,good,,I think") == "line 2: expected three cells"
 }
 
 test "a row may say that a column's blanks count as 0, and as nothing else" {
-  statements = read("source,quality,stance\nColumn,DRAW,Blank,0,,\ncolumn,draw,blank,0.0")
+  statements = read("{header}Column,DRAW,Blank,0,,\ncolumn,draw,blank,0.0")
   expect statements.counts_blanks_as_zero(Quality { source: :column, name: "Draw" })
-  expect statements.to_csv() == "source,quality,stance\ncolumn,draw,blank,0\n"
+  expect statements.to_csv() == "{header}column,draw,blank,0\n"
   expect mistake_in(
     each("column,draw,blank", "column,draw,blank,1", "column,a,blank,0,0", "keyword,Armor,blank,0")
   ) == "line 2: expected a row like column,draw,blank,0"
@@ -53,8 +55,8 @@ test "an order has words, each once, and a column has one order" {
 
 test "an inclusion has a keyword or a column on each side, and counts once" {
   row = "keyword,Hover,includes,column,reach"
-  statements = read("source,quality,stance\n{row}\n{row.upper_ascii()},,")
-  expect statements.to_csv() == "source,quality,stance\n{row}\n"
+  statements = read("{header}{row}\n{row.upper_ascii()},,")
+  expect statements.to_csv() == "{header}{row}\n"
   expect mistake_in(
     each("keyword,A,includes", "keyword,A,includes,B", "keyword,A,includes,keyword,", "{row},B")
   ) == "line 2: expected a row like keyword,Double strike,includes,keyword,First strike"
@@ -192,8 +194,7 @@ test "a handwritten row that's accepted is still accepted once it has been saved
 }
 
 test "a name that's written with a ' and a space is saved as it will be read" {
-  statements =
-    read("source,quality,stance\nkeyword,A,includes,keyword,{each("' 1", "'\t'", "' '")}")
+  statements = read("{header}keyword,A,includes,keyword,{each("' 1", "'\t'", "' '")}")
   expect read(statements.to_csv()) == statements
 }
 
@@ -221,6 +222,6 @@ test "a change has a reversal if it changes a row, and that puts every row back"
 }
 
 test "a stance that only spells the name in another case changes nothing" {
-  statements = read("source,quality,stance\ncolumn,ATTACK,good")
+  statements = read("{header}column,ATTACK,good")
   expect statements.reversal_of(:stance(Quality { source: :column, name: "attack" }, :good)) is none
 }

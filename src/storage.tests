@@ -3,6 +3,7 @@ import system { FakeDisk }
 import tasks
 import ./cards { Quality }
 import ./compare { Stance }
+import ./driver { header }
 
 with Fs, Disk, FileInfo, FileControl = FakeDisk.new()
 
@@ -52,7 +53,7 @@ test "a missing file of qualities states nothing, and loading doesn't make it" {
 
 test "a file of qualities that can't be read is neither taken as empty nor replaced" {
   io.save("cards.csv", "name")
-  latin1 = concat(["source,quality,stance\nkeyword,Caf", [0xe9], ",good\n"])
+  latin1 = concat(["{header}keyword,Caf", [0xe9], ",good\n"])
   io.save("qualities.csv", latin1)
   expect files().load() fails Trouble { .. }
   expect files().save(:stance(keyword("Flying"), :good)) fails Trouble { .. }

@@ -1,12 +1,15 @@
 import io
 import system { FakeDisk }
-import ./driver { Driver, down, escape, right, sample_cards, sample_qualities, screen_after, shows }
+import ./driver {
+  Driver, down, escape, header, right, sample_cards, sample_qualities, save_by_hand, saved,
+  screen_after, shows,
+}
 
 with Fs, Disk = FakeDisk.new()
 
 fn save_cards(text: Str) {
   io.save("cards.csv", text)
-  io.save("qualities.csv", sample_qualities)
+  save_by_hand(sample_qualities)
 }
 
 test "after a reload, the open card shows its new standing, though its row has moved" {
@@ -31,7 +34,7 @@ test "after a reload, stances come from the file, and follow their columns" {
   var driver = Driver.new("name,attack,health\nBoar,3,1\nBear,2,2")
   expect driver.press("")[0].starts_with("Unbeaten 2 Outclassed 0")
   io.save("cards.csv", "name,HEALTH,attack\nBoar,1,3\nBear,2,2")
-  io.save("qualities.csv", "source,quality,stance\ncolumn,attack,bad\ncolumn,health,good")
+  save_by_hand("{header}column,attack,bad\ncolumn,health,good")
   expect driver.press("r")[3..5] == ["Bear ▼1 2 2", ""]
 
   // The next stance builds on those that were reloaded.
@@ -137,8 +140,7 @@ test "after a reload that moves the columns, a stance goes to the quality that w
   _ = driver.press("s{down}")
   save_cards("name,speed,attack,health\nBoar,2,3,1")
   _ = driver.press("rb")
-  expect io.read_text("qualities.csv")
-    == "{sample_qualities.replace("health,good", "health,bad")}\n"
+  expect saved() == "{sample_qualities.replace("health,good", "health,bad")}\n"
 }
 
 test "after a stance that moves the rows, the same card is selected" {
@@ -227,7 +229,7 @@ test "a quality's whole name is shown where it's stated, and where it's compared
 ) {
   // Nothing else on these screens has a Z.
   name = List.filled_by(length, at => if (at + 1) % word_length == 0 { "Z " } else { "Z" }).join("")
-  var driver = Driver.new("name,{name}\nOgre,1\nImp,2", "source,quality,stance\ncolumn,{name},good")
+  var driver = Driver.new("name,{name}\nOgre,1\nImp,2", "{header}column,{name},good")
 
   // This is tall enough that the comparison doesn't have to be scrolled.
   driver.session.resize((columns, 60))

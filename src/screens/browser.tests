@@ -1,4 +1,4 @@
-import /src/driver { Driver, down, right, sample_qualities, screen_after }
+import /src/driver { Driver, down, header, right, sample_qualities, screen_after }
 
 test "the list opens on the cards that nothing beats" {
   expect screen_after("")[..7] == [
@@ -51,6 +51,6 @@ test "the list shows a column that has an order, under any stance, unless it's o
   cards = "name,type,speed,flying\nDash,Spell,Fast,yes"
   orders = "column,speed,order,slow,fast\ncolumn,type,order,Spell\ncolumn,flying,order,no,yes"
   stance = each("good", "different", "ignored")
-  var driver = Driver.new(cards, "source,quality,stance\ncolumn,speed,{stance}\n{orders}")
+  var driver = Driver.new(cards, "{header}column,speed,{stance}\n{orders}")
   expect driver.press("")[2..4] == ["Name Type Cost Standing speed Keywords", "Dash Spell Fast"]
 }

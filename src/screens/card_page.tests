@@ -1,6 +1,6 @@
 import extra/term_ui as ui
 import /src/compare { Stance }
-import /src/driver { Driver, down, escape, left, right, screen_after, shows, up }
+import /src/driver { Driver, down, escape, header, left, right, screen_after, shows, up }
 
 const open_squire = "{right}\r"
 
@@ -115,7 +115,7 @@ test "the comparison tells apart qualities whose names begin alike" {
   expect shows(screen, "fire") and shows(screen, "frost")
 }
 
-const prices = "source,quality,stance\nkeyword,Cycling,price\ncolumn,kicker,price"
+const prices = "{header}keyword,Cycling,price\ncolumn,kicker,price"
 
 test "two amounts of a price make a near miss, and an amount against none doesn't" {
   var driver =
@@ -135,20 +135,16 @@ test "in a column of prices, a blank is the worst, and a word is simply differen
 }
 
 test "a column of yes and no makes no near miss, and is compared as it's written" {
-  var driver = Driver.new(
-    "name,cost,flying\nHawk,2R,TRUE\nHen,1R,FALSE",
-    "source,quality,stance\ncolumn,flying,good",
-  )
+  var driver =
+    Driver.new("name,cost,flying\nHawk,2R,TRUE\nHen,1R,FALSE", "{header}column,flying,good")
   expect driver.press("")[0] == "Unbeaten 2 Outclassed 0 Twins 0 Near misses 0 All 2"
   expect shows(driver.press("p{down}\r"), "flying - FALSE + TRUE")
 }
 
 test "the comparison marks a blank that counts as 0, and not one that's a price" {
   (stance, line) = each(("good", "draw + 1 - blank, as 0"), ("price", "draw + 1 - none"))
-  var driver = Driver.new(
-    "name,draw\nSage,1\nBare,",
-    "source,quality,stance\ncolumn,draw,{stance}\ncolumn,draw,blank,0",
-  )
+  var driver =
+    Driver.new("name,draw\nSage,1\nBare,", "{header}column,draw,{stance}\ncolumn,draw,blank,0")
   expect shows(driver.press("\r"), line)
 }
 
@@ -196,7 +192,7 @@ test "a keyword is shown with only the amount that's written, whatever the stanc
   // Their costs keep the two apart, so the page shows just the one.
   var driver = Driver.new(
     "name,cost,keywords\nOurs,R,{written}\nRival,G,{rival}",
-    "source,quality,stance\nkeyword,Cycling,{stance}\nkeyword,Land,includes,keyword,Cycling",
+    "{header}keyword,Cycling,{stance}\nkeyword,Land,includes,keyword,Cycling",
   )
   driver.session = ui.Session.new((120, 24))
   expect driver.press("")[3] == "Ours R {written}"

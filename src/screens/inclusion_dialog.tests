@@ -1,10 +1,8 @@
 import io
 import system { FakeDisk }
-import /src/driver { Driver, down, escape, right, shows }
+import /src/driver { Driver, down, escape, header, right, save_by_hand, saved, shows }
 
 with Fs, Disk = FakeDisk.new()
-
-fn saved() -> Text { io.read_text("qualities.csv") }
 
 const strikers = """
   name,cost,keywords
@@ -13,8 +11,6 @@ const strikers = """
   Squire,1R,First strike
   Fencer,1R,Double strike;First strike
   """
-
-const header = "source,quality,stance\n"
 
 const stances =
   "{header}keyword,Triple strike,good\nkeyword,Double strike,good\nkeyword,First strike,good\n"
@@ -78,34 +74,33 @@ test "a circle that would form only with what another window has saved is refuse
     .contains("circle: First strike includes Double strike, which includes First strike")
   expect other.rivals() == rivals and saved() == "{stances}{double_has_first}"
 
-  io.save("qualities.csv", saved().replace("\n", each("\n", ",,\n")))
+  save_by_hand(saved().replace("\n", each("\n", ",,\n")))
   expect shows(other.press("\rr"), "Reloaded") and other.rivals() == one.rivals()
 
-  io.save(
-    "qualities.csv",
+  save_by_hand(
     saved()
-      .replace("\nkeyword,Triple", "\ncolumn,speed,order,slow,{each("Slow", "2")}\nkeyword,Triple"),
+      .replace("\nkeyword,Triple", "\ncolumn,speed,order,slow,{each("Slow", "2")}\nkeyword,Triple")
   )
   expect shows(other.press("r"), "Can't reload: qualities.csv, line 2:")
 }
 
 test "a circle with what the window shows is refused, even if the file no longer has that" {
   var driver = Driver.on_files(strikers, "{stances}{double_has_first}")
-  io.save("qualities.csv", stances)
+  save_by_hand(stances)
   expect shows(driver.press("s{down}{down}n{down} "), "this makes a circle") and saved() == stances
 }
 
 test "taking one inclusion back keeps the others, and those that were saved meanwhile" {
   var driver = Driver.on_files(strikers, "{stances}{triple_has_double}")
   by_hand = "keyword,Triple strike,includes,keyword,Haste\n{double_has_first}"
-  io.save("qualities.csv", "{stances}{triple_has_double.upper_ascii()}{by_hand}")
+  save_by_hand("{stances}{triple_has_double.upper_ascii()}{by_hand}")
   _ = driver.press("sn ")
   expect saved() == "{stances}{by_hand}"
 }
 
 test "an inclusion that can't be saved has no effect" {
   var driver = Driver.on_files(strikers, stances)
-  io.save("qualities.csv", "my notes")
+  save_by_hand("my notes")
   screen = driver.press("sn ")
   expect shows(screen, "Can't save that") and screen.has("[ ] Double strike")
   expect driver.unbeaten() == ["Ace", "Fencer"] and saved() == "my notes"

@@ -1,16 +1,14 @@
 import io
 import system { FakeDisk }
-import /src/driver { Driver, down, escape, left, right, shows, up }
+import /src/driver { Driver, down, escape, header, left, right, save_by_hand, saved, shows, up }
 
 with Fs, Disk = FakeDisk.new()
 
 const speeds =
   "name,cost,speed\nCrawl,1R,slow\nDash,1R,Fast\nBlink,1R,instant\nOdd,1R,ritual\nBare,1R,\n"
 
-const good = "source,quality,stance\ncolumn,speed,good\n"
+const good = "{header}column,speed,good\n"
 const ordered = "{good}column,speed,order,slow,Fast,instant\n"
-
-fn saved() -> Text { io.read_text("qualities.csv") }
 
 test "o puts words in order, which is saved, and kept when the stance changes" {
   var driver = Driver.on_files(speeds, good)
@@ -77,11 +75,11 @@ test "an order is taken back by x, or by taking out every word" {
 
 test "an order that can't be saved has no effect, and can be saved again" {
   var driver = Driver.on_files(speeds, good)
-  io.save("qualities.csv", "my notes")
+  save_by_hand("my notes")
   expect shows(driver.press("so {down} {down} \r"), "Can't save that: qualities.csv, line 1")
   expect driver.unbeaten().size == 5 and saved() == "my notes"
 
-  io.save("qualities.csv", good)
+  save_by_hand(good)
   _ = driver.press("\r")
   expect driver.unbeaten().size == 3 and saved() == ordered
 }
@@ -123,7 +121,7 @@ test "an order that has gained words, been rearranged or gone meanwhile is left 
     ordered.replace("Fast,instant", "instant,Fast"),
     good,
   )
-  io.save("qualities.csv", by_hand)
+  save_by_hand(by_hand)
   screen = driver.press("so{each("{down}{right}\r", "x")}")
   expect screen.last() == stale and screen.has("order: slow < Fast < instant")
   expect saved() == by_hand
@@ -131,14 +129,14 @@ test "an order that has gained words, been rearranged or gone meanwhile is left 
 
 test "an order that's only written in another case hasn't been changed" {
   var driver = Driver.on_files(speeds, ordered)
-  io.save("qualities.csv", ordered.replace("slow", "SLOW"))
+  save_by_hand(ordered.replace("slow", "SLOW"))
   _ = driver.press("so{right}\r")
   expect saved() == "{good}column,speed,order,Fast,slow,instant\n"
 }
 
 test "arranging nothing leaves an order that another window has saved" {
   var driver = Driver.on_files(speeds, good)
-  io.save("qualities.csv", ordered)
+  save_by_hand(ordered)
   screen = driver.press("so{each("x", "\r")}")
   expect screen.last() == stale and not shows(screen, "from least to most") and saved() == ordered
 }

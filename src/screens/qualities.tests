@@ -1,9 +1,9 @@
 import system { FakeDisk }
-import /src/driver { Driver, down, escape, sample_qualities, screen_after, shows }
+import /src/driver {
+  Driver, down, escape, header, sample_qualities, save_by_hand, saved, screen_after, shows,
+}
 
 with Fs, Disk = FakeDisk.new()
-
-fn saved() -> Text { Fs.files["qualities.csv"].utf8_lossy() }
 
 test "with nothing stated, the program opens on the qualities" {
   var driver = Driver.new(qualities: "")
@@ -26,15 +26,14 @@ test "each stance is saved, and changes the ranking at once" {
 
 test "statements that were added to the file meanwhile are kept" {
   var driver = Driver.new()
-  Fs.files["qualities.csv"] =
-    copy "source,quality,stance\nkeyword,Gone,bad\ncolumn,ATTACK,good".bytes
+  save_by_hand("{header}keyword,Gone,bad\ncolumn,ATTACK,good")
   _ = driver.press("s{down}b")
-  expect saved() == "source,quality,stance\nkeyword,Gone,bad\ncolumn,attack,bad\n"
+  expect saved() == "{header}keyword,Gone,bad\ncolumn,attack,bad\n"
 }
 
 test "a file that can't be understood is left alone, and so is the stance" {
   var driver = Driver.new()
-  Fs.files["qualities.csv"] = copy "my notes".bytes
+  save_by_hand("my notes")
   screen = driver.press("s{down}b")
   expect screen.has("Can't save that: qualities.csv, line 1: expected source,quality,stance")
   expect screen[3].starts_with("attack column good") and saved() == "my notes"
@@ -72,7 +71,7 @@ test "p states a price, which is saved, and puts any amount above none" {
   expect screen[0] == "Unbeaten 1 Outclassed 3 Twins 0 Near misses 0 All 4"
   expect driver.rivals()
     == ["Plain ▲Dear", "Free ▼Cheap", "Cheap ▲Free ▼Dear", "Dear ▲Cheap ▼Plain"]
-  expect saved() == "source,quality,stance\nkeyword,Cycling,price\n"
+  expect saved() == "{header}keyword,Cycling,price\n"
 
   var restarted = Driver.new(cycling_cards, saved())
   expect restarted.press("") == screen and restarted.rivals() == driver.rivals()
@@ -136,19 +135,19 @@ test "z counts a column's blanks as 0, except as a price, and z again takes that
     "Bare ▲Sage =Nil ▽Seer",
     "Seer △Sage △Nil △Bare",
   ]
-  expect saved() == "source,quality,stance\ncolumn,draw,good\ncolumn,draw,blank,0\n"
+  expect saved() == "{header}column,draw,good\ncolumn,draw,blank,0\n"
   expect Driver.new(drawers, saved()).rivals() == driver.rivals()
 
   expect shows(driver.press("p"), "blanks count as 0, but not as a")
   expect driver.rivals() == ["Sage ▲Nil ▼Bare ▼Seer", "Nil ▼Sage", "Bare ▲Sage", "Seer ▲Sage"]
 
   expect driver.press("gz") == screen_at_first and driver.rivals() == rivals_at_first
-  expect saved() == "source,quality,stance\ncolumn,draw,good\n"
+  expect saved() == "{header}column,draw,good\n"
 }
 
 test "z that can't be saved has no effect" {
-  var driver = Driver.new(drawers, "source,quality,stance\ncolumn,draw,good")
-  Fs.files["qualities.csv"] = copy "my notes".bytes
+  var driver = Driver.new(drawers, "{header}column,draw,good")
+  save_by_hand("my notes")
   screen = driver.press("sz")
   expect shows(screen, "Can't save that") and not shows(screen, "blanks count as 0")
   expect driver.unbeaten() == ["Sage", "Bare", "Seer"] and saved() == "my notes"
@@ -160,8 +159,8 @@ test "z states nothing of a keyword, or of a column of yes and no" {
 }
 
 test "blanks as 0 do nothing to a column that's now of yes and no, and can be taken back" {
-  stance = "source,quality,stance\ncolumn,flying,good\n"
-  Fs.files["qualities.csv"] = copy "{stance}column,flying,blank,0".bytes
+  stance = "{header}column,flying,good\n"
+  save_by_hand("{stance}column,flying,blank,0")
   var driver = Driver.new(birds, saved())
   expect driver.rivals() == Driver.new(birds, stance).rivals()
   expect driver.press("s").join(" ").contains("blanks count as 0 (doesn't fit the cards)")
@@ -174,12 +173,12 @@ test "a column that's good, bad or a price says how many of its words have no or
   var driver = Driver.new(cards, "")
   expect driver.press(key).has("3 words have no order") == is_said
 
-  driver = Driver.new(cards, "source,quality,stance\ncolumn,speed,order,slow,fast,instant")
+  driver = Driver.new(cards, "{header}column,speed,order,slow,fast,instant")
   screen = driver.press(key)
   expect screen[3] == "order: slow < fast < instant"
     and screen.has("1 word has no order") == is_said
 
-  driver = Driver.new(cards, "source,quality,stance\ncolumn,speed,order,slow,fast,ritual")
+  driver = Driver.new(cards, "{header}column,speed,order,slow,fast,ritual")
   expect not shows(driver.press(key), "no order")
 }
 
@@ -197,7 +196,7 @@ const gear = """
   """
 
 test "lacking a keyword counts as 0 only where it's good or bad" {
-  var driver = Driver.on_files(gear, "source,quality,stance\ncolumn,attack,good")
+  var driver = Driver.on_files(gear, "{header}column,attack,good")
   apart: List<Text> = ["Boots", "Helm", "Pebble ▲Rock", "Rock ▼Pebble"]
   expect driver.rivals() == apart
   expect shows(driver.press("s{down}d"), "Equip keyword different") and driver.rivals() == apart

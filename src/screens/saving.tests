@@ -1,7 +1,6 @@
-import io
 import system { FakeDisk }
 import /src/cards as card_types { Quality }
-import /src/driver { Driver, down, escape, right }
+import /src/driver { Driver, down, escape, right, saved }
 import /src/sheet
 import /src/statements
 
@@ -70,7 +69,7 @@ type Steps = List<Step> where it.size <= 16
 
 // A row may be saved with its cells in quotes, which these leave out.
 fn saved_lines() -> Set<Text> {
-  Set.of(sheet.read_rows(io.read_text("qualities.csv"), "source").map(row => row.cells.join(",")))
+  Set.of(sheet.read_rows(saved(), "source").map(row => row.cells.join(",")))
 }
 
 test "whatever two windows state, each save changes one row, and leaves a file that opens" (
@@ -97,7 +96,7 @@ test "whatever two windows state, each save changes one row, and leaves a file t
       expect changed.all(line => meant.any(one => one.act.is_about(titles[one.quality], line)))
     }
 
-    stated = statements.read(io.read_text("qualities.csv"))
+    stated = statements.read(saved())
     if step.reloads_first { expect driver.app.statements == stated }
   }
 }
@@ -156,9 +155,7 @@ test "a statement and its undo lose nothing, whatever another window saved befor
 
 const speed = Quality { source: :column, name: "speed" }
 
-fn saved_order() -> List<Text> {
-  statements.read(io.read_text("qualities.csv")).order_of(speed)
-}
+fn saved_order() -> List<Text> { statements.read(saved()).order_of(speed) }
 
 test "an order is saved just as it's shown, and only over the one that the window showed" (
   steps: Steps,
@@ -168,14 +165,14 @@ test "an order is saved just as it's shown, and only over the one that the windo
   for step in steps {
     edit driver = windows[step.window]
     if step.reloads_first { _ = driver.press("{escape}{escape}r") }
-    (file, before) = (io.read_text("qualities.csv"), driver.app)
+    (file, before) = (saved(), driver.app)
     is_stale = before.statements.order_of(speed) != saved_order()
     step.act.play(edit driver)
     if step.act is not :toggle_word(_) | :move_word(_) | :drop_order { continue }
 
     expect driver.app.notice.contains("changed elsewhere") == is_stale
     if is_stale {
-      expect io.read_text("qualities.csv") == file and driver.app.statements == before.statements
+      expect saved() == file and driver.app.statements == before.statements
       expect driver.app.history.size == before.history.size
     } else {
       expect saved_order() == driver.app.statements.order_of(speed)
@@ -201,10 +198,7 @@ fn rows_in(text: Str) -> Rows {
 data Held { file: Rows, window: Rows }
 
 fn held_by(driver: Driver) -> Held {
-  Held {
-    file: rows_in(io.read_text("qualities.csv")),
-    window: rows_in(driver.app.statements.to_csv()),
-  }
+  Held { file: rows_in(saved()), window: rows_in(driver.app.statements.to_csv()) }
 }
 
 fn changed_subject(before: Rows, after: Rows) -> Text? {

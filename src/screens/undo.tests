@@ -1,12 +1,8 @@
 import io
 import system { FakeDisk }
-import /src/driver { Driver, down, escape, right, shows, up }
+import /src/driver { Driver, down, escape, header, right, save_by_hand, saved, shows, up }
 
 with Fs, Disk = FakeDisk.new()
-
-const header = "source,quality,stance\n"
-
-fn saved() -> Text { io.read_text("qualities.csv") }
 
 fn selected(driver: Driver) -> Text? {
   driver.app.ranking.deck.qualities[try driver.app.quality_row].name
@@ -131,7 +127,7 @@ test "an undo keeps the rows that were saved elsewhere since, which wait for a r
   var driver = Driver.on_files(fighters, both_good)
   _ = driver.press("sb")
   others = "column,health,bad\ncolumn,draw,blank,0\n"
-  io.save("qualities.csv", "{header}column,attack,bad\n{others}")
+  save_by_hand("{header}column,attack,bad\n{others}")
   expect shows(driver.press("u"), "health column good")
   expect saved() == "{header}column,attack,good\n{others}"
 }
@@ -139,7 +135,7 @@ test "an undo keeps the rows that were saved elsewhere since, which wait for a r
 test "an undo gives the file back a stance that the window hadn't loaded" {
   var driver = Driver.on_files(birds, header)
   by_hand = "{header}keyword,Flying,bad\n"
-  io.save("qualities.csv", by_hand)
+  save_by_hand(by_hand)
   (keys, stance) = each(("gu", "not stated"), ("gru", "bad"))
   expect shows(driver.press(keys), "Flying keyword {stance}") and saved() == by_hand
 }
@@ -147,14 +143,14 @@ test "an undo gives the file back a stance that the window hadn't loaded" {
 test "a statement that changed only the file is counted" {
   var driver = Driver.on_files(fighters, both_good)
   by_hand = both_good.replace("attack,good", "attack,bad")
-  io.save("qualities.csv", by_hand)
+  save_by_hand(by_hand)
   expect shows(driver.press("sgu"), "attack column good") and saved() == by_hand
 }
 
 test "a statement that the file already had is undone only in the window" {
   var driver = Driver.on_files(birds, header)
   by_hand = "{header}keyword,Flying,good\n"
-  io.save("qualities.csv", by_hand)
+  save_by_hand(by_hand)
   screen = driver.press("gu")
   expect shows(screen, "Flying keyword not stated") and saved() == by_hand
   expect screen.join(" ").ends_with("of Flying, but the file already had it, and keeps it.")
@@ -163,18 +159,18 @@ test "a statement that the file already had is undone only in the window" {
 test "an undo with nothing to put back in the file has to read it, and doesn't rewrite it" {
   var driver = Driver.on_files(birds, header)
   by_hand = "{header}Keyword,FLYING,good,,"
-  io.save("qualities.csv", by_hand)
+  save_by_hand(by_hand)
   _ = driver.press("g")
-  io.save("qualities.csv", "my notes")
+  save_by_hand("my notes")
   expect shows(driver.press("u"), "Can't undo")
-  io.save("qualities.csv", by_hand)
+  save_by_hand(by_hand)
   expect shows(driver.press("u"), "Flying keyword not stated") and saved() == by_hand
 }
 
 test "x on an order that the window hadn't loaded leaves it in place, with nothing to undo" {
   var driver = Driver.on_files(speeds, ordered)
   by_hand = ordered.replace("slow,", "slow,brisk,")
-  io.save("qualities.csv", by_hand)
+  save_by_hand(by_hand)
   (keys, order) = each(("soxu", "slow < fast"), ("soxru", "slow < brisk < fast"))
   screen = driver.press(keys)
   expect screen.has("order: {order} < instant") and saved() == by_hand
@@ -185,17 +181,17 @@ test "an undo isn't merged with an order that was added to elsewhere since" {
   var driver = Driver.on_files(speeds, ordered)
   _ = driver.press("so{right}\r")
   by_hand = saved().replace("instant", "instant,warp")
-  io.save("qualities.csv", by_hand)
+  save_by_hand(by_hand)
   expect shows(driver.press(each("u", "ru")), "changed elsewhere") and saved() == by_hand
 }
 
 test "an undo that would make a circle, in the file or the window, is refused until it wouldn't" {
   var driver = Driver.on_files(berserkers, berserk_is_reckless)
   _ = driver.press("sn \r")
-  io.save("qualities.csv", "{tempers}keyword,Reckless,includes,keyword,Berserk\n")
+  save_by_hand("{tempers}keyword,Reckless,includes,keyword,Berserk\n")
   if each(false, true) {
     _ = driver.press("r")
-    if each(false, true) { io.save("qualities.csv", tempers) }
+    if each(false, true) { save_by_hand(tempers) }
   }
 
   (file, rivals) = (saved(), driver.rivals())
@@ -204,7 +200,7 @@ test "an undo that would make a circle, in the file or the window, is refused un
     .contains("this makes a circle: Berserk includes Reckless, which includes Berserk")
   expect saved() == file and driver.rivals() == rivals
 
-  io.save("qualities.csv", tempers)
+  save_by_hand(tempers)
   expect shows(driver.press("ru"), "Reckless keyword bad") and saved() == berserk_is_reckless
 }
 
@@ -232,7 +228,7 @@ test "u doesn't bring an order back over one that was written by hand since" {
   var driver = Driver.on_files(speeds, ordered)
   _ = driver.press("sox")
   by_hand = "{saved()}column,speed,order,instant,fast,slow\n"
-  io.save("qualities.csv", by_hand)
+  save_by_hand(by_hand)
   expect shows(driver.press(each("u", "ru")), "speed was changed elsewhere") and saved() == by_hand
   expect driver.press("u").last() == "Nothing to undo."
 }
@@ -243,14 +239,14 @@ test "u skips a z or an inclusion that was put back elsewhere" {
   var driver = Driver.on_files(cards, file)
   _ = driver.press(keys)
   stated = driver.app.statements
-  io.save("qualities.csv", file)
+  save_by_hand(file)
   expect shows(driver.press("u"), "changed elsewhere")
   expect saved() == file and driver.app.statements == stated
 }
 
 test "a statement that the file already had is skipped too, once the file has lost it" {
   var driver = Driver.on_files(fighters, header)
-  io.save("qualities.csv", both_good)
+  save_by_hand(both_good)
   _ = driver.press(each("g", "gr"))
   io.remove("qualities.csv")
   screen = driver.press("u")
@@ -261,9 +257,9 @@ test "a statement that the file already had is skipped too, once the file has lo
 test "an inclusion that's back in the file is skipped, though the window would see a circle" {
   var driver = Driver.on_files(berserkers, berserk_is_reckless)
   _ = driver.press("sn \r")
-  io.save("qualities.csv", "{tempers}keyword,Reckless,includes,keyword,Berserk\n")
+  save_by_hand("{tempers}keyword,Reckless,includes,keyword,Berserk\n")
   _ = driver.press("r")
-  io.save("qualities.csv", berserk_is_reckless)
+  save_by_hand(berserk_is_reckless)
   expect shows(driver.press("u"), "Berserk was changed elsewhere")
   expect driver.press("u").last() == "Nothing to undo." and saved() == berserk_is_reckless
 }
@@ -273,9 +269,9 @@ test "an inclusion that was skipped stays in the window, and counts toward a cir
 
   // In the second case, taking the inclusion back changes only the window.
   at_first = each(berserk_is_reckless, tempers)
-  io.save("qualities.csv", at_first)
+  save_by_hand(at_first)
   _ = driver.press("sn \r{down}n \r")
-  io.save("qualities.csv", tempers)
+  save_by_hand(tempers)
   expect shows(driver.press("u"), "Reckless was changed elsewhere")
   expect shows(driver.press("u"), "this makes a circle") and saved() == tempers
   expect shows(driver.press("ru"), "Undid the change") and saved() == at_first
@@ -284,9 +280,9 @@ test "an inclusion that was skipped stays in the window, and counts toward a cir
 test "after a skip, an earlier statement of that stance gives the file and the window their own" {
   var driver = Driver.on_files(fighters, both_good)
   by_hand = both_good.replace("attack,good", "attack,price")
-  io.save("qualities.csv", by_hand)
+  save_by_hand(by_hand)
   _ = driver.press("sg{up}b")
-  io.save("qualities.csv", both_good)
+  save_by_hand(both_good)
   expect driver.press("u").last() == attack_skipped
   expect shows(driver.press("u"), "attack column good") and saved() == by_hand
 }
