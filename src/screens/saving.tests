@@ -1,3 +1,4 @@
+// Windows that share their files make any statements, undos and reloads.
 import system { FakeDisk }
 import /src/cards as card_types { Quality }
 import /src/driver { Driver, down, escape, right, saved }
@@ -51,6 +52,11 @@ fn Act.keys(self) -> Text {
   }
 }
 
+// Starts from any screen.
+fn Act.play(self, edit driver: Driver, quality: Row = 0) {
+  _ = driver.press("{escape}{escape}s{down.repeat(quality)}{@keys()}")
+}
+
 // Whether the designer meant to change this row of the file.
 fn Act.is_about(self, title: Str, line: Str) -> Bool {
   rest = line.strip_prefix("{title},") else return false
@@ -67,30 +73,44 @@ data Step { window: Window, reloads_first: Bool, quality: Row, act: Act }
 
 type Steps = List<Step> where it.size <= 16
 
+// Opens the windows on the same files, and hands `play` each step with its window, which has
+// reloaded if the step says so. Returns the windows as they end up.
+fn replay<E>(
+  steps: [Step],
+  window_count: Size = 2,
+  play: fn(edit Driver, Step) fails E,
+) -> ignorable List<Driver> {
+  var windows = List.filled_by(window_count, _ => Driver.on_files(cards, about_other_cards))
+  for step in steps {
+    edit driver = windows[step.window % window_count]
+    if step.reloads_first { _ = driver.press("{escape}{escape}r") }
+    play(edit driver, step)
+  }
+
+  windows
+}
+
 // A row may be saved with its cells in quotes, which these leave out.
-fn saved_lines() -> Set<Text> {
-  Set.of(sheet.read_rows(saved(), "source").map(row => row.cells.join(",")))
+fn lines_in(text: Str) -> Set<Text> {
+  Set.of(sheet.read_rows(text, "source").map(row => row.cells.join(",")))
 }
 
 test "whatever two windows state, each save changes one row, and leaves a file that opens" (
   steps: Steps,
 ) {
   set_time_limit(120s)
-  var windows = List.filled_by(2, _ => Driver.on_files(cards, about_other_cards))
-  for at, step in steps {
-    edit driver = windows[step.window]
-    before = saved_lines()
-    _ = driver.press("{escape}{escape}{if step.reloads_first { "r" } else { "" }}s")
-    _ = driver.press("{down.repeat(step.quality)}{step.act.keys()}")
+  var before = lines_in(about_other_cards), played = List<Step>()
+  replay(steps, (edit driver, step) => {
+    step.act.play(edit driver, step.quality)
 
     // An undo is about one of the same window's earlier steps.
     meant: List<Step> = if step.act is :undo {
-      steps[..at].filter(earlier => earlier.window == step.window)
+      played.filter(earlier => earlier.window == step.window)
     } else {
       [step]
     }
 
-    after = saved_lines()
+    after = lines_in(saved())
     for changed in [before.difference(after), after.difference(before)] {
       expect changed.size <= 1
       expect changed.all(line => meant.any(one => one.act.is_about(titles[one.quality], line)))
@@ -98,26 +118,22 @@ test "whatever two windows state, each save changes one row, and leaves a file t
 
     stated = statements.read(saved())
     if step.reloads_first { expect driver.app.statements == stated }
-  }
+    before = after
+    played.push(step)
+  })
 }
 
 // What an undo has to put back.
 data Situation { rows: Set<Text>, rivals: List<Text> }
 
 fn situation_of(driver: Driver) -> Situation {
-  Situation { rows: saved_lines(), rivals: driver.rivals() }
-}
-
-// Starts from any screen.
-fn Act.play(self, edit driver: Driver, quality: Row = 0) {
-  _ = driver.press("{escape}{escape}s{down.repeat(quality)}{@keys()}")
+  Situation { rows: lines_in(saved()), rivals: driver.rivals() }
 }
 
 test "one window's undos retrace its statements to the start, whatever it reloads" (steps: Steps) {
   set_time_limit(120s)
-  var driver = Driver.on_files(cards, about_other_cards), past = List<Situation>()
-  for step in steps {
-    if step.reloads_first { _ = driver.press("{escape}{escape}r") }
+  var past = List<Situation>()
+  var windows = replay(steps, window_count: 1, (edit driver, step) => {
     before = situation_of(driver)
     step.act.play(edit driver, step.quality)
     if step.act is :undo {
@@ -126,8 +142,9 @@ test "one window's undos retrace its statements to the start, whatever it reload
     } else if situation_of(driver) != before {
       past.push(before)
     }
-  }
+  })
 
+  edit driver = windows[0]
   for expected in reverse past {
     Act.undo.play(edit driver)
     expect situation_of(driver) == expected
@@ -138,19 +155,16 @@ test "one window's undos retrace its statements to the start, whatever it reload
 
 test "a statement and its undo lose nothing, whatever another window saved before" (steps: Steps) {
   set_time_limit(120s)
-  var windows = List.filled_by(2, _ => Driver.on_files(cards, about_other_cards))
-  for step in steps {
-    edit driver = windows[step.window]
-    if step.reloads_first { _ = driver.press("{escape}{escape}r") }
+  replay(steps, (edit driver, step) => {
     (before, count) = (situation_of(driver), driver.app.history.size)
     step.act.play(edit driver, step.quality)
-    if step.act is :undo { continue }
+    if step.act is :undo { return }
     if driver.app.history.size > count { Act.undo.play(edit driver) }
     expect situation_of(driver) == before
 
     // State it again, for the later steps to meet.
     step.act.play(edit driver, step.quality)
-  }
+  })
 }
 
 const speed = Quality { source: :column, name: "speed" }
@@ -161,14 +175,11 @@ test "an order is saved just as it's shown, and only over the one that the windo
   steps: Steps,
 ) {
   set_time_limit(120s)
-  var windows = List.filled_by(2, _ => Driver.on_files(cards, about_other_cards))
-  for step in steps {
-    edit driver = windows[step.window]
-    if step.reloads_first { _ = driver.press("{escape}{escape}r") }
+  replay(steps, (edit driver, step) => {
     (file, before) = (saved(), driver.app)
     is_stale = before.statements.order_of(speed) != saved_order()
     step.act.play(edit driver)
-    if step.act is not :toggle_word(_) | :move_word(_) | :drop_order { continue }
+    if step.act is not :toggle_word(_) | :move_word(_) | :drop_order { return }
 
     expect driver.app.notice.contains("changed elsewhere") == is_stale
     if is_stale {
@@ -177,7 +188,7 @@ test "an order is saved just as it's shown, and only over the one that the windo
     } else {
       expect saved_order() == driver.app.statements.order_of(speed)
     }
-  }
+  })
 }
 
 // The rows of a file, by the stance, order, z or inclusion that each is about.
@@ -239,20 +250,14 @@ fn check_undo(edit driver: Driver, edit past: List<Made>) {
 
 test "whatever two windows do, an undo replaces only what its statement left" (steps: Steps) {
   set_time_limit(120s)
-  var windows = List.filled_by(2, _ => Driver.on_files(cards, about_other_cards))
   var pasts = List.filled(2, List<Made>())
-  for step in steps {
-    edit driver = windows[step.window]
+  var windows = replay(steps, (edit driver, step) => {
     edit past = pasts[step.window]
     if step.reloads_first {
-      _ = driver.press("{escape}{escape}r")
       for edit made in past { made.is_reloaded = true }
     }
 
-    if step.act is :undo {
-      check_undo(edit driver, edit past)
-      continue
-    }
+    if step.act is :undo { return check_undo(edit driver, edit past) }
 
     before = held_by(driver)
     step.act.play(edit driver, step.quality)
@@ -260,7 +265,7 @@ test "whatever two windows do, an undo replaces only what its statement left" (s
     changed =
       changed_subject(before.file, after.file) else changed_subject(before.window, after.window)
     if changed is some(subject) { past.push(Made { subject, before, after }) }
-  }
+  })
 
   for window in 0..2 {
     for _ in 0..pasts[window].size { check_undo(edit windows[window], edit pasts[window]) }
