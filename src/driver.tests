@@ -36,6 +36,18 @@ pub const sample_qualities = """
   keyword,Armor,good
   """
 
+// Two of these have a keyword with no amount, which the others give one.
+pub const drafts = """
+  name,cost,keywords
+  Draft,1R,Cycling
+  Sketch,1R,Cycling
+  Cheap,1R,Cycling 1
+  Dear,1R,Cycling 2
+  """
+
+// These have a column of yes and no.
+pub const ticked_birds = "name,cost,flying\nHawk,1R,TRUE\nOwl,1R,Yes\nHen,1R,false\nEgg,1R,"
+
 // The first line of a file of qualities.
 pub const header = "source,quality,stance\n"
 
@@ -53,6 +65,9 @@ pub fn Driver.new(cards: Str = sample_cards, qualities: Str = sample_qualities) 
     session: ui.Session.new((80, 24)),
   }
 }
+
+// `rows` is a file of qualities without its header.
+pub fn Driver.stating(cards: Str, rows: Str) -> Driver { Driver.new(cards, "{header}{rows}") }
 
 // Puts the files on the disk too, for a test that reloads or saves.
 pub fn Driver.on_files(cards: Str, qualities: Str) -> Driver {

@@ -53,7 +53,7 @@ test "a column includes another while both are of yes and no, and the row is kep
 }
 
 fn quality_names(cards: Str, rows: Str) -> List<Text> {
-  Driver.new(cards, "{header}{rows}").app.ranking.deck.qualities.map(quality => quality.name)
+  Driver.stating(cards, rows).app.ranking.deck.qualities.map(quality => quality.name)
 }
 
 test "a keyword that's written nowhere is a quality while some card has it by inclusion" {

@@ -1,8 +1,6 @@
 import random
 import ./compare { Stance }
-import ./driver { Driver, header }
-
-fn with_statements(cards: Str, rows: Str) -> Driver { Driver.new(cards, "{header}{rows}") }
+import ./driver { Driver }
 
 const speeds = "name,speed\nCrawl,slow\nDash,Fast\nBlink,instant\nOdd,ritual\nBare,\nTwo,2"
 
@@ -16,12 +14,12 @@ test "ordered words are ranked by the stance, and are different from all else bu
     ),
     ("different", "Crawl, Dash, Blink, Odd, Bare, Two"),
   )
-  driver = with_statements(speeds, "column,speed,{stance}\ncolumn,Speed,order,SLOW,fast,instant")
+  driver = Driver.stating(speeds, "column,speed,{stance}\ncolumn,Speed,order,SLOW,fast,instant")
   expect driver.rivals().join(", ") == expected
 }
 
 test "an ordered word is different from a blank that counts as 0" {
-  driver = with_statements(
+  driver = Driver.stating(
     "name,speed\nCrawl,slow\nDash,fast\nBare,",
     "column,speed,good\ncolumn,speed,order,slow,fast\ncolumn,speed,blank,0",
   )
@@ -31,8 +29,8 @@ test "an ordered word is different from a blank that counts as 0" {
 test "an order does nothing to a column of yes and no, until another cell makes them words" {
   rows = "column,flying,good\ncolumn,flying,order,yes,maybe,no"
   birds = "name,flying\nHawk,yes\nHen,no"
-  expect with_statements(birds, rows).unbeaten() == ["Hawk"]
-  expect with_statements("{birds}\nBat,maybe", rows).unbeaten() == ["Hen"]
+  expect Driver.stating(birds, rows).unbeaten() == ["Hawk"]
+  expect Driver.stating("{birds}\nBat,maybe", rows).unbeaten() == ["Hen"]
 }
 
 // The rest checks that a card stands as if all that's stated were written out in its row. The model
@@ -87,7 +85,7 @@ fn Game.opened(self) -> Driver {
     rows.add("{title(whole).upper_ascii()},includes,{title(part).lower_ascii()}\n")
   }
 
-  with_statements(cards, rows)
+  Driver.stating(cards, rows)
 }
 
 fn Game.rivals(self) -> List<Text> { @opened().rivals() }

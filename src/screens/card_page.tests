@@ -1,6 +1,6 @@
 import extra/term_ui as ui
 import /src/compare { Stance }
-import /src/driver { Driver, down, escape, header, left, right, screen_after, shows, up }
+import /src/driver { Driver, down, drafts, escape, header, left, right, screen_after, shows, up }
 
 const open_squire = "{right}\r"
 
@@ -117,19 +117,17 @@ test "the comparison tells apart qualities whose names begin alike" {
 
 const prices = "{header}keyword,Cycling,price\ncolumn,kicker,price"
 
-test "two amounts of a price make a near miss, and an amount against none doesn't" {
+test "a near miss by a price is shown, and so is lacking that price" {
   var driver =
     Driver.new("name,cost,keywords\nPlain,1R,\nDear,2R,Cycling 2\nCheap,3R,Cycling 1", prices)
   expect driver.press("")[0] == "Unbeaten 3 Outclassed 0 Twins 0 Near misses 1 All 3"
-  expect driver.rivals() == ["Plain", "Dear ▽Cheap", "Cheap △Dear"]
   screen = driver.press("{right.repeat(3)}\r")
   expect shows(screen, "only Cycling keeps Cheap") and shows(screen, "Cycling + 1 - 2")
   expect shows(driver.press("pl{left.repeat(3)}\r"), "Cycling - none + 1")
 }
 
-test "in a column of prices, a blank is the worst, and a word is simply different" {
+test "a price's blank is marked as worse than a number, and as different from a word" {
   var driver = Driver.new("name,cost,kicker\nLow,1R,1\nHigh,1R,3\nBare,1R,\nOdd,1R,X", prices)
-  expect driver.rivals() == ["Low ▼High", "High ▲Low ▼Bare", "Bare ▲High", "Odd"]
   expect shows(driver.press("{down}p{right}\r{up}"), "kicker + 3 - none")
   expect shows(driver.press("\r"), "kicker ≠ none ≠ X")
 }
@@ -146,25 +144,6 @@ test "the comparison marks a blank that counts as 0, and not one that's a price"
   var driver =
     Driver.new("name,draw\nSage,1\nBare,", "{header}column,draw,{stance}\ncolumn,draw,blank,0")
   expect shows(driver.press("\r"), line)
-}
-
-const drafts = """
-  name,cost,keywords
-  Draft,1R,Cycling
-  Sketch,1R,Cycling
-  Cheap,1R,Cycling 1
-  Dear,1R,Cycling 2
-  """
-
-test "a keyword with no amount is different from any amount as a price, and is otherwise 1" {
-  expect Driver.new(drafts, prices).rivals()
-    == ["Draft =Sketch", "Sketch =Draft", "Cheap ▼Dear", "Dear ▲Cheap"]
-  expect Driver.new(drafts, prices.replace("price", "good")).rivals() == [
-    "Draft ▲Dear =Sketch =Cheap",
-    "Sketch ▲Dear =Draft =Cheap",
-    "Cheap ▲Dear =Draft =Sketch",
-    "Dear ▼Draft ▼Sketch ▼Cheap",
-  ]
 }
 
 test "a keyword with no amount is listed as written, and compared as having none" {

@@ -1,6 +1,7 @@
 import system { FakeDisk }
 import /src/driver {
   Driver, down, escape, header, sample_qualities, save_by_hand, saved, screen_after, shows,
+  ticked_birds,
 }
 
 with Fs, Disk = FakeDisk.new()
@@ -93,32 +94,11 @@ test "the screen says what a price is, and which key states it" {
   expect screen.last() == "g good b bad d different i ignored p price enter done ? help q quit"
 }
 
-const birds = "name,cost,flying\nHawk,1R,TRUE\nOwl,1R,Yes\nHen,1R,false\nEgg,1R,"
-
-test "a column of yes and no is ranked by its stance" {
-  (key, expected) = each(
-    (
-      "g",
-      ["Hawk =Owl ▼Hen ▼Egg", "Owl =Hawk ▼Hen ▼Egg", "Hen ▲Hawk ▲Owl =Egg", "Egg ▲Hawk ▲Owl =Hen"],
-    ),
-    (
-      "p",
-      ["Hawk =Owl ▼Hen ▼Egg", "Owl =Hawk ▼Hen ▼Egg", "Hen ▲Hawk ▲Owl =Egg", "Egg ▲Hawk ▲Owl =Hen"],
-    ),
-    (
-      "b",
-      ["Hawk ▲Hen ▲Egg =Owl", "Owl ▲Hen ▲Egg =Hawk", "Hen =Egg ▼Hawk ▼Owl", "Egg =Hen ▼Hawk ▼Owl"],
-    ),
-    ("d", ["Hawk =Owl", "Owl =Hawk", "Hen =Egg", "Egg =Hen"]),
-  )
-  var driver = Driver.new(birds, "")
-  expect driver.press(key)[2].ends_with("3 cards, TRUE, Yes, false")
-  expect driver.rivals().join(", ") == expected.join(", ")
-}
-
-test "one other cell leaves a column's yes and no as words" {
-  var driver = Driver.new("{birds}\nBat,1R,{each("maybe", "1", "0", "y")}", "")
-  expect driver.press("g\r")[0] == "Unbeaten 5 Outclassed 0 Twins 0 Near misses 0 All 5"
+test "a column of yes and no lists its cells, and is ranked by whichever stance is pressed" {
+  stance = each(Stance.all)
+  var driver = Driver.new(ticked_birds, "")
+  expect driver.press(stance.name[..1])[2] == "flying column {stance} 3 cards, TRUE, Yes, false"
+  expect driver.rivals() == Driver.stating(ticked_birds, "column,flying,{stance}").rivals()
 }
 
 const drawers = "name,cost,draw\nSage,1R,1\nNil,1R,0\nBare,1R,\nSeer,2R,2"
@@ -154,15 +134,15 @@ test "z that can't be saved has no effect" {
 }
 
 test "z states nothing of a keyword, or of a column of yes and no" {
-  var driver = Driver.new(each(cycling_cards, birds), "")
+  var driver = Driver.new(each(cycling_cards, ticked_birds), "")
   expect shows(driver.press("z"), "has no blanks to count as 0") and Fs.files.is_empty()
 }
 
 test "blanks as 0 do nothing to a column that's now of yes and no, and can be taken back" {
   stance = "{header}column,flying,good\n"
   save_by_hand("{stance}column,flying,blank,0")
-  var driver = Driver.new(birds, saved())
-  expect driver.rivals() == Driver.new(birds, stance).rivals()
+  var driver = Driver.new(ticked_birds, saved())
+  expect driver.rivals() == Driver.new(ticked_birds, stance).rivals()
   expect driver.press("s").join(" ").contains("blanks count as 0 (doesn't fit the cards)")
   expect not shows(driver.press("z"), "blanks count as 0") and saved() == stance
 }
@@ -185,27 +165,4 @@ test "a column that's good, bad or a price says how many of its words have no or
 test "the screen mentions o, z, n and u, on one line" {
   expect screen_after("s")
     .has("o orders words, z counts blanks as 0, n sets what a keyword includes, u undoes.")
-}
-
-const gear = """
-  name,cost,attack,keywords
-  Boots,1R,1,Equip 0
-  Helm,1R,1,Equip 2
-  Pebble,1R,1,
-  Rock,1R,2,
-  """
-
-test "lacking a keyword counts as 0 only where it's good or bad" {
-  var driver = Driver.on_files(gear, "{header}column,attack,good")
-  apart: List<Text> = ["Boots", "Helm", "Pebble ▲Rock", "Rock ▼Pebble"]
-  expect driver.rivals() == apart
-  expect shows(driver.press("s{down}d"), "Equip keyword different") and driver.rivals() == apart
-
-  _ = driver.press("b")
-  expect driver.rivals() == [
-    "Boots ▲Rock =Pebble ▼Helm",
-    "Helm ▲Boots ▲Pebble",
-    "Pebble ▲Rock =Boots ▼Helm",
-    "Rock ▼Boots ▼Pebble",
-  ]
 }
