@@ -111,3 +111,9 @@ test "one other cell leaves a column's yes and no as words" {
   cards = "{ticked_birds}\nBat,1R,{each("maybe", "1", "0", "y")}"
   expect rivals(cards, "column,flying,good") == ["Hawk", "Owl", "Hen", "Egg", "Bat"]
 }
+
+test "every capital is a resource, and a point is a decimal point among semicolons too" {
+  cards = "name;cost;attack\nBolt;R;300\nBlaze;XR;300\nGift;FREE;300\nGiant;R;2.500"
+  expect rivals(cards, "column,attack,good")
+    == ["Bolt ▼Blaze ▼Gift ▼Giant", "Blaze ▲Bolt", "Gift ▲Bolt", "Giant ▲Bolt"]
+}

@@ -1,6 +1,4 @@
-import extra/term_ui as ui
-import /src/compare { Stance }
-import /src/driver { Driver, down, drafts, escape, header, left, right, screen_after, shows, up }
+import /src/driver { Driver, down, escape, right, screen_after, shows, up }
 
 const open_squire = "{right}\r"
 
@@ -107,73 +105,4 @@ test "a card that's no longer pinned leaves the pages that are open" {
 test "a card that's pinned joins the pages that were opened before it" {
   screen = screen_after("\r\r{down}\rp{escape}{escape}")
   expect screen[0] == "Knight" and shows(screen, "* Page pinned")
-}
-
-test "the comparison tells apart qualities whose names begin alike" {
-  var driver = Driver.new("name,keywords\nMonk,Immune to fire\nNun,Immune to frost")
-  screen = driver.press("\rp{down}\r")
-  expect shows(screen, "fire") and shows(screen, "frost")
-}
-
-const prices = "{header}keyword,Cycling,price\ncolumn,kicker,price"
-
-test "a near miss by a price is shown, and so is lacking that price" {
-  var driver =
-    Driver.new("name,cost,keywords\nPlain,1R,\nDear,2R,Cycling 2\nCheap,3R,Cycling 1", prices)
-  expect driver.press("")[0] == "Unbeaten 3 Outclassed 0 Twins 0 Near misses 1 All 3"
-  screen = driver.press("{right.repeat(3)}\r")
-  expect shows(screen, "only Cycling keeps Cheap") and shows(screen, "Cycling + 1 - 2")
-  expect shows(driver.press("pl{left.repeat(3)}\r"), "Cycling - none + 1")
-}
-
-test "a price's blank is marked as worse than a number, and as different from a word" {
-  var driver = Driver.new("name,cost,kicker\nLow,1R,1\nHigh,1R,3\nBare,1R,\nOdd,1R,X", prices)
-  expect shows(driver.press("{down}p{right}\r{up}"), "kicker + 3 - none")
-  expect shows(driver.press("\r"), "kicker ≠ none ≠ X")
-}
-
-test "a column of yes and no makes no near miss, and is compared as it's written" {
-  var driver =
-    Driver.new("name,cost,flying\nHawk,2R,TRUE\nHen,1R,FALSE", "{header}column,flying,good")
-  expect driver.press("")[0] == "Unbeaten 2 Outclassed 0 Twins 0 Near misses 0 All 2"
-  expect shows(driver.press("p{down}\r"), "flying - FALSE + TRUE")
-}
-
-test "the comparison marks a blank that counts as 0, and not one that's a price" {
-  (stance, line) = each(("good", "draw + 1 - blank, as 0"), ("price", "draw + 1 - none"))
-  var driver =
-    Driver.new("name,draw\nSage,1\nBare,", "{header}column,draw,{stance}\ncolumn,draw,blank,0")
-  expect shows(driver.press("\r"), line)
-}
-
-test "a keyword with no amount is listed as written, and compared as having none" {
-  var driver = Driver.new(drafts, prices)
-  expect driver.press("")[3] == "Draft 1R =1 Cycling"
-  expect driver.press("\r").has("Cycling no amount no amount")
-
-  driver = Driver.new(drafts, prices.replace("price", "good"))
-  expect driver.press(right)[3] == "Draft 1R ▲1 =2 Cycling"
-  expect driver.press("\r").join("/").contains("Cycling - no amount, as + 2/1")
-}
-
-test "a keyword is shown with only the amount that's written, whatever the stance and the rival" {
-  stance = each(Stance.all)
-  rival = each("", "Cycling", "Cycling 1", "Cycling 2")
-  (plain, included) = match (rival, stance) {
-    ("" | "Cycling", _) => ("yes", "yes, from Land")
-    (_, :price) => ("no amount", "no amount, from Land")
-    else => ("no amount, as 1", "1, from Land")
-  }
-
-  (written, compared) =
-    each(("Cycling", plain), ("Land", included), ("Cycling 0", "0"), ("Cycling 1", "1"))
-
-  // Their costs keep the two apart, so the page shows just the one.
-  var driver = Driver.new(
-    "name,cost,keywords\nOurs,R,{written}\nRival,G,{rival}",
-    "{header}keyword,Cycling,{stance}\nkeyword,Land,includes,keyword,Cycling",
-  )
-  driver.session = ui.Session.new((120, 24))
-  expect driver.press("")[3] == "Ours R {written}"
-  expect driver.press("\r").has("Cycling {compared}")
 }

@@ -152,3 +152,39 @@ test "keywords, numbers and columns of yes and no have no words to order" {
     Driver.new("name,{each("keywords\nA,Haste", "attack\nA,1", "flying\nA,yes\nB,no")}", "")
   expect shows(driver.press("o"), "has no words to put in order.") and Fs.files.is_empty()
 }
+
+test "a file that can't be read is reported only once there's an order to save" {
+  var driver = Driver.on_files(two_speeds, good)
+  save_by_hand("my notes")
+  (closed, opened) = (driver.press("s"), driver.press("o"))
+  expect driver.press("x") == opened and driver.press("\r") == closed
+
+  screen = driver.press("o \r")
+  expect shows(screen, "Can't save that: qualities.csv, line 1")
+  expect shows(screen, "from least to most") and saved() == "my notes"
+}
+
+test "an unchanged order leaves the file as it's written, and the next statement tidies it" {
+  by_hand = """
+    source;quality;stance
+    keyword;Hover;includes;keyword;Flying
+    column;draw;blank;0
+    column;speed;order;slow;fast
+    column;speed;good
+    """
+  cards = "name,cost,draw,speed,keywords\nSage,1R,1,fast,Hover\nBare,1R,,slow,Flying"
+  var driver = Driver.on_files(cards, by_hand)
+  _ = driver.press("s{down}o\r")
+  expect saved() == by_hand
+
+  _ = driver.press("{up}g")
+  expect saved() == """
+    source,quality,stance
+    column,speed,good
+    column,draw,good
+    column,speed,order,slow,fast
+    column,draw,blank,0
+    keyword,Hover,includes,keyword,Flying
+
+    """
+}

@@ -166,3 +166,13 @@ test "the screen mentions o, z, n and u, on one line" {
   expect screen_after("s")
     .has("o orders words, z counts blanks as 0, n sets what a keyword includes, u undoes.")
 }
+
+test "Armor X is a keyword of its own, which isn't stated with Armor" {
+  var driver = Driver.stating(
+    "name,cost,keywords\nOdd,1R,Armor X\nTank,1R,Armor 2\nPlain,1R,",
+    "keyword,Armor,good",
+  )
+  expect driver.rivals() == ["Odd", "Tank ▼Plain", "Plain ▲Tank"]
+  expect driver.press("s")[2..4]
+    == ["Armor X keyword not stated 1 card", "Armor keyword good 1 card, 2 to 2"]
+}

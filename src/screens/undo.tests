@@ -286,3 +286,37 @@ test "after a skip, an earlier statement of that stance gives the file and the w
   expect driver.press("u").last() == attack_skipped
   expect shows(driver.press("u"), "attack column good") and saved() == by_hand
 }
+
+test "a reload of a deleted file drops its statements, and u doesn't bring them back" {
+  var driver = Driver.on_files(fighters, both_good)
+  io.remove("qualities.csv")
+  screen = driver.press("r")
+  expect screen.last() == "Reloaded 2 cards." and screen[0].ends_with("2 not stated")
+  expect driver.unbeaten() == ["Ogre", "Imp"]
+
+  _ = driver.press("sb")
+  expect saved() == "{header}column,attack,bad\n"
+  _ = driver.press("u")
+  expect saved() == header
+}
+
+test "undoing an order and a z leaves the window a stance that was skipped" {
+  var driver = Driver.on_files(
+    "name,cost,draw,speed\nSage,1R,1,fast\nBare,1R,,slow",
+    "{header}column,draw,good\ncolumn,speed,good\n",
+  )
+  expect driver.press("sz{down}o{down} {down} \rb").has("order: slow < fast")
+  save_by_hand(saved().replace("speed,bad", "speed,ignored"))
+  for message in [
+    "speed was changed elsewhere, so u skipped the change to its stance.",
+    "Undid the change to the order of speed.",
+    "Undid the change to the blanks of draw.",
+    "Nothing to undo.",
+  ] {
+    expect driver.press("u").last() == message
+  }
+
+  expect saved() == "{header}column,draw,good\ncolumn,speed,ignored\n"
+  expect shows(driver.press(""), "speed column bad")
+  expect shows(driver.press("r"), "speed column ignored")
+}
