@@ -1,3 +1,5 @@
+import csv
+
 fn mistake_in(text: Str) -> Text {
   _ = read(text) catch e { return "{e.text()}" }
   "none"

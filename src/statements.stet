@@ -4,7 +4,7 @@ import graph
 import unicode
 import ./cards { Number, Quality, QualityKey, Source }
 import ./compare { Stance }
-import ./sheet { Mistake, Row }
+import ./csv_rows { Mistake, Row, read_rows }
 
 const titles: List<Text> = ["source", "quality", "stance"]
 
@@ -211,7 +211,7 @@ fn cells_of(quality: Quality) -> List<Text> { [quality.source.name, quality.name
 
 pub fn read(text: Str) -> Statements {
   var statements = Statements.new()
-  rows = sheet.read_rows(text, titles[0]).map(row => without_padding(row))
+  rows = read_rows(text, titles[0]).map(row => without_padding(row))
   header = rows.first() else return statements
   if header.cells.map(title => unicode.name_key(title)) != titles {
     fail Mistake { line: header.line, reason: "expected {titles.join(",")}" }

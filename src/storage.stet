@@ -1,7 +1,8 @@
 // The designer's two files.
 import io
 import ./cards { Deck }
-import ./sheet { Mistake }
+import ./csv_rows { Mistake }
+import ./sheet
 import ./statements { Change, Statements }
 
 pub data Files { cards: Path, qualities: Path }

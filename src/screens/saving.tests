@@ -1,8 +1,8 @@
 // Windows that share their files make any statements, undos and reloads.
 import system { FakeDisk }
 import /src/cards as card_types { Quality }
+import /src/csv_rows { read_rows }
 import /src/driver { Driver, down, escape, right, saved }
-import /src/sheet
 import /src/statements
 
 with Fs, Disk = FakeDisk.new()
@@ -92,7 +92,7 @@ fn replay<E>(
 
 // A row may be saved with its cells in quotes, which these leave out.
 fn lines_in(text: Str) -> Set<Text> {
-  Set.of(sheet.read_rows(text, "source").map(row => row.cells.join(",")))
+  Set.of(read_rows(text, "source").map(row => row.cells.join(",")))
 }
 
 test "whatever two windows state, each save changes one row, and leaves a file that opens" (
@@ -195,7 +195,7 @@ test "an order is saved just as it's shown, and only over the one that the windo
 type Rows = Map<Text, Text>
 
 fn rows_in(text: Str) -> Rows {
-  Map.of(sheet.read_rows(text, "source"), row => {
+  Map.of(read_rows(text, "source"), row => {
     naming_cells = match row.cells[2] {
       "includes" => 5
       "order" | "blank" => 3
