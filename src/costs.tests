@@ -1,4 +1,4 @@
-import ./notation { read_cost }
+import ./cost_notation { read_cost }
 
 fn is_no_worse(ours: Str, theirs: Str) -> Bool {
   read_cost(ours).is_no_worse_than(read_cost(theirs))

@@ -1,4 +1,4 @@
-import ./notation { read_cost }
+import ./cost_notation { read_cost }
 import ./sheet
 
 const deck_text = "name,type,cost\nOgre,Unit,1R\nImp,unit,R(1)\nRelic,,\nBolt,Spell,(2/R)G\n"

@@ -1,7 +1,7 @@
 // Gives each card what its keywords, and its columns of yes and no, include.
 import graph
 import ./cards { Card, Deck, Entry, Quality, QualityKey, Value }
-import ./sheet
+import ./keyword_notation { is_keyword_name }
 import ./statements { Statements }
 
 // An inclusion that fits the cards, by the positions of its two qualities.
@@ -20,7 +20,7 @@ pub fn written_out(deck: Deck, statements: Statements) -> Deck {
 pub fn fits(deck: Deck, quality: Quality) -> Bool {
   match deck.position_of(quality) {
     some(at) => deck.is_like_keyword(at)
-    none => quality.source is :keyword and sheet.is_keyword_name(quality.name)
+    none => quality.source is :keyword and is_keyword_name(quality.name)
   }
 }
 

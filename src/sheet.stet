@@ -1,8 +1,9 @@
 // Reads the designer's spreadsheet, which is a CSV file with a row for each card.
 import unicode
 import ./cards { Card, Deck, Entry, Number, Quality }
+import ./cost_notation { read_cost }
 import ./csv_rows { Mistake, Row, read_rows }
-import ./notation
+import ./keyword_notation { Keyword, read_keywords }
 
 // Where the columns are. `qualities` has all that have a title, but the name, cost and keywords.
 data Header {
@@ -16,9 +17,6 @@ data Header {
 
 // A column of a quality, as the whole file uses it.
 data ColumnUse { at: Size, is_yes_or_no: Bool }
-
-// A keyword on one card, such as Flying or Armor 2.
-data Keyword { name: Text, amount: Number? }
 
 // A keyword as the whole file uses it.
 data KeywordUse { name: Text, has_amounts: Bool = false }
@@ -90,11 +88,11 @@ fn read_card(
   }
 
   cost_text = row.cell(header.cost)
-  cost = notation.read_cost(cost_text) catch e {
+  cost = read_cost(cost_text) catch e {
     fail Mistake { line: row.line, reason: "can't read the cost {cost_text}: {e.message}" }
   }
 
-  own = read_keywords(header, row)
+  own = keywords_in(header, row)
   entries = columns.map(column => column_entry(row.cell(column.at), column.is_yes_or_no))
     + keywords.map((key, keyword) => keyword_entry(own.get(key), keyword.has_amounts))
   Card { name, type_name: row.cell(header.type_name), cost, cost_text, entries }
@@ -136,7 +134,7 @@ fn keyword_entry(keyword: Keyword?, has_amounts: Bool) -> Entry {
 fn keywords_in_use(header: Header, rows: [Row]) -> Map<Text, KeywordUse> {
   var in_use = Map<Text, KeywordUse>()
   for row in rows {
-    for key, keyword in read_keywords(header, row) {
+    for key, keyword in keywords_in(header, row) {
       edit known = in_use.get_or_insert(key, KeywordUse { name: keyword.name })
       if keyword.amount is not none { known.has_amounts = true }
     }
@@ -145,58 +143,8 @@ fn keywords_in_use(header: Header, rows: [Row]) -> Map<Text, KeywordUse> {
   in_use
 }
 
-const keyword_separators = ascii_set(",;\r\n")
-
-const advice_on_amounts =
-  "write an amount as in 1.5 or 1000, and put a space after a comma between keywords"
-
-// Returns a card's keywords, by their `unicode.name_key`.
-fn read_keywords(header: Header, row: Row) -> Map<Text, Keyword> {
-  cell = row.cell(header.keywords)
-  if has_broken_amount(cell) {
-    fail Mistake { line: row.line, reason: "can't read {cell}: {advice_on_amounts}" }
+fn keywords_in(header: Header, row: Row) -> Map<Text, Keyword> {
+  read_keywords(row.cell(header.keywords)) catch e {
+    fail Mistake { line: row.line, reason: e.message }
   }
-
-  var keywords = Map<Text, Keyword>()
-  for written in cell.split_in(keyword_separators) {
-    keyword = read_keyword(written)
-    if keyword.name.is_empty() { continue }
-    key = unicode.name_key(keyword.name)
-    if keywords.has(key) {
-      fail Mistake { line: row.line, reason: "the card has {keyword.name} twice" }
-    }
-
-    keywords[key] = keyword
-  }
-
-  keywords
-}
-
-// Armor 1,5 would be read as Armor 1 and a keyword 5, and Armor 1 000 as none of Armor 1.
-fn has_broken_amount(cell: Str) -> Bool {
-  for at in 2..cell.size {
-    if cell[at - 2].is_digit() and cell[at - 1] == ',' and cell[at].is_digit() { return true }
-  }
-
-  cell.split_in(keyword_separators).any(written => {
-    keyword = read_keyword(written)
-    keyword.amount is not none and read_keyword(keyword.name).amount is not none
-  })
-}
-
-fn read_keyword(written: Str) -> Keyword {
-  text = unicode.trim(written)
-  (name, last_word) = unicode.split_suffix_where(text, char => not char.is_space())
-  if not name.is_empty() and Number.read(last_word) is some(amount) {
-    return Keyword { name: unicode.trim(name), amount }
-  }
-
-  Keyword { name: text, amount: none }
-}
-
-// Whether a card could have this keyword written by itself. Armor 2 would be Armor with an amount.
-pub fn is_keyword_name(name: Str) -> Bool {
-  not name.is_empty()
-    and name.bytes.find_in(keyword_separators) is none
-    and read_keyword(name).amount is none
 }
