@@ -4,9 +4,9 @@ import extra/term_ui as ui
 import extra/tui { Frame }
 import ./app { App }
 import ./pages
+import ./qualities_file
 import ./screens/look
 import ./sheet
-import ./statements
 import ./storage { Files }
 import ./view
 
@@ -61,7 +61,7 @@ pub data Driver { app: App, session: ui.Session }
 
 pub fn Driver.new(cards: Str = sample_cards, qualities: Str = sample_qualities) -> Driver {
   Driver {
-    app: App.new(sheet.read(cards), statements.read(qualities)),
+    app: App.new(sheet.read(cards), qualities_file.read(qualities)),
     session: ui.Session.new((80, 24)),
   }
 }

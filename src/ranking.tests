@@ -1,7 +1,7 @@
 import ./driver { header }
 import ./meaning
+import ./qualities_file
 import ./sheet
-import ./statements
 
 // With so few values, generated cards often outclass each other.
 type Small = Int where 0 <= it <= 2
@@ -45,7 +45,7 @@ fn Sample.cells(self) -> Text {
 fn rank(samples: [Sample], stances: Stances) -> Ranking {
   var text = "name,cost,attack,health,keywords\n"
   for at, sample in samples { text.add("Card {at},{sample.cells()}\n") }
-  stated = statements.read("{header}column,health,order,{order.join(",")}")
+  stated = qualities_file.read("{header}column,health,order,{order.join(",")}")
   deck = meaning.written_out(sheet.read(text), stated)
   Ranking.new(deck, deck.qualities.map(quality => {
     stances[quality_names.find(quality.name) else panic("no sample has {quality.name}")]

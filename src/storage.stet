@@ -2,6 +2,7 @@
 import io
 import ./cards { Deck }
 import ./csv_rows { Mistake }
+import ./qualities_file
 import ./sheet
 import ./statements { Change, Statements }
 
@@ -27,14 +28,14 @@ pub fn Files.load(self) -> (Deck, Statements) {
   }
 
   deck = sheet.read(cards_text) catch e { fail mistake_in(@cards, e) }
-  stated = statements.read(qualities_text) catch e { fail mistake_in(@qualities, e) }
+  stated = qualities_file.read(qualities_text) catch e { fail mistake_in(@qualities, e) }
   (deck, stated)
 }
 
 // Whether the file can be read, and says something else than this. Use it only where nothing will
 // be saved, since this doesn't take the lock.
 pub fn Files.contradict(self, change: Change) -> Bool {
-  stated = statements.read(@qualities_text()) catch _ { return false }
+  stated = qualities_file.read(@qualities_text()) catch _ { return false }
   not stated.agree_with(change)
 }
 
@@ -52,13 +53,13 @@ pub fn Files.save(self, change: Change, expected: Change? = none) -> ignorable C
   var reversal: Change? = none
   io.update(@qualities, wait: time_to_wait_for_lock, saved => {
     text = (saved else []).utf8() else fail io.error(@qualities, :not_utf8)
-    var stated = statements.read(text)
+    var stated = qualities_file.read(text)
     if expected is some(earlier) and not stated.agree_with(earlier) { fail ChangedElsewhere {} }
     if expected == change and saved is some(bytes) { return copy bytes }
     if stated.objection_to(change) is some(message) { fail Trouble { message } }
     reversal = stated.reversal_of(change)
     stated.apply(change)
-    stated.to_csv().into_bytes()
+    qualities_file.write(stated).into_bytes()
   }) catch e {
     match e {
       io.Error(failure) => fail Trouble { message: failure.unquoted() }

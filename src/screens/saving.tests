@@ -3,7 +3,7 @@ import system { FakeDisk }
 import /src/cards as card_types { Quality }
 import /src/csv_rows { read_rows }
 import /src/driver { Driver, down, escape, right, saved }
-import /src/statements
+import /src/qualities_file
 
 with Fs, Disk = FakeDisk.new()
 
@@ -116,7 +116,7 @@ test "whatever two windows state, each save changes one row, and leaves a file t
       expect changed.all(line => meant.any(one => one.act.is_about(titles[one.quality], line)))
     }
 
-    stated = statements.read(saved())
+    stated = qualities_file.read(saved())
     if step.reloads_first { expect driver.app.statements == stated }
     before = after
     played.push(step)
@@ -169,7 +169,7 @@ test "a statement and its undo lose nothing, whatever another window saved befor
 
 const speed = Quality { source: :column, name: "speed" }
 
-fn saved_order() -> List<Text> { statements.read(saved()).order_of(speed) }
+fn saved_order() -> List<Text> { qualities_file.read(saved()).order_of(speed) }
 
 test "an order is saved just as it's shown, and only over the one that the window showed" (
   steps: Steps,
@@ -209,7 +209,7 @@ fn rows_in(text: Str) -> Rows {
 data Held { file: Rows, window: Rows }
 
 fn held_by(driver: Driver) -> Held {
-  Held { file: rows_in(saved()), window: rows_in(driver.app.statements.to_csv()) }
+  Held { file: rows_in(saved()), window: rows_in(qualities_file.write(driver.app.statements)) }
 }
 
 fn changed_subject(before: Rows, after: Rows) -> Text? {
