@@ -38,7 +38,7 @@ pub fn Undo.to_save(self) -> Change { @reversal else @change }
 
 // The state is copied at each key, so the cards and the ranking are shared.
 pub type App {
-  // The cards as the file has them. Those in the ranking have what's stated written out.
+  // The cards as the file has them. Those in the ranking have what's stated filled in.
   pub readonly written: Frozen<Deck>,
   pub readonly ranking: Frozen<Ranking>,
   pub readonly statements: Statements,
@@ -63,7 +63,7 @@ pub type App {
 }
   // The ranking is never out of step with what the designer has stated.
   claim @ranking == rank(@written, @statements)
-  claim @ranking.deck == meaning.written_out(@written, @statements)
+  claim @ranking.deck == meaning.filled_in(@written, @statements)
   claim every at, quality in @ranking.deck.qualities {
     @ranking.stances[at] == (@statements.stated(quality) else :different)
   }
@@ -90,7 +90,7 @@ pub fn App.new(take deck: Deck, take statements: Statements) -> App {
 }
 
 fn rank(written: Deck, statements: Statements) -> Frozen<Ranking> {
-  deck = meaning.written_out(written, statements)
+  deck = meaning.filled_in(written, statements)
   stances = deck.qualities.map(quality => statements.stance_on(quality))
   Frozen.of(Ranking.new(deck, stances))
 }

@@ -8,7 +8,7 @@ import ./statements { Statements }
 data Link { whole: Size, part: Size }
 
 // A keyword that's included somewhere, but written nowhere, is added after the other qualities.
-pub fn written_out(deck: Deck, statements: Statements) -> Deck {
+pub fn filled_in(deck: Deck, statements: Statements) -> Deck {
   claim result.is_faithful_to(deck)
 
   wider = with_keywords(deck, unwritten_keywords(deck, statements))

@@ -1,5 +1,5 @@
 // What the designer's statements make of his cards. The ranking sees only the result, in which all
-// that they imply is written out.
+// that they imply is filled in.
 import unicode
 import ./cards { Card, Deck, Entry, Quality }
 import ./inclusions
@@ -8,10 +8,10 @@ import ./statements { Statements }
 // How the cells of one quality are counted. `order` has each word's `unicode.name_key`.
 data Counting { order: List<Text>, blank_is_zero: Bool }
 
-pub fn written_out(written: Deck, statements: Statements) -> Deck {
+pub fn filled_in(written: Deck, statements: Statements) -> Deck {
   claim result.is_faithful_to(written)
 
-  deck = inclusions.written_out(written, statements)
+  deck = inclusions.filled_in(written, statements)
   countings = deck.qualities.map(quality => counting_of(quality, statements))
   Deck { qualities: deck.qualities, cards: deck.cards.map(card => counted_card(card, countings)) }
 }

@@ -33,7 +33,7 @@ test "an order does nothing to a column of yes and no, until another cell makes 
   expect Driver.stating("{birds}\nBat,maybe", rows).unbeaten() == ["Hen"]
 }
 
-// The rest checks that a card stands as if all that's stated were written out in its row. The model
+// The rest checks that a card stands as if all that's stated were written in its row. The model
 // does that writing by the designer's words, and the two files are then ranked.
 
 // A game's qualities. The first three are columns, of which the file has only two.

@@ -73,7 +73,7 @@ fn reads_back(stated: [(Source, Text, Stance)]) -> Bool {
   var statements = Statements.new()
   for (source, name, stance) in stated {
     // The names of a deck's qualities are trimmed.
-    statements.state(Quality { source, name: unicode.trim(name) }, stance)
+    statements.set_stance(Quality { source, name: unicode.trim(name) }, stance)
   }
 
   read(write(statements)) == statements

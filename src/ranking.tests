@@ -46,7 +46,7 @@ fn rank(samples: [Sample], stances: Stances) -> Ranking {
   var text = "name,cost,attack,health,keywords\n"
   for at, sample in samples { text.add("Card {at},{sample.cells()}\n") }
   stated = qualities_file.read("{header}column,health,order,{order.join(",")}")
-  deck = meaning.written_out(sheet.read(text), stated)
+  deck = meaning.filled_in(sheet.read(text), stated)
   Ranking.new(deck, deck.qualities.map(quality => {
     stances[quality_names.find(quality.name) else panic("no sample has {quality.name}")]
   }))

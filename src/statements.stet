@@ -4,7 +4,7 @@ import unicode
 import ./cards { Quality, QualityKey }
 import ./compare { Stance }
 
-data Statement { quality: Quality, stance: Stance }
+data StatedStance { quality: Quality, stance: Stance }
 
 // A column's words, from least to most. Some of them may be on no card.
 data Order { column: Quality, words: List<Text> }
@@ -30,7 +30,7 @@ pub fn Change.quality(self) -> Quality {
 
 // These may cover qualities that no card has any longer.
 pub type Statements {
-  stances: Map<QualityKey, Statement> = Map(),
+  stances: Map<QualityKey, StatedStance> = Map(),
   orders: Map<QualityKey, Order> = Map(),
   // The columns whose blanks count as 0.
   zeros: Map<QualityKey, Quality> = Map(),
@@ -49,13 +49,13 @@ pub fn Statements.stated(self, quality: Quality) -> Stance? { @stances.get(quali
 // Until the designer speaks, a quality is simply different, which condemns no card.
 pub fn Statements.stance_on(self, quality: Quality) -> Stance { @stated(quality) else :different }
 
-pub fn Statements.state(edit self, quality: Quality, stance: Stance) {
+pub fn Statements.set_stance(edit self, quality: Quality, stance: Stance) {
   claim every other: Quality {
     @stated(other)
       == if other.is_same_as(quality) { some(stance) } else { (old self).stated(other) }
   }
 
-  @stances[quality.key()] = Statement { quality, stance }
+  @stances[quality.key()] = StatedStance { quality, stance }
 }
 
 // This is empty if the column has no order.
@@ -63,7 +63,7 @@ pub fn Statements.order_of(self, column: Quality) -> List<Text> {
   @orders.get(column.key())?.words else []
 }
 
-fn Statements.arrange(edit self, column: Quality, words: [Text]) {
+fn Statements.set_order(edit self, column: Quality, words: [Text]) {
   if words.is_empty() {
     @orders.retain((key, _) => key != column.key())
   } else {
@@ -84,13 +84,13 @@ pub fn Statements.includes(self, whole: Quality, part: Quality) -> Bool {
   inclusions.any(stated => stated.part.key() == part.key())
 }
 
-fn Statements.include(edit self, inclusion: Inclusion) {
+fn Statements.add_inclusion(edit self, inclusion: Inclusion) {
   if @leads_to(inclusion.part, inclusion.whole) { panic("a circle is refused before it's stated") }
   if @includes(inclusion.whole, inclusion.part) { return }
   @inclusions.get_or_insert(inclusion.whole.key(), []).push(inclusion)
 }
 
-fn Statements.take_back(edit self, inclusion: Inclusion) {
+fn Statements.remove_inclusion(edit self, inclusion: Inclusion) {
   edit stated = @inclusions.get(inclusion.whole.key()) else return
   stated.retain(other => other.part.key() != inclusion.part.key())
   @inclusions.retain((_, left) => not left.is_empty())
@@ -147,13 +147,13 @@ pub fn Statements.apply(edit self, change: Change) {
   }
 
   match change {
-    :stance(quality, some(stance)) => @state(quality, stance)
+    :stance(quality, some(stance)) => @set_stance(quality, stance)
     :stance(quality, none) => @stances.retain((key, _) => key != quality.key())
-    :order(column, words) => @arrange(column, words)
+    :order(column, words) => @set_order(column, words)
     :blanks(column, true) => @zeros[column.key()] = column
     :blanks(column, false) => @zeros.retain((key, _) => key != column.key())
-    :inclusion(inclusion, true) => @include(inclusion)
-    :inclusion(inclusion, false) => @take_back(inclusion)
+    :inclusion(inclusion, true) => @add_inclusion(inclusion)
+    :inclusion(inclusion, false) => @remove_inclusion(inclusion)
   }
 }
 
