@@ -4,7 +4,9 @@ import ./costs { Cost }
 
 pub type Number = Decimal(6)
 
-// What a card has of one quality.
+pub fn number_text(number: Number) -> Text { number.text().without_trailing_zeros() }
+
+// What a card has of one quality. `compare.number_in` decides what each counts as.
 pub type Value =
   | number(Number)
   // It lacks a keyword that other cards give a number to.
@@ -40,8 +42,12 @@ pub type Origin =
   // The card has the quality at this position, which includes this one.
   | included_in(Size)
 
-// `text` is what the card has written, which is empty for a blank or a missing keyword.
+// `text` is what the card has written: a column's cell, or a keyword with any amount, such as
+// Armor 2. Filling a card in may change the value, but never the text.
 pub data Entry { value: Value, text: Text, origin: Origin = :written }
+
+// This is false for a blank cell, and for a keyword that the card lacks or has only by inclusion.
+pub fn Entry.has_text(self) -> Bool { not @text.is_empty() }
 
 pub data Card { name: Text, type_name: Text, cost: Cost, cost_text: Text, entries: List<Entry> }
 

@@ -82,7 +82,8 @@ pub fn Verdict.is_no_worse(self) -> Bool { self is :better | :same }
 
 pub fn Verdict.is_no_better(self) -> Bool { self is :worse | :same }
 
-// Returns the number that a value counts as, if any.
+// Returns the number that a value counts as, if any. The ranking and the screens both go by this.
+// A price with no amount isn't 1, or cards would be condemned by a price that nobody wrote.
 pub fn number_in(stance: Stance, value: Value) -> Number? {
   match value {
     :number(number) => number

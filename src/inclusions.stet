@@ -50,13 +50,14 @@ fn fitting_parts(deck: Deck, statements: Statements, whole: QualityKey) -> List<
   statements.parts_of(whole).filter(part => fits(deck, part))
 }
 
+// Adds the keywords as qualities that every card lacks so far.
 fn with_keywords(deck: Deck, keywords: [Quality]) -> Deck {
   claim result.is_faithful_to(deck)
 
-  missing = keywords.map(_ => Entry { value: :keyword(false), text: "" })
+  lacking = keywords.map(_ => Entry { value: :keyword(false), text: "" })
   Deck {
     qualities: deck.qualities + keywords,
-    cards: deck.cards.map(card => Card { ..card, entries: card.entries + missing }),
+    cards: deck.cards.map(card => Card { ..card, entries: card.entries + lacking }),
   }
 }
 

@@ -2,7 +2,8 @@
 import unicode
 import ./cards { Number }
 
-pub data Keyword { name: Text, amount: Number? }
+// `text` is the whole of it, as it's written.
+pub data Keyword { text: Text, name: Text, amount: Number? }
 
 pub data Problem { message: Text }
 
@@ -48,10 +49,10 @@ fn read_keyword(written: Str) -> Keyword {
   text = unicode.trim(written)
   (name, last_word) = unicode.split_suffix_where(text, char => not char.is_space())
   if not name.is_empty() and Number.read(last_word) is some(amount) {
-    return Keyword { name: unicode.trim(name), amount }
+    return Keyword { text, name: unicode.trim(name), amount }
   }
 
-  Keyword { name: text, amount: none }
+  Keyword { text, name: text, amount: none }
 }
 
 // Whether a card could have this keyword written by itself. Armor 2 would be Armor with an amount.

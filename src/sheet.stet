@@ -1,6 +1,6 @@
 // Reads the designer's spreadsheet, which is a CSV file with a row for each card.
 import unicode
-import ./cards { Card, Deck, Entry, Number, Quality }
+import ./cards { Card, Deck, Entry, Number, Quality, Value }
 import ./cost_notation { read_cost }
 import ./csv_rows { Mistake, Row, read_rows }
 import ./keyword_notation { Keyword, read_keywords }
@@ -124,11 +124,14 @@ fn column_entry(text: Str, is_yes_or_no: Bool = false) -> Entry {
 }
 
 fn keyword_entry(keyword: Keyword?, has_amounts: Bool) -> Entry {
-  found = keyword
-    else return Entry { value: if has_amounts { :missing } else { :keyword(false) }, text: "" }
-  amount = found.amount
-    else return Entry { value: if has_amounts { :bare } else { :keyword(true) }, text: "yes" }
-  Entry { value: :number(amount), text: amount.text().without_trailing_zeros() }
+  value: Value = match keyword {
+    _ if not has_amounts => :keyword(keyword is not none)
+    some(Keyword { amount: some(amount), .. }) => :number(amount)
+    some(_) => :bare
+    none => :missing
+  }
+
+  Entry { value, text: keyword?.text else "" }
 }
 
 fn keywords_in_use(header: Header, rows: [Row]) -> Map<Text, KeywordUse> {

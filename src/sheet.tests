@@ -211,3 +211,9 @@ test "a cost with a digit straight after a letter is refused, with advice" {
     == "line 2: can't read the cost {cost}: a number means resources of any kind, and can't follow"
       + " a letter, so write two G and a W as GGW"
 }
+
+test "an entry's text is what the card has written" {
+  deck = read("name,attack,keywords\nOgre,+3,Flying;Armor 2.50\nImp,,armor")
+  expect deck.cards.map(card => card.entries.map(entry => entry.text))
+    == [["+3", "Flying", "Armor 2.50"], ["", "", "armor"]]
+}

@@ -2,7 +2,7 @@
 import unicode
 import extra/term_ui as ui
 import extra/tui { Run }
-import /src/cards { Card, Entry }
+import /src/cards { Card, Entry, number_text }
 import /src/pages { Relation }
 import /src/ranking { Ranking, Standing }
 import /src/statements { Statements }
@@ -85,10 +85,11 @@ fn keywords_of(ranking: Ranking, card: Card) -> Text {
   var keywords = List<Text>()
   for at, quality in ranking.deck.qualities {
     entry = card.entries[at]
-    if quality.source is not :keyword or entry.text.is_empty() { continue }
-    keywords.push(
-      if entry.value is :number(_) { "{quality.name} {entry.text}" } else { quality.name }
-    )
+    if quality.source is not :keyword or not entry.has_text() { continue }
+    keywords.push(match entry.value {
+      :number(amount) => "{quality.name} {number_text(amount)}"
+      else => quality.name
+    })
   }
 
   keywords.join(", ")

@@ -1,8 +1,10 @@
 // Two cards side by side, with a line for each respect.
 import extra/term_ui as ui
 import extra/tui { Style }
-import /src/cards { Card, Entry, Quality }
-import /src/compare { Stance, Verdict, judge_card, judge_cost, judge_value, saving_number }
+import /src/cards { Card, Entry, Quality, Source, number_text }
+import /src/compare {
+  Stance, Verdict, judge_card, judge_cost, judge_value, number_in, saving_number,
+}
 import /src/pages { Relation, Rival }
 import /src/ranking { Ranking }
 import ./look
@@ -43,34 +45,40 @@ pub fn show(ranking: Ranking, card: Size, rival: Rival?) {
     if cards.all(shown => is_absent(shown.entries[at])) { continue }
     stance = ranking.stances[at]
     line(quality.name, Style { dim: stance is :ignored }, sides(cards, (ours, theirs) => Side {
-      text: describe(ours.entries[at], stance, ranking.deck.qualities),
+      text: describe(ours.entries[at], quality.source, stance, ranking.deck.qualities),
       verdict: judge_value(stance, ours.entries[at].value, theirs.entries[at].value),
     }))
   }
 }
 
-fn is_absent(entry: Entry) -> Bool { entry.text.is_empty() and entry.origin is :written }
+fn is_absent(entry: Entry) -> Bool { not entry.has_text() and entry.origin is :written }
 
-// The cell as it's written, and what it counts as if that's something else.
-fn describe(entry: Entry, stance: Stance, qualities: [Quality]) -> Text {
+// Says what a card has, what that counts as if it's something else, and where it comes from.
+fn describe(entry: Entry, source: Source, stance: Stance, qualities: [Quality]) -> Text {
+  text = match source {
+    :column => describe_cell(entry)
+    :keyword => describe_keyword(entry, stance)
+  }
+
+  if entry.origin is :included_in(whole) { "{text}, from {qualities[whole].name}" } else { text }
+}
+
+fn describe_cell(entry: Entry) -> Text {
   match entry.origin {
-    :written if entry.value is :bare => if stance is :price {
-      "no amount"
-    } else {
-      "no amount, as 1"
-    }
-    :written => if entry.text.is_empty() { "none" } else { entry.text }
+    :written => if entry.has_text() { entry.text } else { "none" }
     :blank_as_zero => "blank, as 0"
-    :included_in(whole) => {
-      cell = if entry.text.is_empty() { "" } else { "{entry.text}, but " }
-      amount = match (entry.value, stance) {
-        (:bare, :price) => "no amount"
-        (:bare, _) => "1"
-        else => "yes"
-      }
+    :included_in(_) => if entry.has_text() { "{entry.text}, but yes" } else { "yes" }
+  }
+}
 
-      "{cell}{amount}, from {qualities[whole].name}"
-    }
+fn describe_keyword(entry: Entry, stance: Stance) -> Text {
+  match (entry.value, number_in(stance, entry.value)) {
+    (:number(amount), _) => number_text(amount)
+    (:bare, some(counted)) if entry.has_text() => "no amount, as {number_text(counted)}"
+    (:bare, some(counted)) => number_text(counted)
+    (:bare, none) => "no amount"
+    (:keyword(true), _) => "yes"
+    else => "none"
   }
 }
 

@@ -103,3 +103,13 @@ test "in a chain of inclusions, each keyword names the step just before" {
   expect screen.has("First strike yes, from Double strike yes")
   expect screen.has("Double strike + yes, from Triple strike - none")
 }
+
+test "a keyword is shown with its first spelling and a plain amount, and a cell as it's written" {
+  var driver = Driver.stating(
+    "name,attack,keywords\nImp,1,Armor 1\nOgre,+3.0,ARMOR +2.50",
+    "column,attack,good\nkeyword,Armor,good",
+  )
+  expect driver.press("")[3] == "Ogre ▼1 +3.0 Armor 2.5"
+  screen = driver.press("\r")
+  expect screen.has("attack + +3.0 - 1") and screen.has("Armor + 2.5 - 1")
+}

@@ -3,7 +3,7 @@
 import extra/term_ui as ui
 import extra/tui { Run, Style }
 import /src/app { App }
-import /src/cards { Deck, Quality }
+import /src/cards { Deck, Quality, number_text }
 import /src/compare { Stance, number_in }
 import /src/statements { Change }
 import /src/storage { Files }
@@ -108,7 +108,7 @@ fn cell(app: App, at: Size, column: Size) -> Run {
 // Describes the values that a quality has. It points out a word among numbers, which may be a typo.
 fn usage(deck: Deck, at: Size, stance: Stance) -> Text {
   having = deck.cards.filter_map(card => {
-    if card.entries[at].text.is_empty() { none } else { (card.name, card.entries[at]) }
+    if card.entries[at].has_text() { (card.name, card.entries[at]) } else { none }
   })
 
   numbers = having.filter_map(((_, entry)) => number_in(stance, entry.value))
@@ -117,7 +117,7 @@ fn usage(deck: Deck, at: Size, stance: Stance) -> Text {
 
   var parts: List<Text> = [having.size.with_noun("card", "cards")]
   if (numbers.min(), numbers.max()) is (some(low), some(high)) {
-    parts.push("{low.text().without_trailing_zeros()} to {high.text().without_trailing_zeros()}")
+    parts.push("{number_text(low)} to {number_text(high)}")
     if words.first() is some((name, entry)) { parts.push("but {name} has {entry.text}") }
   } else {
     parts.extend(Set.of(words.map(((_, entry)) => entry.text)).keys())
