@@ -7,6 +7,7 @@ import ./meaning
 import ./pages { Page, Rival, is_true_of }
 import ./ranking { Ranking }
 import ./statements { Change, Statements }
+import ./storage { Effect, Request }
 
 pub type Facet = card_type | cost
 
@@ -26,15 +27,15 @@ pub type Restored = all(Frozen<Statements>) | one(Change?)
 
 // A statement, and what was there before it. The file and the window are each put back to their
 // own, since the file may have had statements that the window hadn't loaded.
-pub data Undo {
-  change: Change,
-  // What puts the file back. This is none if the statement left the file as it was.
-  reversal: Change?,
-  shown: Restored,
-}
+pub data Undo { change: Change, effect: Effect, shown: Restored }
 
-// With nothing to put back, saving the statement over itself finds whether the file still has it.
-pub fn Undo.to_save(self) -> Change { @reversal else @change }
+// An undo may replace only what its statement left in the file.
+pub fn Undo.request(self) -> Request {
+  match @effect {
+    :replaced(earlier) => :replace(@change, earlier)
+    :already_there => :confirm(@change)
+  }
+}
 
 // The state is copied at each key, so the cards and the ranking are shared.
 pub type App {
@@ -141,8 +142,8 @@ pub fn App.unstated_count(self) -> Size {
   @ranking.deck.qualities.count(quality => @statements.stated(quality) is none)
 }
 
-// `reversal` is what saving the change returned.
-pub fn App.state(edit self, change: Change, reversal: Change?) {
+// `effect` is what saving the change returned.
+pub fn App.state(edit self, change: Change, effect: Effect) {
   claim @written == old @written
   claim every other: Quality {
     @statements.stated(other)
@@ -153,8 +154,8 @@ pub fn App.state(edit self, change: Change, reversal: Change?) {
       }
   }
 
-  if reversal is not none or @statements.reversal_of(change) is not none {
-    @history.push(Undo { change, reversal, shown: :all(Frozen.of(@statements)) })
+  if effect is :replaced(_) or not @statements.agree_with(change) {
+    @history.push(Undo { change, effect, shown: :all(Frozen.of(@statements)) })
   }
 
   @apply(change)
@@ -162,8 +163,12 @@ pub fn App.state(edit self, change: Change, reversal: Change?) {
 
 // Undoes the latest statement. The caller names what it saved, so that claims can tie the two
 // together.
-pub fn App.undo(edit self, saved: Change) {
-  proved require @history.last() is some(next) and (next.reversal else next.change) == saved
+pub fn App.undo(edit self, saved: Request) {
+  proved require @history.last() is some(next) and match next.effect {
+    :replaced(earlier) => saved == :replace(next.change, earlier)
+    :already_there => saved == :confirm(next.change)
+  }
+
   claim @written == old @written
   claim if (old @history).last() is some(next) and next.shown is :one(some(change)) {
     App.apply(_, change) called
@@ -176,16 +181,14 @@ pub fn App.undo(edit self, saved: Change) {
     :one(none) => {}
   }
 
-  if @ranking.deck.position_of(saved.quality()) is some(row) { @quality_row = row }
+  if @ranking.deck.position_of(latest.change.quality()) is some(row) { @quality_row = row }
 }
 
 // Leaves the latest statement in the window, where undoing the earlier ones mustn't take it away.
 pub fn App.skip_undo(edit self) {
   _ = @history.pop()
   for edit undo in @history {
-    if undo.shown is :all(shown) {
-      undo.shown = :one(shown.reversal_of(undo.change) else undo.change)
-    }
+    if undo.shown is :all(shown) { undo.shown = :one(shown.on_subject_of(undo.change)) }
   }
 }
 
@@ -209,13 +212,13 @@ fn App.rank_by(edit self, take statements: Statements) {
 
 // After a statement and its undo, every card stands as it did before. This is only here to be
 // proved.
-pub fn undo_restores_standings(take app: App, change: Change, reversal: Change?) -> Bool {
+pub fn undo_restores_standings(take app: App, change: Change, effect: Effect) -> Bool {
   claim result
 
   (earlier, count) = (app.ranking, app.history.size)
-  app.state(change, reversal)
+  app.state(change, effect)
   if app.history.size == count { return true }
-  app.undo(reversal else change)
+  app.undo(app.history[count].request())
   app.ranking == earlier
 }
 
@@ -248,7 +251,9 @@ pub fn App.reload(edit self, take deck: Deck, take statements: Statements) {
   selected_card = @selected_card()
   (@ranking, @statements) = (rank(deck, statements), statements)
   @written = Frozen.of(deck)
-  for edit undo in @history { undo.shown = :one(undo.reversal) }
+  for edit undo in @history {
+    undo.shown = :one(if undo.effect is :replaced(before) { before } else { none })
+  }
 
   @pinned = find_again(@pinned, earlier.deck, @ranking.deck)
   @trail = reopened(@trail, earlier.deck, @ranking, @pinned)

@@ -169,14 +169,14 @@ pub fn Statements.agree_with(self, change: Change) -> Bool {
 
 fn keys_of(words: [Text]) -> List<Text> { words.map(word => unicode.name_key(word)) }
 
-// Returns the change that would put these back after `change`, or none if that changes nothing.
-pub fn Statements.reversal_of(self, change: Change) -> Change? {
-  if @agree_with(change) { return none }
+// Returns what these say of the stance, order, zero or inclusion that a change is about. Applying
+// that after the change puts it back.
+pub fn Statements.on_subject_of(self, change: Change) -> Change {
   match change {
     :stance(quality, _) => :stance(quality, @stated(quality))
     :order(column, _) => :order(column, @order_of(column))
-    :blanks(column, are_zero) => :blanks(column, not are_zero)
-    :inclusion(inclusion, holds) => :inclusion(inclusion, not holds)
+    :blanks(column, _) => :blanks(column, @counts_blanks_as_zero(column))
+    :inclusion(inclusion, _) => :inclusion(inclusion, @includes(inclusion.whole, inclusion.part))
   }
 }
 

@@ -16,7 +16,7 @@ test "a quality that isn't stated is simply different" {
 // Returns the rows of the file, whatever their order.
 fn Statements.rows(self) -> Set<Text> { Set.of(write(self).lines().map(line => copy line)) }
 
-test "a change has a reversal if it changes a row, and that puts every row back" (
+test "only a new statement changes a row, and what it replaced puts every row back" (
   changes: List<Drawn>,
 ) {
   names: List<Text> = ["a", "b", "c", "d"]
@@ -24,11 +24,11 @@ test "a change has a reversal if it changes a row, and that puts every row back"
   for drawn in changes {
     change = drawn.change(names)
     if statements.objection_to(change) is not none { continue }
-    (before, reversal) = (statements.rows(), statements.reversal_of(change))
+    before = statements.rows()
+    (is_repeated, back) = (statements.agree_with(change), statements.on_subject_of(change))
     statements.apply(change)
-    expect (reversal is none) == (statements.rows() == before)
+    expect is_repeated == (statements.rows() == before)
 
-    back = reversal else continue
     expect statements.objection_to(back) is none
     var undone = copy statements
     undone.apply(back)
@@ -38,5 +38,5 @@ test "a change has a reversal if it changes a row, and that puts every row back"
 
 test "a stance that only spells the name in another case changes nothing" {
   statements = read("{header}column,ATTACK,good")
-  expect statements.reversal_of(:stance(Quality { source: :column, name: "attack" }, :good)) is none
+  expect statements.agree_with(:stance(Quality { source: :column, name: "attack" }, :good))
 }

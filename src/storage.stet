@@ -10,8 +10,34 @@ pub data Files { cards: Path, qualities: Path }
 
 pub data Trouble { message: Text }
 
-// The file no longer has the statement that a change was meant to replace.
+// What a window asks of the file of qualities, which a person or another window may have changed.
+pub type Request =
+  // Make the change, whatever the file says on its subject.
+  | put(Change)
+  // Make the change, but only if the file still says what's expected.
+  | replace(expected: Change, change: Change)
+  // Make sure that the file still says this, and leave its text alone.
+  | confirm(Change)
+
+// Returns what the file says once the request has succeeded.
+pub fn Request.change(self) -> Change {
+  match self {
+    :put(change) | :replace(_, change) | :confirm(change) => change
+  }
+}
+
+fn Request.is_out_of_date(self, in_file: Statements) -> Bool {
+  match self {
+    :put(_) => false
+    :replace(expected, _) | :confirm(expected) => not in_file.agree_with(expected)
+  }
+}
+
+// A request was out of date, so the file was left as it was.
 pub data ChangedElsewhere {}
+
+// What a request that succeeded did to the file.
+pub type Effect = replaced(earlier: Change) | already_there
 
 fn mistake_in(path: Path, mistake: Mistake) -> Trouble {
   Trouble { message: "{path.display()}, {mistake.text()}" }
@@ -32,32 +58,38 @@ pub fn Files.load(self) -> (Deck, Statements) {
   (deck, stated)
 }
 
-// Whether the file can be read, and says something else than this. Use it only where nothing will
-// be saved, since this doesn't take the lock.
-pub fn Files.contradict(self, change: Change) -> Bool {
-  stated = qualities_file.read(@qualities_text()) catch _ { return false }
-  not stated.agree_with(change)
+pub type Finding = as_expected | changed_elsewhere | unreadable
+
+// Says what a request would find, without making it. This takes no lock, so `save` checks again.
+pub fn Files.peek(self, request: Request) -> Finding {
+  stated = qualities_file.read(@qualities_text()) catch _ { return :unreadable }
+  if request.is_out_of_date(stated) { :changed_elsewhere } else { :as_expected }
 }
 
 const time_to_wait_for_lock = 2s
 
-// Changes one statement in the file as it is now, so that those made by hand or in another window
-// are kept, and count toward a circle. Returns the change that would put the file back, or none if
-// it already said this. If the file doesn't say what's `expected`, or that's the change itself,
-// it's left as it is.
-pub fn Files.save(self, change: Change, expected: Change? = none) -> ignorable Change? {
+// Carries out a request on the file as it is now, so that statements made by hand or in another
+// window are kept, and count toward a circle. Any request that succeeds makes a missing file.
+pub fn Files.save(self, request: Request) -> ignorable Effect {
   claim never uses files except [io.update]
   claim before io.update(path, _, _, _) { path == @qualities }
   claim succeeds == io.update returned _
 
-  var reversal: Change? = none
+  change = request.change()
+  var effect = Effect.already_there
   io.update(@qualities, wait: time_to_wait_for_lock, saved => {
     text = (saved else []).utf8() else fail io.error(@qualities, :not_utf8)
     var stated = qualities_file.read(text)
-    if expected is some(earlier) and not stated.agree_with(earlier) { fail ChangedElsewhere {} }
-    if expected == change and saved is some(bytes) { return copy bytes }
+    if request.is_out_of_date(stated) { fail ChangedElsewhere {} }
+    if request is :confirm(_) and saved is some(bytes) { return copy bytes }
     if stated.objection_to(change) is some(message) { fail Trouble { message } }
-    reversal = stated.reversal_of(change)
+
+    effect = if stated.agree_with(change) {
+      :already_there
+    } else {
+      :replaced(stated.on_subject_of(change))
+    }
+
     stated.apply(change)
     qualities_file.write(stated).into_bytes()
   }) catch e {
@@ -69,5 +101,5 @@ pub fn Files.save(self, change: Change, expected: Change? = none) -> ignorable C
     }
   }
 
-  reversal
+  effect
 }

@@ -11,6 +11,8 @@ fn files() -> Files { Files { cards: "cards.csv", qualities: "qualities.csv" } }
 
 fn keyword(name: Str) -> Quality { Quality { source: :keyword, name } }
 
+fn stating(name: Str, stance: Stance) -> Request { :put(:stance(keyword(name), stance)) }
+
 fn saved_stance(name: Str) -> Stance? { files().load().1.stated(keyword(name)) }
 
 test "stances that several windows save at once are all kept" {
@@ -19,7 +21,7 @@ test "stances that several windows save at once are all kept" {
   var saved = List<Bool>()
   simulate(() => {
     saved = tasks.map(names, name => {
-      files().save(:stance(keyword(name), :good)) catch _ { return false }
+      files().save(stating(name, :good)) catch _ { return false }
       true
     })
   })
@@ -29,9 +31,9 @@ test "stances that several windows save at once are all kept" {
 
 test "a crash or a failing disk never loses an earlier stance" {
   io.save("cards.csv", "name")
-  files().save(:stance(keyword("Flying"), :good))
+  files().save(stating("Flying", :good))
   simulate(() => sim.with_crashes(() => {
-    _ = files().save(:stance(keyword("Fragile"), :bad)) catch _ {}
+    _ = files().save(stating("Fragile", :bad)) catch _ {}
   }))
 
   Disk.restart(Sim.below(9))
@@ -42,7 +44,7 @@ test "a crash or a failing disk never loses an earlier stance" {
 test "with no faults, every window's save succeeds" {
   io.save("cards.csv", "name")
   names: List<Text> = ["Flying", "Haste", "Armor"]
-  _ = tasks.map(names, name => files().save(:stance(keyword(name), :good)))
+  _ = tasks.map(names, name => files().save(stating(name, :good)))
   expect names.all(name => saved_stance(name) == :good)
 }
 
@@ -56,16 +58,16 @@ test "a file of qualities that can't be read is neither taken as empty nor repla
   latin1 = concat(["{header}keyword,Caf", [0xe9], ",good\n"])
   io.save("qualities.csv", latin1)
   expect files().load() fails Trouble { .. }
-  expect files().save(:stance(keyword("Flying"), :good)) fails Trouble { .. }
+  expect files().save(stating("Flying", :good)) fails Trouble { .. }
   expect io.read("qualities.csv") == latin1
 }
 
 test "a stance that was reported as saved outlasts a power cut" {
   io.save("cards.csv", "name")
-  files().save(:stance(keyword("Flying"), :good))
+  files().save(stating("Flying", :good))
   var is_saved = false
   simulate(() => {
-    files().save(:stance(keyword("Flying"), :bad)) catch _ { return }
+    files().save(stating("Flying", :bad)) catch _ { return }
     is_saved = true
   })
 
@@ -74,8 +76,8 @@ test "a stance that was reported as saved outlasts a power cut" {
   expect saved_stance("Flying") == :bad or (not is_saved and saved_stance("Flying") == :good)
 }
 
-fn including(whole: Str, part: Str) -> Change {
-  :inclusion(statements.Inclusion { whole: keyword(whole), part: keyword(part) }, true)
+fn including(whole: Str, part: Str) -> Request {
+  :put(:inclusion(statements.Inclusion { whole: keyword(whole), part: keyword(part) }, true))
 }
 
 const circle: List<(Text, Text)> = [("Triple", "Double"), ("Double", "First"), ("First", "Triple")]
@@ -109,12 +111,13 @@ test "whatever fails meanwhile, windows that save at once leave no circle, and l
 test "whatever fails meanwhile, windows that state and undo at once lose nothing" {
   io.save("cards.csv", "name")
   names: List<Text> = ["Flying", "Haste"]
-  for name in names { files().save(:stance(keyword(name), :good)) }
+  for name in names { files().save(stating(name, :good)) }
   var undone = List<Bool>()
   simulate(() => {
     undone = tasks.map(names, name => {
-      reversal = files().save(:stance(keyword(name), :bad)) catch _ { return false }
-      files().save(reversal else panic("it was good before")) catch _ { return false }
+      effect = files().save(stating(name, :bad)) catch _ { return false }
+      :replaced(earlier) = effect else panic("it was good before")
+      files().save(:put(earlier)) catch _ { return false }
       true
     })
   })
@@ -129,7 +132,7 @@ const orders: List<List<Text>> = [["slow", "fast"], ["instant", "interrupt"], ["
 
 fn order_at_once() -> List<Bool> {
   tasks.map(orders, words => {
-    files().save(:order(speed, words), expected: :order(speed, [])) catch _ { return false }
+    files().save(:replace(:order(speed, []), :order(speed, words))) catch _ { return false }
     true
   })
 }

@@ -13,14 +13,17 @@ import ./storage { Files }
 
 pub fn show(edit app: App, files: Files) {
   // A statement or an undo takes effect exactly when it has been saved.
-  claim before App.state(_, change, reversal) {
-    last Files.save(_, change, _) returned found and found == reversal
+  claim before App.state(_, change, effect) {
+    last Files.save(_, request) returned found
+      and found == effect
+      and request is :put(saved) | :replace(_, saved) | :confirm(saved)
+      and saved == change
   }
 
-  claim before App.undo(_, change) { last Files.save(_, change, _) returned _ }
+  claim before App.undo(_, request) { last Files.save(_, request) returned _ }
 
-  claim after Files.save(_, change, _) returned _ {
-    App.state(_, change) called or App.undo(_, change) called
+  claim after Files.save(_, request) returned _ {
+    App.state(_, request.change()) called or App.undo(_, request) called
   }
 
   ui.intercept_keys(_ => {

@@ -142,7 +142,7 @@ test "the selected quality stays selected when an inclusion moves its row" {
       },
       true,
     ),
-    reversal: none,
+    effect: :already_there,
   )
   _ = driver.press("g")
   expect saved().contains("keyword,C,good")

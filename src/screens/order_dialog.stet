@@ -3,8 +3,6 @@ import extra/term_ui as ui
 import extra/tui { Run }
 import /src/app { App, OrderDraft }
 import /src/arrangement { Arrangement, has_word }
-import /src/cards { Quality }
-import /src/statements { Change }
 import /src/storage { Files }
 import ./look
 import ./saving
@@ -20,6 +18,8 @@ pub fn open(edit app: App, at: Size) {
   }
 }
 
+// If saving fails, the dialog stays open, so that the work can be saved again. But if the order was
+// changed elsewhere, it has to close for a reload.
 pub fn show(edit app: App, files: Files) {
   var draft = app.order_draft else return
   ui.dialog("order", "Order", width: :fixed(70), () => {
@@ -32,16 +32,14 @@ pub fn show(edit app: App, files: Files) {
 
     Arrangement { column, words, .. } = draft.arrangement
     if ui.is_pressed(:enter, help: "save") {
-      if not words.is_empty() or has_order_anywhere(app, column, files) {
-        save(edit app, :order(column, words), files)
-      } else {
-        app.order_draft = none
-      }
+      outcome = saving.state_order(edit app, column, words, files)
+      if outcome is not :refused { app.order_draft = none }
     }
 
     x_help = if app.statements.order_of(column).is_empty() { "" } else { "take the order back" }
-    if ui.is_pressed(:char('x'), help: x_help) and has_order_anywhere(app, column, files) {
-      save(edit app, :order(column, []), files)
+    if ui.is_pressed(:char('x'), help: x_help) {
+      outcome = saving.state_order(edit app, column, [], files)
+      if outcome is :saved | :changed_elsewhere { app.order_draft = none }
     }
 
     if ui.is_pressed(:escape, help: "abandon") { app.order_draft = none }
@@ -78,14 +76,4 @@ fn line(draft: OrderDraft, row: Size) -> List<Run> {
   }
 
   runs
-}
-
-fn has_order_anywhere(app: App, column: Quality, files: Files) -> Bool {
-  not app.statements.order_of(column).is_empty() or files.contradict(:order(column, []))
-}
-
-// If saving fails, the dialog stays open, so that the work can be saved again. But it has to close
-// for a reload.
-fn save(edit app: App, change: Change, files: Files) {
-  if saving.state(edit app, change, files) is not :refused { app.order_draft = none }
 }

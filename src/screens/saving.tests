@@ -1,13 +1,12 @@
 // Windows that share their files make any statements, undos and reloads.
 import system { FakeDisk }
-import /src/cards as card_types { Quality }
 import /src/csv_rows { read_rows }
 import /src/driver { Driver, down, escape, right, saved }
 import /src/qualities_file
 
 with Fs, Disk = FakeDisk.new()
 
-const cards = """
+const mixed_cards = """
   name,speed,flying,keywords
   Crawl,slow,yes,Plated
   Dash,+fast,no,Armor 2
@@ -80,7 +79,7 @@ fn replay<E>(
   window_count: Size = 2,
   play: fn(edit Driver, Step) fails E,
 ) -> ignorable List<Driver> {
-  var windows = List.filled_by(window_count, _ => Driver.on_files(cards, about_other_cards))
+  var windows = List.filled_by(window_count, _ => Driver.on_files(mixed_cards, about_other_cards))
   for step in steps {
     edit driver = windows[step.window % window_count]
     if step.reloads_first { _ = driver.press("{escape}{escape}r") }

@@ -320,3 +320,12 @@ test "undoing an order and a z leaves the window a stance that was skipped" {
   expect shows(driver.press(""), "speed column bad")
   expect shows(driver.press("r"), "speed column ignored")
 }
+
+test "an undo that makes a circle in the window says so, even if the file can't be read" {
+  var driver = Driver.on_files(berserkers, berserk_is_reckless)
+  _ = driver.press("sn \r")
+  save_by_hand("{tempers}keyword,Reckless,includes,keyword,Berserk\n")
+  _ = driver.press("r")
+  save_by_hand("my notes")
+  expect shows(driver.press("u"), "this makes a circle") and saved() == "my notes"
+}
