@@ -3,6 +3,7 @@ import unicode
 import ./arrangement { Arrangement }
 import ./cards { Deck, Quality }
 import ./filters { Criterion, Filter, Tab }
+import ./history { History }
 import ./meaning
 import ./pages { Page, Rival, is_true_of }
 import ./ranking { Ranking }
@@ -21,30 +22,13 @@ pub data OrderDraft { arrangement: Arrangement, on_cards: List<Text>, selected: 
 // taken back by mistake can be chosen again.
 pub data InclusionMenu { whole: Quality, choices: List<Quality>, selected: Size = 0 }
 
-// What an undo puts back in the window: all that it had, or, once a reload or a skipped undo has
-// put that out of date, at most the one statement.
-pub type Restored = all(Frozen<Statements>) | one(Change?)
-
-// A statement, and what was there before it. The file and the window are each put back to their
-// own, since the file may have had statements that the window hadn't loaded.
-pub data Undo { change: Change, effect: Effect, shown: Restored }
-
-// An undo may replace only what its statement left in the file.
-pub fn Undo.request(self) -> Request {
-  match @effect {
-    :replaced(earlier) => :replace(@change, earlier)
-    :already_there => :confirm(@change)
-  }
-}
-
 // The state is copied at each key, so the cards and the ranking are shared.
 pub type App {
   // The cards as the file has them. Those in the ranking have what's stated filled in.
   pub readonly written: Frozen<Deck>,
   pub readonly ranking: Frozen<Ranking>,
   pub readonly statements: Statements,
-  // The statements that can be undone, with the latest last.
-  pub readonly history: List<Undo> = [],
+  pub readonly history: History = History.new(),
   pub tab: Tab = :unbeaten,
   pub filter: Filter = Filter {},
   // A row of the list of cards.
@@ -154,43 +138,34 @@ pub fn App.state(edit self, change: Change, effect: Effect) {
       }
   }
 
-  if effect is :replaced(_) or not @statements.agree_with(change) {
-    @history.push(Undo { change, effect, shown: :all(Frozen.of(@statements)) })
-  }
-
+  @history.record(change, effect, @statements)
   @apply(change)
 }
 
 // Undoes the latest statement. The caller names what it saved, so that claims can tie the two
 // together.
 pub fn App.undo(edit self, saved: Request) {
-  proved require @history.last() is some(next) and match next.effect {
+  proved require @history.undos.last() is some(next) and match next.effect_on_file {
     :replaced(earlier) => saved == :replace(next.change, earlier)
     :already_there => saved == :confirm(next.change)
   }
 
   claim @written == old @written
-  claim if (old @history).last() is some(next) and next.shown is :one(some(change)) {
+  claim if (old @history).undos.last() is some(next) and next.for_window() is :one(change) {
     App.apply(_, change) called
   }
 
-  latest = @history.remove(@history.size - 1)
-  match latest.shown {
-    :all(shown) => @rank_by(shown.value)
-    :one(some(change)) => @apply(change)
-    :one(none) => {}
+  latest = @history.remove_latest()
+  match latest.for_window() {
+    :all(statements) => @rank_by(statements.value)
+    :one(change) => @apply(change)
+    :nothing => {}
   }
 
   if @ranking.deck.position_of(latest.change.quality()) is some(row) { @quality_row = row }
 }
 
-// Leaves the latest statement in the window, where undoing the earlier ones mustn't take it away.
-pub fn App.skip_undo(edit self) {
-  _ = @history.pop()
-  for edit undo in @history {
-    if undo.shown is :all(shown) { undo.shown = :one(shown.on_subject_of(undo.change)) }
-  }
-}
+pub fn App.skip_undo(edit self) { @history.skip_latest() }
 
 fn App.apply(edit self, change: Change) {
   var statements = @statements
@@ -215,10 +190,10 @@ fn App.rank_by(edit self, take statements: Statements) {
 pub fn undo_restores_standings(take app: App, change: Change, effect: Effect) -> Bool {
   claim result
 
-  (earlier, count) = (app.ranking, app.history.size)
+  (earlier, count) = (app.ranking, app.history.undos.size)
   app.state(change, effect)
-  if app.history.size == count { return true }
-  app.undo(app.history[count].request())
+  if app.history.undos.size == count { return true }
+  app.undo(app.history.undos[count].for_file())
   app.ranking == earlier
 }
 
@@ -251,9 +226,7 @@ pub fn App.reload(edit self, take deck: Deck, take statements: Statements) {
   selected_card = @selected_card()
   (@ranking, @statements) = (rank(deck, statements), statements)
   @written = Frozen.of(deck)
-  for edit undo in @history {
-    undo.shown = :one(if undo.effect is :replaced(before) { before } else { none })
-  }
+  @history.note_reload()
 
   @pinned = find_again(@pinned, earlier.deck, @ranking.deck)
   @trail = reopened(@trail, earlier.deck, @ranking, @pinned)

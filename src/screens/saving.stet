@@ -1,7 +1,8 @@
 // The only ways in which a screen changes what has been stated. Each takes effect only once it's
 // saved, so nothing that's on the screen can be lost.
-import /src/app { App, Undo }
+import /src/app { App }
 import /src/cards { Quality }
+import /src/history { Undo }
 import /src/statements { Change, Statements }
 import /src/storage { ChangedElsewhere, Files, Request, Trouble }
 
@@ -69,26 +70,26 @@ fn refuse(edit app: App, reason: Str) -> Outcome {
 pub fn undo(edit app: App, files: Files) {
   // It may replace only what its statement left in the file.
   claim before Files.save(_, request) {
-    (old app.history).last() is some(next)
+    (old app.history).undos.last() is some(next)
       and request is :replace(expected, _) | :confirm(expected)
       and expected == next.change
   }
 
   // It's done exactly when its save succeeds. Otherwise it's refused or skipped.
-  claim if (old app.history).last() is some(next) and Files.save returned _ {
-    identical(app.history + [next], old app.history)
-      and if next.shown is :all(shown) { identical(app.statements, shown.value) }
+  claim if (old app.history).undos.last() is some(next) and Files.save returned _ {
+    identical(app.history.undos + [next], old app.history.undos)
+      and if next.since is :nothing { identical(app.statements, next.window_before.value) }
   } else {
     identical(app.statements, old app.statements)
       and app.ranking == old app.ranking
       and if save_undo failed ChangedElsewhere(_) {
-        app.history.size == (old app.history).size - 1
+        app.history.undos.size == (old app.history).undos.size - 1
       } else {
         identical(app.history, old app.history)
       }
   }
 
-  latest = app.history.last() else {
+  latest = app.history.undos.last() else {
     app.notice = "Nothing to undo."
     return
   }
@@ -109,24 +110,25 @@ pub fn undo(edit app: App, files: Files) {
     return
   }
 
-  app.notice = match latest.effect {
+  app.notice = match latest.effect_on_file {
     :replaced(_) => "Undid {subject}."
     :already_there => "Undid {subject}, but the file already had it, and keeps it."
   }
 
-  app.undo(latest.request())
+  app.undo(latest.for_file())
 }
 
-fn save_undo(latest: Undo, shown: Statements, files: Files) {
-  if latest.shown is :one(some(change)) and shown.objection_to(change) is some(circle) {
-    match files.peek(latest.request()) {
+fn save_undo(latest: Undo, window: Statements, files: Files) {
+  // Putting all of the statements back makes no circle, since they had none.
+  if latest.for_window() is :one(change) and window.objection_to(change) is some(circle) {
+    match files.peek(latest.for_file()) {
       // An undo that's skipped makes no circle.
       :changed_elsewhere => fail ChangedElsewhere {}
       :as_expected | :unreadable => fail Trouble { message: circle }
     }
   }
 
-  files.save(latest.request())
+  files.save(latest.for_file())
 }
 
 fn subject_of(change: Change) -> Text { "the {kind_of(change)} of {change.quality().name}" }

@@ -155,10 +155,10 @@ test "one window's undos retrace its statements to the start, whatever it reload
 test "a statement and its undo lose nothing, whatever another window saved before" (steps: Steps) {
   set_time_limit(120s)
   replay(steps, (edit driver, step) => {
-    (before, count) = (situation_of(driver), driver.app.history.size)
+    (before, count) = (situation_of(driver), driver.app.history.undos.size)
     step.act.play(edit driver, step.quality)
     if step.act is :undo { return }
-    if driver.app.history.size > count { Act.undo.play(edit driver) }
+    if driver.app.history.undos.size > count { Act.undo.play(edit driver) }
     expect situation_of(driver) == before
 
     // State it again, for the later steps to meet.
@@ -183,7 +183,7 @@ test "an order is saved just as it's shown, and only over the one that the windo
     expect driver.app.notice.contains("changed elsewhere") == is_stale
     if is_stale {
       expect saved() == file and driver.app.statements == before.statements
-      expect driver.app.history.size == before.history.size
+      expect driver.app.history.undos.size == before.history.undos.size
     } else {
       expect saved_order() == driver.app.statements.order_of(speed)
     }
