@@ -23,7 +23,8 @@ pub fn show(edit app: App, files: Files) {
   claim before App.undo(_, request) { last Files.save(_, request) returned _ }
 
   claim after Files.save(_, request) returned _ {
-    App.state(_, request.change()) called or App.undo(_, request) called
+    request is :put(change) | :replace(_, change) | :confirm(change)
+      and (App.state(_, change) called or App.undo(_, request) called)
   }
 
   ui.intercept_keys(_ => {
