@@ -1,14 +1,63 @@
 # Strictly Better Cards
 
-Browses a prototype game's cards by what outclasses what, to expose those that nobody would have a
-reason to choose. One card outclasses another if it's no worse in every respect, and better in at
-least one.
+This is a terminal program for the designer of a card game. It reads your cards from a spreadsheet, and
+shows the ones that nobody would have a reason to choose, because another card outclasses them.
+
+One card **outclasses** another if it's no worse in every respect, and better in at least one. Its cost is
+no worse if every handful of resources that pays for the other card pays for it too.
+
+## Try it
+
+Build the program, and open the example's cards:
 
     stet build -o tmp/strictly-better
     tmp/strictly-better example/cards.csv example/qualities.csv
 
-The first file has your cards, and is only read. The second keeps what you state about each quality.
-If it's missing, the program begins by asking, and makes it.
+It begins with the 18 cards that nothing beats. Press → to see the 14 that are outclassed:
+
+     Unbeaten 18   Outclassed 14   Twins 4   Near misses 8   All 32
+    Type: any   Cost: any
+    Name         Type  Cost   Standing attack health delay Keywords
+    Cinder Imp   Unit  R      ▲1 ▼1         1      1     0
+    Ash Rat      Unit  R      ▲2            1      1     0 Fragile
+    …
+
+▲1 means that one card outclasses Cinder Imp, and ▼1 that it outclasses one. Press Enter to learn why:
+
+    Cinder Imp
+    ▲ Outclassed by Ember Pup.  ▼ Outclasses Ash Rat.
+    ╭ Rivals ─────────────────────────╮╭ Comparison ───────────────────────────────╮
+    │▲ Ember Pup           just above ││Ember Pup outclasses Cinder Imp.           │
+    │▼ Ash Rat             just below ││────────────────────────────────────────── │
+    │                                 ││            Cinder Imp      Ember Pup      │
+    │                                 ││cost        R               R              │
+    │                                 ││type        Unit            Unit           │
+    │                                 ││attack      1               1              │
+    │                                 ││health      1               1              │
+    │                                 ││delay       0               0              │
+    │                                 ││art         sketch          final          │
+    │                                 ││Haste     - none          + yes            │
+    …
+
+Ember Pup has the same cost and numbers, and has Haste too. The example states that Haste is good, and
+that art is ignored. Press `q` to quit.
+
+For your own game, give it your own two files. The first has your cards, and is only read. The second
+keeps what you state about them. If that's missing, the program begins by asking what's good and what's
+bad, and makes the file when you answer.
+
+## The words that it uses
+
+- A **quality** is anything about a card besides its name and cost: a column, such as type or attack, or
+  a keyword, such as Haste.
+- A **stance** is how you say a quality counts. Having more of it may be *good* or *bad*. It may be
+  *simply different*, so that cards that differ in it never outclass each other, or it may be *ignored*.
+  Or it may be a *price*, which is good to have, but whose amount is what you pay, as in `Cycling 2`.
+  Until you state a stance, a quality is simply different.
+- **Twins** are cards that the same handfuls pay for, and that are equal in every quality that isn't
+  ignored.
+- A **near miss** is a card that nothing beats, but that a rival would outclass if one of its numbers
+  were the same as the rival's.
 
 ## Keys
 
@@ -31,30 +80,28 @@ They're in a UTF-8 CSV file, as a spreadsheet exports it. Only `name` is require
 
 - **cost** has a number for resources of any kind, and a capital letter for each resource of one
   kind. So `2RR` is two of anything and two R. A choice goes in brackets, as in `(R/G)` or `{2/R}`.
-  A blank is free. For a cost that nothing else can stand in for, such as life, add a column and
-  state that it's bad.
+  For a cost that nothing else can stand in for, such as life, add a column and state that it's bad.
 
   **A number never counts the letter beside it.** `2G` is two of anything and one G. Two G and a W is
   written `GGW`, and a cost with a digit straight after a letter, such as `2G1W` or `R1`, is refused.
 - **keywords** are separated by commas or semicolons, and may end in an amount, as in `Armor 1.5`.
   Lacking one counts as 0 if it's good or bad. If it's simply different or not stated, lacking it differs
   from every amount, even 0.
-- **type** and every other column are qualities, as each keyword is. Until you say otherwise, a
-  quality is simply different, so cards that differ in it never outclass each other. State that
-  columns such as ids, art and notes are ignored.
+- **type** and every other column are qualities. State that columns such as ids, art and notes are
+  ignored, or they'll keep the cards apart.
 - A column in which every cell is TRUE, FALSE, yes, no or blank, in any case, ranks like a keyword
   that the cards with TRUE or yes have. Any other cell in it makes them all words, which aren't ranked
   unless you order them.
 
-State that a keyword or a column is a **price** if it's good to have, but its amount is what you pay,
-as in `Cycling 2`. A smaller amount is then better, and a missing keyword or a blank cell is worse than
-any amount, even 0. A price with no amount, such as a plain or included `Cycling`, is simply different
-from every amount, equal to another that has none, and better than lacking it. Under the other stances it
-counts as 1.
+Where a keyword or a column is a price, a smaller amount is better, and a missing keyword or a blank cell
+is worse than any amount, even 0. A price with no amount, such as a plain `Cycling`, is simply different
+from every amount, equal to another that has none, and better than lacking it. Under the other stances, a
+keyword with no amount counts as 1.
 
 ## Orders, blanks and inclusions
 
-Each of these is shown on its quality's row, and stays when the stance changes.
+Besides stances, you can make three other kinds of **statement**. Each is shown on its quality's row, and
+stays when the stance changes.
 
 - **`o` orders a column's words,** some or all, from least to most. Space adds the selected word to the
   end of the order or takes it out, and ← → move it. Enter saves, Esc abandons, and `x` takes the
@@ -123,85 +170,58 @@ changed elsewhere. The file and the window stay as they are, and the next `u` go
   300 cards, and a second for 3,000, or 10 to 15 times as long with 300 different keywords. With up to
   eight of `(W/U/B/R/G)` on each of 300 cards it takes six to nine seconds, and wider choices take longer.
 
-## What's proved
+## What's proved, and what's only tested
 
-Before it ranks the cards, the program *fills in* what your orders, zeros and inclusions imply. It's
-proved that this leaves them the cards that were read, in the same order, with their names, types, costs,
-written numbers and cells' text unchanged, through every statement, undo and reload.
+Before it ranks the cards, the program *fills in* what your orders, zeros and inclusions imply. These
+things are proved of the cards once they're filled in:
 
-These are proved of the cards once they're filled in:
+- Costs, outclassing, twins and near misses are judged exactly as this page defines them, and going upward
+  never leads in a circle.
+- A card that has a price is never outclassed by, or the twin of, one that lacks it or charges more. A price
+  with no amount is never ranked against an amount, and nor is a simply different keyword against lacking it.
+- Each tab has exactly the cards that belong there and pass the filter, in the order of the file, and the
+  counts are right. The filter's menus offer every card's type, total and cost.
+- An open card lists exactly its twins, its near misses, those just above and below it, and any other card
+  that's pinned.
 
-- A cost is no worse than another exactly when every handful that pays for the other pays for it.
-- A card is ranked as outclassed exactly when another is no worse in every respect and better in one.
-  A rival never outclasses a card that has a better number or ordered word than it, or that can be paid
-  for when the rival can't. Going upward never leads in a circle.
-- Two cards are twins exactly when the same handfuls pay for them, and they're equal in every quality
-  that isn't ignored. Where a keyword has amounts, lacking it counts as 0 only if it's good or bad.
-- Where a quality is a price, a card that has it is never outclassed by, or the twin of, one that lacks
-  it or charges more for it. A card that has it with no amount and one that gives an amount are never
-  twins, and neither outclasses the other.
-- Two cards of which only one has a keyword that's simply different or not stated are never twins, and
-  neither outclasses the other.
-- A card has a near miss exactly when nothing beats it, and a rival would if one of its numbers were
-  the same as the rival's.
-- A filter by type accepts exactly the cards of that type, in any case. One by total accepts those
-  whose smallest paying handful is that size, and one by cost those that the same handfuls pay for.
-  A card has to meet the type, the cost and the search. The menus offer every card's type, total and
-  cost.
-- Each tab has exactly the cards with that standing that the filter accepts, judged against the whole
-  deck, each once and in the order of the file.
-- The counts behind "Unbeaten 18" and ▲2 are right.
-- A card's page lists exactly its twins, its near misses above and below, and those above and below it
-  with nothing in between. Each group is in the order of the file, and a card is listed twice only if
-  each is the other's near miss. Another card that's pinned is added if it isn't there already. All that
-  stays true of every open page after a reload or a change of pin.
+These are proved of what one window holds, which may differ from a file that was changed elsewhere:
 
-These are proved of stating, reloading and undoing. They're about what this window holds, which may
-differ from the file if that has been changed elsewhere since the last reload.
-
-- The ranking always uses the stated stances, and "simply different" where there's none. At the start
-  and after a reload, those are the ones that were read. Stating a stance changes that quality's and
-  no other's.
-- The cards are filled in and ranked afresh whenever the statements change. A reload that's refused
-  changes neither the cards nor the statements.
-- A stance takes effect exactly when saving it has succeeded.
-- After a statement and its undo, with nothing in between, every card stands as it did before.
-- An undo takes effect exactly when saving it has succeeded, and goes back by just one statement. One
-  that's refused or skipped changes neither the statements nor the ranking. A refusal leaves all that
-  there was to undo, and a skip leaves one statement fewer.
+- Filling in keeps the cards that were read, in their order, with their names, types, costs and written numbers.
+- The ranking always uses the stances that were read or have been stated since, and stating one changes no
+  other. A reload that's refused changes neither the statements nor the ranking.
+- A stance or an undo takes effect exactly when saving it succeeds, and a statement that isn't saved changes
+  no ranking. Saving is the only time that the program writes a file.
+- An undo or a skip goes back by one statement, and a refused undo by none. After a statement and its undo,
+  with nothing in between, every card stands as it did before.
 - An undo asks to replace only what its statement left, and an order only the one that the window shows.
-  Checking that against the file is only tested. A statement that isn't saved changes no standing, and
-  doesn't count for `u`.
-- Saving a statement or an undo is the only time that the program writes a file.
 
-These are only tested:
+Everything else is only tested, including these:
 
-- Reading the files and the costs' notation, including that a column of yes and no ranks like a keyword.
-- That an order, a `z` or an inclusion takes effect once it's saved, so that each card stands as it
-  would with all of that written in its row. Two steps are proved by themselves, but not that the
-  program puts them together rightly:
-  - Recording a statement changes no other order, zero or inclusion, and an order is recorded just as
-    it's given.
-  - Given the inclusions that fit, a card gets all that they lead to from what it has, however long the
-    chain. It gains a quality only if it has one that includes it.
-- What a save puts in the file, also with crashes, power cuts and several saves at once, and that the
-  file still opens afterward. That includes finding and refusing a circle.
-- Which statements count for `u`, which it skips, and that an undo puts the right thing back in the file,
-  and in the window after a reload or a skip.
-- What each key does, including that a statement or an undo isn't refused without cause.
-- Drawing the lists, counts and comparisons, the order of the menus, and that they repeat nothing.
-- Finding the open and pinned cards again after a reload, and keeping what's selected.
+- The files, costs and keywords are read rightly, and a column of yes and no ranks like a keyword.
+- An order, a zero or an inclusion fills in the right values once it's saved.
+- A save checks what it was asked to replace, refuses a circle, and leaves the right rows in a file that
+  still opens, even with crashes, power cuts and several windows at once.
+- `u` counts and skips the right statements, and puts the right thing back in the file, and in the window
+  after a reload or a skip.
+- The keys do what they should and refuse nothing without cause, the screens draw what was worked out, and
+  what's open, pinned or selected is found again after a reload.
 
-Costs, rankings, sheets and whole sessions are also tested against plain models. Matching names
-without regard to case relies on Stet's `unicode.name_key`. It isn't proved that the program never
-panics. That the file of cards can't be written is enforced at run time, by package.stet's limits.
+It isn't proved that the program never panics. Matching names without regard to case relies on Stet's
+`unicode.name_key`. The limits in package.stet keep the file of cards from being written, at run time.
 
 ## The code
+
+To check a change, run `stet prove --thorough`, and then `stet test --thorough --scripts`.
 
 | In src/ | What it has |
 |-|-|
 | costs, compare, ranking | The rules, and their proofs |
-| cards, notation, sheet, statements, storage | The data, and the two files |
+| cards, statements | The cards, and what has been stated about them |
+| csv_rows, sheet, cost_notation, keyword_notation, qualities_file | The formats of the two files |
+| storage | Loading the files, and saving a statement while others may change the file |
 | meaning, inclusions | Filling in what the statements imply, before the cards are ranked |
 | app, arrangement, filters, pages | The state of the interface |
-| main, view, screens/ | The terminal, the screens and the keys |
+| history | What can be undone, and what each undo puts back |
+| screens/saving | When a statement or an undo is saved, refused or skipped |
+| main, view, the rest of screens/ | The terminal, the screens and the keys |
+| driver.tests, drawn_changes.tests | What the tests share |
