@@ -6,6 +6,19 @@ shows the ones that nobody would have a reason to choose, because another card o
 One card **outclasses** another if it's no worse in every respect, and better in at least one. Its cost is
 no worse if every handful of resources that pays for the other card pays for it too.
 
+The program uses four more terms:
+
+- A **quality** is anything about a card besides its name and cost: a column, such as type or attack, or
+  a keyword, such as Haste.
+- A **stance** is how you say a quality counts. Having more of it may be *good* or *bad*. It may be
+  *simply different*, so that cards that differ in it never outclass each other, or it may be *ignored*.
+  Or it may be a *price*, which is good to have, but whose amount is what you pay, as in `Cycling 2`.
+  Until you state a stance, a quality is simply different.
+- **Twins** are cards that the same handfuls pay for, and that are equal in every quality that isn't
+  ignored.
+- A **near miss** is a card that nothing beats, but that a rival would outclass if one of its numbers
+  were the same as the rival's.
+
 ## Try it
 
 Build the program, and open the example's cards:
@@ -45,19 +58,6 @@ that art is ignored. Press `q` to quit.
 For your own game, give it your own two files. The first has your cards, and is only read. The second
 keeps what you state about them. If that's missing, the program begins by asking what's good and what's
 bad, and makes the file when you answer.
-
-## The words that it uses
-
-- A **quality** is anything about a card besides its name and cost: a column, such as type or attack, or
-  a keyword, such as Haste.
-- A **stance** is how you say a quality counts. Having more of it may be *good* or *bad*. It may be
-  *simply different*, so that cards that differ in it never outclass each other, or it may be *ignored*.
-  Or it may be a *price*, which is good to have, but whose amount is what you pay, as in `Cycling 2`.
-  Until you state a stance, a quality is simply different.
-- **Twins** are cards that the same handfuls pay for, and that are equal in every quality that isn't
-  ignored.
-- A **near miss** is a card that nothing beats, but that a rival would outclass if one of its numbers
-  were the same as the rival's.
 
 ## Keys
 
